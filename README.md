@@ -1,0 +1,3 @@
+# The Management Replies
+
+Answer a shabby resort's reviews on a pretend website. SPEC.md has the brief.
