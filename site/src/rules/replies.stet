@@ -1,0 +1,71 @@
+// The management's replies, and which of them a reader can see. The game moves from one Saturday
+// to the next, and a `day` counts those Saturdays.
+import json { Json }
+import ./quirks { Quirk }
+
+// The site shows readers only this many replies.
+pub const board_size = 6
+
+pub type Stance = apologize | deny | promise | tradition
+
+pub const max_name_length = 32
+
+// What the management calls a tradition.
+pub type Name = Text where not it.is_blank() and it.char_count() <= max_name_length
+
+// `review` is the id of the review that it answers. `wording` picks among the ways of saying it,
+// and only a tradition's wordings use `name`.
+pub data Answer { review: Int, quirk: Quirk, stance: Stance, wording: Size = 0, name: Name? = none }
+
+pub Stance is Json
+pub Answer is Json
+
+pub data Reply { day: Int, answer: Answer }
+
+// The replies that a reader sees on `day`, oldest first. They're the newest of those posted by
+// then.
+pub fn visible_on(day: Int, replies: [Reply]) -> List<Reply> {
+  spec posted = replies.filter(reply => reply.day <= day)
+  claim result.size == min(posted.size, board_size)
+  claim result == posted[posted.size - result.size..]
+  claim every reply in result { reply.day <= day and replies.has(reply) }
+
+  so_far = replies.filter(reply => reply.day <= day)
+  so_far[max(0, so_far.size - board_size)..]
+}
+
+// The reply that a reader goes by for this quirk, which is the newest one that they saw.
+pub fn last_word(quirk: Quirk, visible: [Reply]) -> Reply? {
+  claim if result is some(reply) { visible.has(reply) and reply.answer.quirk == quirk }
+  claim (result is none) == visible.all(reply => reply.answer.quirk != quirk)
+
+  visible.last_where(reply => reply.answer.quirk == quirk)
+}
+
+// Every stance but a denial admits to the trouble, and readers notice when they see both.
+pub fn is_contradicted(reply: Reply, visible: [Reply]) -> Bool {
+  reply.answer.stance == :deny
+    and visible.any(
+      other => other.answer.quirk == reply.answer.quirk and other.answer.stance != :deny
+    )
+}
+
+// What the replies lead a guest to expect of one quirk.
+pub type Expectation = unwarned | warned | denied | promised | overdue | celebrated
+
+// A promise is new only while no promise from an earlier day is on show beside it.
+pub fn expectation(quirk: Quirk, day: Int, visible: [Reply]) -> Expectation {
+  reply = last_word(quirk, visible) else return :unwarned
+  match reply.answer.stance {
+    :apologize => :warned
+    :deny => :denied
+    :tradition => :celebrated
+    :promise => if has_old_promise(quirk, day, visible) { :overdue } else { :promised }
+  }
+}
+
+fn has_old_promise(quirk: Quirk, day: Int, visible: [Reply]) -> Bool {
+  visible.any(
+    reply => reply.answer.quirk == quirk and reply.answer.stance == :promise and reply.day < day
+  )
+}

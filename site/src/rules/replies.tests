@@ -1,0 +1,29 @@
+import ./samples { said }
+
+test "a reader sees the six newest replies, and none from a later day" {
+  replies = List.filled_by(9, i => said(:deny, :pool, day: i + 1))
+  expect visible_on(0, replies).is_empty()
+  expect visible_on(2, replies).map(reply => reply.day) == [1, 2]
+  expect visible_on(8, replies).map(reply => reply.day) == [3, 4, 5, 6, 7, 8]
+}
+
+test "the newest reply on a quirk sets what's expected of it" {
+  visible = [said(:deny, :towels), said(:tradition, :towels), said(:apologize, :pipes)]
+  expect expectation(:towels, 1, visible) == :celebrated
+  expect expectation(:pipes, 1, visible) == :warned
+  expect expectation(:lift, 1, visible) == :unwarned
+}
+
+test "a promise is overdue after a week, and making it again doesn't renew it" {
+  first = said(:promise, :pool, day: 4)
+  expect expectation(:pool, 4, [first]) == :promised
+  expect expectation(:pool, 5, [first]) == :overdue
+  expect expectation(:pool, 5, [first, said(:promise, :pool, day: 5)]) == :overdue
+  expect expectation(:lift, 5, [first, said(:promise, :lift, day: 5)]) == :promised
+}
+
+test "a denial is contradicted only by an admission of the same thing" {
+  denial = said(:deny, :gulls)
+  expect is_contradicted(denial, [said(:promise, :gulls), denial])
+  expect not is_contradicted(denial, [said(:promise, :pool), denial, denial])
+}
