@@ -1,7 +1,15 @@
 // Values that several files' tests start from.
+import ./guests { Feeling, Guest, Tastes }
 import ./quirks { Quirk }
 import ./replies { Answer, Reply, Stance }
 
 pub fn said(stance: Stance, quirk: Quirk, day: Int = 1) -> Reply {
   Reply { day, answer: Answer { review: 0, quirk, stance } }
+}
+
+// A guest who has one feeling about the towels, minds the rest, and runs into everything.
+pub fn guest_who(feeling: Feeling, reluctance: Int = 0, id: Size = 0) -> Guest {
+  feelings = Quirk.all.map(quirk => if quirk == :towels { feeling } else { Feeling.minds })
+  tastes = Tastes { feelings, soft_spot: none, reluctance }
+  Guest { id, tribe: :families, tastes, stumbles_on: Quirk.all }
 }
