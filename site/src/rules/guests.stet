@@ -51,7 +51,7 @@ pub fn random_guest(id: Size, tribe: Tribe, edit rng: Rng) -> Guest {
   }
 
   // A few ordinary people will book anything, but an enthusiast needs a reason.
-  reluctance = if tribe.passion is none { rng.between(-3, 16) } else { rng.between(2, 14) }
+  reluctance = if tribe.passion is none { rng.between(-4, 19) } else { rng.between(2, 15) }
   Guest {
     id,
     tribe,

@@ -4,12 +4,12 @@ import json { Json }
 // `first_week` is when the trouble starts, and `odds` is the percentage of guests who run into it
 // without looking for it. Repairs are in pounds.
 pub table Quirk | first_week: Int | odds: Int | repair_cost: Int {
-  towels        | 0               | 85        | 700
-  pipes         | 0               | 60        | 1100
+  towels        | 0               | 85        | 800
+  pipes         | 0               | 60        | 1200
   gulls         | 1               | 55        | 500
-  wifi          | 2               | 70        | 600
-  pool          | 4               | 65        | 900
-  lift          | 6               | 35        | 1300
+  wifi          | 2               | 70        | 700
+  pool          | 4               | 65        | 1000
+  lift          | 6               | 35        | 1400
 }
 
 pub Quirk is Json

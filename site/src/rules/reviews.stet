@@ -19,7 +19,11 @@ pub spec fn is_first_hand(remark: Remark, stay: Stay) -> Bool {
 }
 
 // Only this file can make a review, and it can't make one without a stay.
-pub type Review { pub readonly stay: Stay, pub readonly remarks: List<Remark> }
+pub type Review {
+  pub readonly stay: Stay,
+  pub readonly remarks: List<Remark>,
+  pub readonly stars: Stars,
+}
   claim every remark in @remarks { is_first_hand(remark, @stay) }
 
 // A guest mentions the few things that they felt most strongly about, with the strongest first.
@@ -29,7 +33,8 @@ pub fn Review.new(stay: Stay) -> Review {
   var remarks = stay.encounters.filter_map(encounter => remark_on(encounter, stay))
   remarks.sort_by(remark => -remark.points.abs())
   remarks.truncate(max_remarks)
-  Review { stay, remarks }
+  stars = stars_for(remarks.sum(remark => remark.points))
+  Review { stay, remarks, stars }
 }
 
 fn remark_on(encounter: Encounter, stay: Stay) -> Remark? {
@@ -49,9 +54,5 @@ pub fn Review.id(self) -> Int { @stay.guest.id }
 pub fn Review.mentions(self, quirk: Quirk) -> Bool {
   @remarks.any(remark => remark.encounter.quirk == quirk)
 }
-
-pub fn Review.points(self) -> Int { @remarks.sum(remark => remark.points) }
-
-pub fn Review.stars(self) -> Stars { stars_for(@points()) }
 
 fn stars_for(points: Int) -> Stars { ((points + 15).floor_div(4)).clamp(1, 5) }

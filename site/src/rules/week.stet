@@ -11,7 +11,7 @@ pub const reviews_a_week = 4
 
 // These are in pounds, for a week.
 pub const room_rate = 100
-pub const running_costs = 600
+pub const running_costs = 700
 
 // `readers` is everyone who looked at the page that day, and `visible` is what they saw there.
 pub type Week {

@@ -1,0 +1,160 @@
+// A whole summer at the hotel, and the three things that its owner can do.
+import random
+import ./guests { Guest, Tastes, Tribe, random_guest, random_tribe }
+import ./quirks { Quirk }
+import ./rating { Stars, Tenths, is_rounded_average }
+import ./replies { Answer, Reply, visible_on }
+import ./reviews { Review }
+import ./town
+import ./week { Week }
+
+pub const weeks_to_play = 12
+pub const replies_a_day = 3
+pub const opening_till = 600
+
+// This is more than any week has readers, so no two of a season's readers share an id.
+const ids_a_week = 101
+
+pub type Refusal =
+  | season_over
+  | no_replies_left
+  | already_answered
+  | not_mentioned
+  | not_faulty
+  | cannot_afford
+
+// Week 0 is over before the owner logs in, so there are reviews to answer on day 1.
+pub type Season {
+  seed: u32,
+  pub readonly weeks: List<Week>,
+  pub readonly replies: List<Reply>,
+  pub readonly mended: List<Quirk>,
+}
+  // Each week's readers saw just the replies that were visible that day, whatever was posted since.
+  claim every day, week in @weeks {
+    week.day == day and week.visible == visible_on(day, @replies)
+  }
+
+pub fn Season.new(seed: u32) -> Season {
+  Season { seed, weeks: [Week(0, [], [], first_guests(seed))], replies: [], mended: [] }
+}
+
+pub fn Season.today(self) -> Int { @weeks.size }
+
+pub fn Season.is_over(self) -> Bool { @today() > weeks_to_play }
+
+// Every review that has been posted, oldest first.
+pub fn Season.reviews(self) -> List<Review> { @weeks.flat_map(week => week.reviews) }
+
+pub fn Season.rating(self) -> Tenths? { rating_of(@weeks) }
+
+// The rating as it stood when the last of these weeks was over.
+pub fn rating_of(weeks: [Week]) -> Tenths? {
+  spec posted = weeks.flat_map(week => week.reviews).map(review => review.stars)
+  claim (result is none) == posted.is_empty()
+  claim if result is some(tenths) { is_rounded_average(tenths, posted) }
+
+  rating.average(weeks.flat_map(week => week.reviews).map(review => review.stars))
+}
+
+pub fn Season.rank(self) -> Int { town.rank(@rating()) }
+
+pub fn Season.visible(self) -> List<Reply> { visible_on(@today(), @replies) }
+
+pub fn Season.reply_to(self, review: Int) -> Reply? {
+  @replies.first_where(reply => reply.answer.review == review)
+}
+
+pub fn Season.replies_left(self) -> Int {
+  if @is_over() {
+    0
+  } else {
+    replies_a_day - @replies.count(reply => reply.day == @today())
+  }
+}
+
+// It's negative when the hotel is overdrawn.
+pub fn Season.till(self) -> Int {
+  traded = @weeks.sum(week => if week.day == 0 { 0 } else { week.profit() })
+  opening_till + traded - @mended.sum(quirk => quirk.repair_cost)
+}
+
+// The owner learns of a fault only when a review mentions it.
+pub fn Season.knows_of(self, quirk: Quirk) -> Bool {
+  @weeks.any(week => week.reviews.any(review => review.mentions(quirk)))
+}
+
+pub fn Season.reply(edit self, answer: Answer) {
+  claim if fails { identical(self, old self) }
+  claim if succeeds { @replies == old @replies + [Reply { day: @today(), answer }] }
+  claim @weeks == old @weeks and @mended == old @mended
+
+  if @is_over() { fail Refusal.season_over }
+  if @reply_to(answer.review) is not none { fail Refusal.already_answered }
+  if @replies_left() <= 0 { fail Refusal.no_replies_left }
+  if not @reviews().any(review => review.id() == answer.review and review.mentions(answer.quirk)) {
+    fail Refusal.not_mentioned
+  }
+
+  @replies.push(Reply { day: @today(), answer })
+}
+
+pub fn Season.repair(edit self, quirk: Quirk) {
+  claim if fails { identical(self, old self) } else { @mended == old @mended + [quirk] }
+
+  // Nothing is paid for twice, or with money that the hotel doesn't have.
+  claim if succeeds { not (old @mended).has(quirk) and @till() >= 0 }
+
+  if @is_over() { fail Refusal.season_over }
+  if @mended.has(quirk) or not @knows_of(quirk) { fail Refusal.not_faulty }
+  if @till() < quirk.repair_cost { fail Refusal.cannot_afford }
+  @mended.push(quirk)
+}
+
+// The rating sets how many people look at the page. It has no say in what any of them decides.
+pub fn Season.run_week(edit self) {
+  claim fails == old @is_over()
+  claim if succeeds {
+    @weeks[..old @today()] == old @weeks and @today() == old @today() + 1
+  }
+
+  claim if succeeds { @weeks[old @today()].mended == @mended }
+  claim @replies == old @replies and @mended == old @mended
+
+  if @is_over() { fail Refusal.season_over }
+  readers = readers_on(@seed, @today(), town.readers_at(@rank()))
+  @weeks.push(Week(@today(), @visible(), @mended, readers))
+}
+
+// The same people come by on the same day, in the same order, whatever the owner has done.
+fn readers_on(seed: u32, day: Int, count: Int) -> List<Guest> {
+  var rng = random.stream(seed, day), readers = List<Guest>()
+  for position in 0..count {
+    tribe = random_tribe(edit rng)
+    readers.push(random_guest(first_id(seed, day) + position, tribe, edit rng))
+  }
+
+  readers
+}
+
+// The season opens with guests who would have booked anything, and who loathe the towels.
+fn first_guests(seed: u32) -> List<Guest> {
+  var rng = random.stream(seed, 0), guests = List<Guest>()
+  for position, tribe in [
+    Tribe.bargain_hunters,
+    Tribe.families,
+    Tribe.sunseekers,
+    Tribe.sunseekers,
+  ] {
+    var guest = random_guest(first_id(seed, 0) + position, tribe, edit rng)
+    guest.tastes.reluctance = 0
+    guest.tastes.feelings[Int(Quirk.towels)] = :loathes
+    guest.stumbles_on = if position % 2 == 0 { [:towels, :pipes] } else { [:towels] }
+    guests.push(guest)
+  }
+
+  guests
+}
+
+// Guests are named after their ids, so each season starts them from a different number.
+fn first_id(seed: u32, day: Int) -> Int { Int(seed) % 10_000 + day * ids_a_week }

@@ -1,0 +1,91 @@
+import ./booking
+import ./players { Step, play, play_always, play_steps, say }
+
+fn towel_answer(season: Season, position: Int) -> Answer {
+  Answer { review: season.reviews()[position].id(), quirk: :towels, stance: :apologize }
+}
+
+test "every season opens with four reviews that are furious about the towels" (seed: u32) {
+  reviews = Season(seed).reviews()
+  expect reviews.size == 4
+  expect reviews.all(review => review.stars <= 2 and review.remarks[0].encounter.quirk == :towels)
+}
+
+test "a review gets one reply, on something that it mentions" {
+  var season = Season(1)
+  expect season.reply(Answer { ..towel_answer(season, 0), quirk: :lift }) fails :not_mentioned
+  expect season.reply(Answer { ..towel_answer(season, 0), review: -1 }) fails :not_mentioned
+  season.reply(towel_answer(season, 0))
+  expect season.reply(towel_answer(season, 0)) fails :already_answered
+}
+
+test "there are three replies a week" {
+  var season = Season(1)
+  for position in 0..3 { season.reply(towel_answer(season, position)) }
+  expect season.reply(towel_answer(season, 3)) fails :no_replies_left
+  season.run_week()
+  expect season.replies_left() == 3
+  season.reply(towel_answer(season, 3))
+}
+
+test "a repair has to be heard of, and paid for" {
+  var season = Season(1)
+  expect season.repair(:gulls) fails :not_faulty
+  expect season.repair(:towels) fails :cannot_afford
+  while season.till() < 800 {
+    for _ in 0..3 { say(edit season, :deny, :towels) }
+    season.run_week()
+  }
+
+  before = season.till()
+  season.repair(:towels)
+  expect season.till() == before - 800
+  expect season.repair(:towels) fails :not_faulty
+}
+
+test "nothing can be done in autumn" {
+  var season = play(1, [])
+  expect season.weeks.size == 13 and season.replies_left() == 0
+  expect season.run_week() fails :season_over
+  expect season.repair(:towels) fails :season_over
+  expect season.reply(towel_answer(season, 0)) fails :season_over
+}
+
+test "a reply changes who books, and not who comes to read" {
+  var quiet = Season(1), proud = Season(1)
+  for _ in 0..3 { say(edit proud, :tradition, :towels) }
+  quiet.run_week()
+  proud.run_week()
+  expect quiet.weeks[1].readers == proud.weeks[1].readers
+  expect quiet.weeks[1].stays.all(stay => stay.guest.tribe != :early_risers)
+  expect proud.weeks[1].stays.any(stay => stay.guest.tribe == :early_risers)
+}
+
+test "however it's played, no two readers share an id" (seed: u32, steps: List<Step>) {
+  ids = play_steps(seed, steps).weeks.flat_map(week => week.readers.map(reader => reader.id))
+  expect Set.of(ids).size == ids.size
+}
+
+// The tests below hold the game's balance, so that each way of playing keeps its character.
+
+test "silence empties the hotel, and lying fills it with unhappy people" {
+  for seed in 0..u32(5) {
+    silent = play(seed, [])
+    expect silent.till() < 0 and (silent.rating() else 0) < 20
+    liar = play_always(seed, :deny)
+    expect liar.till() > 3000 and (liar.rating() else 0) < 20
+  }
+}
+
+test "promises pay only if they're kept" {
+  for seed in 0..u32(5) {
+    expect (play_always(seed, :promise).rating() else 0) < 22
+    kept = play_always(seed, :promise, repairs: [:towels, :wifi, :pool, :gulls])
+    expect (kept.rating() else 0) >= 37
+  }
+}
+
+test "even a hotel that's full all summer can't afford every repair" {
+  most = opening_till + weeks_to_play * (booking.rooms * week.room_rate - week.running_costs)
+  expect Quirk.all.sum(quirk => quirk.repair_cost) > most
+}
