@@ -1,5 +1,13 @@
+import widgets/toasts
+import ./views/feed { Feed }
+import ./views/listing { Listing }
+import ./views/top_bar { TopBar }
+
 view Page() {
-  <main class="flow narrow">
-    <h1>"The Management Replies"</h1>
+  <TopBar/>
+  <main>
+    <Listing/>
+    <Feed/>
   </main>
+  <toasts.ToastList/>
 }

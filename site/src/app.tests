@@ -1,5 +1,24 @@
 import test_tabs { css, open_tab }
 
-test "the page opens" with test_tabs {
-  expect open_tab("/").texts(css("h1")) == ["The Management Replies"]
+with test_tabs
+
+test "the season opens on four furious reviews" {
+  tab = open_tab("/")
+  expect tab.texts(css("#date")) == ["3 July"] and tab.texts(css("#till")) == ["£600"]
+  expect tab.count(css(".review")) == 4
+  expect tab.texts(css(".review h4"))[0] == "WHO IS DOING THIS"
+
+  // The scores are 1, 2, 2 and 2, so this is a tie that rounds up.
+  expect tab.texts(css("#rating")) == ["1.8"]
+  expect tab.texts(css(".tally .count")) == ["0", "0", "0", "3", "1"]
+  expect tab.texts(css("#rank")) == ["No. 8 of 9 places to stay in Sandling-on-Sea"]
+}
+
+test "a week's reviews go above the old ones, and are still there after a reload" {
+  tab = open_tab("/")
+  tab.click("Take bookings")
+  titles = tab.texts(css(".review h4"))
+  expect titles.size > 4 and titles[titles.size - 4] == "WHO IS DOING THIS"
+  tab.reload()
+  expect tab.texts(css("#date")) == ["10 July"] and tab.texts(css(".review h4")) == titles
 }

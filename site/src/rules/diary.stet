@@ -8,7 +8,7 @@ import ./season { Season }
 pub type Move = reply(Answer) | repair(Quirk)
 
 // Everyone's first summer has the same guests.
-const first_seed: u32 = 1926
+const first_seed: u32 = 1959
 
 // `past` has the moves of each Saturday that has gone by.
 pub data Diary { seed: u32 = first_seed, past: List<List<Move>> = [], today: List<Move> = [] }

@@ -1,0 +1,71 @@
+// The reply that's being written. There's only ever one, and it isn't saved.
+import ./game
+import ./rules/quirks { Quirk }
+import ./rules/replies { Answer, Name, Stance }
+import ./rules/reviews { Review }
+import ./words/reply_lines { usual_name }
+
+// `name` is whatever is in the field, so unlike an answer's it may be blank.
+pub data Draft { review: Int, quirk: Quirk, stance: Stance, wording: Size, name: Text }
+
+var started: Draft? = none
+
+// A draft lapses if its review can no longer be answered, as when another tab has answered it.
+pub live draft: Draft? = if @started is some(open) and can_answer(open.review) {
+  open
+} else {
+  none
+}
+
+pub fn can_answer(review: Int) -> Bool {
+  game.season.replies_left() > 0
+    and game.season.reply_to(review) is none
+    and game.all_posts.any(post => post.review.id() == review and not post.paragraphs.is_empty())
+}
+
+// This is none while a tradition has no usable name.
+pub fn Draft.answer(self) -> Answer? {
+  name: Name? = if @stance == :tradition { try Name.of(@name.trim()) } else { none }
+  Answer { review: @review, quirk: @quirk, stance: @stance, wording: @wording, name }
+}
+
+pub fn begin(review: Review, stance: Stance) {
+  quirk = review.remarks.first()?.encounter.quirk else return
+  @started = fresh_draft(review.id(), quirk, stance)
+}
+
+// A draft starts from the next wording that hasn't been used, and the tradition's latest name.
+fn fresh_draft(review: Int, quirk: Quirk, stance: Stance) -> Draft {
+  earlier =
+    game.season.replies.filter(reply => reply.answer.quirk == quirk).map(reply => reply.answer)
+  wording = earlier.count(answer => answer.stance == stance)
+  name: Text = earlier.filter_map(answer => answer.name).last() else usual_name(quirk)
+  Draft { review, quirk, stance, wording, name }
+}
+
+pub fn choose_quirk(quirk: Quirk) {
+  open = @started else return
+  if quirk != open.quirk { @started = fresh_draft(open.review, quirk, open.stance) }
+}
+
+pub fn choose_stance(stance: Stance) {
+  open = @started else return
+  if stance != open.stance {
+    @started = Draft { ..fresh_draft(open.review, open.quirk, stance), name: open.name }
+  }
+}
+
+pub fn reword() {
+  if edit @started is some(open) { open.wording += 1 }
+}
+
+pub fn rename(name: Str) {
+  if edit @started is some(open) { open.name = name }
+}
+
+pub fn discard() { @started = none }
+
+pub fn post() {
+  answer = @draft?.answer() else return
+  if game.make(:reply(answer)) { discard() }
+}

@@ -1,0 +1,74 @@
+import test_tabs { css, open_tab }
+import ./owner { pass_week, reply, text_of }
+
+with test_tabs
+
+test "a reply is posted in the words that its form showed" {
+  tab = open_tab("/")
+  tab.click("Deny it: Pauline Yardley")
+  tab.click("the pipes")
+  tab.click("Reword")
+  words = "Dear Pauline, our pipes have never made a sound. We suggest that you ask a doctor about your ears."
+  expect text_of(tab, "#composer .letter") == words
+  tab.click("Post reply")
+  tab.reload()
+  expect text_of(tab, ".reply .letter") == words
+  expect text_of(tab, "#replies-left") == "2 of 3"
+  expect not tab.is_visible("Apologize: Pauline Yardley")
+    and tab.is_visible("Apologize: Gareth Zielinski")
+}
+
+test "a tradition needs a name, and keeps it for the next reply" {
+  tab = open_tab("/")
+  tab.click("Call it a tradition: Pauline Yardley")
+  tab.type("Name it", "   ")
+  expect tab.is_disabled("Post reply")
+  tab.press("enter")
+  expect tab.count(css(".reply")) == 0
+  tab.type("Name it", " The Scramble ")
+  tab.click("Deny it")
+  tab.click("Call it a tradition")
+  tab.click("Post reply")
+  expect text_of(tab, ".reply em") == "The Scramble"
+  tab.click("Call it a tradition: Gareth Zielinski")
+  expect text_of(tab, "#composer .letter")
+    .starts_with("Dear Gareth, The Scramble is not for everyone.")
+}
+
+test "a draft that's canceled, or left for another, posts nothing" {
+  tab = open_tab("/")
+  tab.click("Apologize: Pauline Yardley")
+  tab.click("Deny it: Gareth Zielinski")
+  expect tab.count(css("#composer")) == 1 and tab.is_focused("Deny it")
+  tab.press("escape")
+  tab.click("Apologize: Pauline Yardley")
+  tab.click("Cancel")
+  expect tab.count(css("#composer, .reply")) == 0 and text_of(tab, "#replies-left") == "3 of 3"
+}
+
+test "there's no fourth reply, until one is taken back" {
+  tab = open_tab("/")
+  for name in ["Pauline Yardley", "Gareth Zielinski", "Rosalind Pickering"] {
+    reply(tab, "Apologize: {name}")
+  }
+
+  expect tab.count(css(".stances")) == 0
+  tab.click("Take back the reply to Gareth Zielinski")
+  expect tab.count(css(".reply")) == 2 and tab.count(css(".stances")) == 2
+}
+
+test "a reply can't be taken back once guests have booked on it" {
+  tab = open_tab("/")
+  reply(tab, "Deny it: Pauline Yardley")
+  expect tab.is_visible("Take back the reply to Pauline Yardley")
+  pass_week(tab)
+  expect not tab.is_visible("Take back the reply to Pauline Yardley")
+}
+
+test "a draft lapses when another tab answers its review" {
+  (tab, other) = (open_tab("/"), open_tab("/"))
+  tab.click("Apologize: Pauline Yardley")
+  reply(other, "Deny it: Pauline Yardley")
+  expect tab.count(css("#composer")) == 0
+  expect text_of(tab, ".reply em") == "there are no towels on our loungers"
+}

@@ -1,0 +1,26 @@
+form {
+  display: grid;
+  gap: 0.65rem;
+  margin-top: 0.25rem;
+  padding: 0.9rem 1rem;
+  border-radius: var(--radius);
+  background: var(--tint);
+  scroll-margin-bottom: 1rem;
+  animation: appear 0.2s;
+}
+
+.choices, .buttons, .name { display: flex; flex-wrap: wrap; align-items: center; gap: 0.4rem }
+.choices > span, .name > span { width: 3.6rem; font-size: 0.85rem; font-weight: 400; color: var(--muted-foreground) }
+.choices button { border-radius: 2rem; color: var(--tone); box-shadow: none }
+.choices button[aria-pressed="true"] { border-color: var(--tone); background: var(--tone); color: var(--card) }
+
+.name input { flex: 1; min-width: 0; max-width: 22rem; font-family: var(--font-heading); font-size: 1.08rem }
+
+.paper { display: flex; align-items: start; justify-content: space-between; gap: 0.5rem; padding: 0.75rem 0.5rem 0.75rem 1rem; border-radius: var(--radius); background: var(--card) }
+.paper button { flex: none }
+.paper p { margin: 0 }
+
+@media (max-width: 44rem) {
+  form { padding: 0.7rem }
+  .paper { flex-direction: column }
+}

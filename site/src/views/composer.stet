@@ -1,0 +1,92 @@
+// The form in which a reply is put together.
+import icons { Icon }
+import ../drafting { Draft }
+import ../rules/replies { Stance, max_name_length }
+import ../rules/reviews { Review }
+import ../words/labels
+import ./marks { QuirkIcon, StanceIcon }
+import ./response { LetterText }
+
+pub view Composer(draft: Draft, review: Review) {
+  live answer = draft.answer()
+
+  // The form is about to go, so the focus moves to its review.
+  fn finish(should_post: Bool) {
+    if should_post { drafting.post() } else { drafting.discard() }
+    Window.focus("review-{review.id()}")
+  }
+
+  task come_into_view { Window.scroll_into_view("composer") }
+
+  <form
+    id="composer"
+    data-stance={draft.stance.name}
+    aria-label="Your reply"
+    on.submit={finish(true)}
+    on.keydown.escape={finish(false)}
+  >
+    <Choices draft={draft} review={review}/>
+    if draft.stance == :tradition {
+      <label class="name">
+        <span>"Name it"</span>
+        <input
+          maxlength={max_name_length}
+          autocomplete="off"
+          value={draft.name}
+          on.input={drafting.rename(value)}
+        />
+      </label>
+    }
+    <div class="paper" aria-live="polite">
+      if @answer is some(ready) {
+        <LetterText answer={ready} review={review}/>
+        <button type="button" class="ghost small" on.click={drafting.reword()}>
+          <Icon name={icons.refresh_cw}/> "Reword"
+        </button>
+      } else {
+        <p class="muted">"A tradition needs a name, of up to {max_name_length} letters."</p>
+      }
+    </div>
+    <div class="buttons">
+      <button class="primary" disabled={@answer is none}>"Post reply"</button>
+      <button type="button" class="ghost" on.click={finish(false)}>"Cancel"</button>
+    </div>
+  </form>
+}
+
+view Choices(draft: Draft, review: Review) {
+  // The stance that the form opened with takes the focus, and no later one does.
+  var first_stance = draft.stance
+
+  <div class="choices" role="group" aria-label="Stance">
+    for stance in Stance.all {
+      <button
+        type="button"
+        class="small"
+        data-stance={stance.name}
+        aria-pressed={stance == draft.stance}
+        autofocus={stance == @first_stance}
+        on.click={drafting.choose_stance(stance)}
+      >
+        <StanceIcon stance={stance}/>
+        {labels.verb(stance)}
+      </button>
+    }
+  </div>
+  if review.remarks.size > 1 {
+    <div class="choices" role="group" aria-label="Subject">
+      <span>"About"</span>
+      for quirk in review.remarks.map(remark => remark.encounter.quirk) {
+        <button
+          type="button"
+          class="small"
+          aria-pressed={quirk == draft.quirk}
+          on.click={drafting.choose_quirk(quirk)}
+        >
+          <QuirkIcon quirk={quirk}/>
+          {labels.topic(quirk)}
+        </button>
+      }
+    </div>
+  }
+}

@@ -1,0 +1,42 @@
+// The top of the hotel's page: its name, its rating and how that was earned.
+import ../game
+import ../rules/rating
+import ../rules/town
+import ../words/labels
+import ./stars { StarRow }
+
+pub view Listing() {
+  <section class="listing panel" aria-label="The listing">
+    <div class="summary">
+      <hgroup>
+        <h2>{labels.hotel}</h2>
+        <p id="rank">"No. {game.season.rank()} of {town.places} places to stay in {labels.town}"</p>
+      </hgroup>
+      <Scores/>
+    </div>
+  </section>
+}
+
+view Scores() {
+  live scores = game.all_posts.map(post => post.review.stars)
+
+  tenths = game.season.rating() else return
+
+  <div class="scores">
+    <div class="overall">
+      <strong id="rating">{rating.as_text(tenths)}</strong>
+      <StarRow tenths={tenths}/>
+      <small id="review-count">{@scores.size.with_noun("review", "reviews")}</small>
+    </div>
+    <ol class="tally" aria-label="Reviews by score">
+      for stars in reverse 1..=5 {
+        count = @scores.count(score => score == stars)
+        <li>
+          <span>"{stars} ★"</span>
+          <span class="meter"><span style.width="{100 * count / @scores.size}%"></span></span>
+          <span class="count">{count}</span>
+        </li>
+      }
+    </ol>
+  </div>
+}

@@ -1,0 +1,38 @@
+// One review.
+import ../words/labels
+import ../words/opinions
+import ../words/posts { Post }
+import ./marks { QuirkIcon }
+import ./response { Response }
+import ./stars { StarRow }
+
+pub view ReviewCard(post: Post) {
+  live guest = post.review.stay.guest
+
+  <article
+    id="review-{post.review.id()}"
+    tabindex="-1"
+    class="review panel"
+    aria-label="Review by {labels.full_name(@guest)}"
+  >
+    <div class="author">
+      <b>{labels.full_name(@guest)}</b>
+      <small>{labels.person(@guest.tribe)}</small>
+      <small>"from {labels.home_town(@guest)}"</small>
+    </div>
+    <div class="content">
+      <header>
+        <StarRow tenths={10 * post.review.stars}/>
+        <h4>{post.title}</h4>
+      </header>
+      for position, remark in post.review.remarks key position {
+        <p class="remark" class.glad={remark.points > 0}>
+          <QuirkIcon quirk={remark.encounter.quirk}/>
+          <span>{post.paragraphs[position]}</span>
+        </p>
+      }
+      if post.paragraphs.is_empty() { <p>{opinions.uneventful_line}</p> }
+      <Response review={post.review}/>
+    </div>
+  </article>
+}

@@ -1,0 +1,44 @@
+// The bar that stays at the top of the page, with the date, the till and the way on to next week.
+import icons { Icon }
+import ../game
+import ../rules/season { replies_a_day, weeks_to_play }
+import ../words/labels
+
+pub view TopBar() {
+  live today = game.season.today()
+
+  <header>
+    <div class="inner">
+      <div class="logo">
+        <Icon name={icons.concierge_bell}/>
+        <b>"Guestimate"</b>
+        <h1>"The Management Replies"</h1>
+      </div>
+      <dl>
+        <div>
+          <dt id="week">
+            if game.season.is_over() { "Autumn" } else { "Week {@today} of {weeks_to_play}" }
+          </dt>
+          <dd id="date">{labels.date(@today)}</dd>
+        </div>
+        <div>
+          <dt>"In the till"</dt>
+          <dd id="till" class.danger={game.season.till() < 0}>
+            {labels.pounds(game.season.till())}
+          </dd>
+        </div>
+        if not game.season.is_over() {
+          <div>
+            <dt>"Replies left"</dt>
+            <dd id="replies-left">"{game.season.replies_left()} of {replies_a_day}"</dd>
+          </div>
+        }
+      </dl>
+      if not game.season.is_over() {
+        <button class="go" on.click={game.run_week()}>
+          "Take bookings" <Icon name={icons.arrow_right}/>
+        </button>
+      }
+    </div>
+  </header>
+}
