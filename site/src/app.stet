@@ -1,4 +1,5 @@
 import widgets/toasts
+import ./views/board { Board, Forecast }
 import ./views/feed { Feed }
 import ./views/listing { Listing }
 import ./views/top_bar { TopBar }
@@ -7,7 +8,13 @@ view Page() {
   <TopBar/>
   <main>
     <Listing/>
-    <Feed/>
+    <div class="desk">
+      <Feed/>
+      <aside aria-label="What readers see">
+        <Board/>
+        <Forecast/>
+      </aside>
+    </div>
   </main>
   <toasts.ToastList/>
 }

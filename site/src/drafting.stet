@@ -1,7 +1,7 @@
 // The reply that's being written. There's only ever one, and it isn't saved.
 import ./game
 import ./rules/quirks { Quirk }
-import ./rules/replies { Answer, Name, Stance }
+import ./rules/replies { Answer, Name, Reply, Stance, visible_on }
 import ./rules/reviews { Review }
 import ./words/reply_lines { usual_name }
 
@@ -15,6 +15,17 @@ pub live draft: Draft? = if @started is some(open) and can_answer(open.review) {
   open
 } else {
   none
+}
+
+// The replies that readers would see if the draft were posted. Its name makes no difference to
+// them.
+pub live visible_if_posted: List<Reply> = match @draft {
+  some(open) => {
+    answer = Answer { review: open.review, quirk: open.quirk, stance: open.stance }
+    today = game.season.today()
+    visible_on(today, game.season.replies + [Reply { day: today, answer }])
+  }
+  none => game.season.visible()
 }
 
 pub fn can_answer(review: Int) -> Bool {

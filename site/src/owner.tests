@@ -1,5 +1,7 @@
 // What the page's tests do over and over.
 import test_tabs { BrowserTab, css }
+import ./rules/replies { Stance }
+import ./words/labels
 
 // The text of all that a selector matches, with bars between.
 pub fn text_of(tab: BrowserTab, selector: Str) -> Text { tab.texts(css(selector)).join(" | ") }
@@ -10,3 +12,11 @@ pub fn reply(tab: BrowserTab, button: Str) {
 }
 
 pub fn pass_week(tab: BrowserTab) { tab.click("Take bookings") }
+
+// The label of this stance's button, on the topmost review that can still be answered.
+pub fn newest_button(tab: BrowserTab, stance: Stance) -> Text {
+  author = tab.texts(css(".review:has(.stances) .author b"))[0]
+  "{labels.verb(stance)}: {author}"
+}
+
+pub fn reply_to_newest(tab: BrowserTab, stance: Stance) { reply(tab, newest_button(tab, stance)) }

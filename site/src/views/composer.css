@@ -20,6 +20,12 @@ form {
 .paper button { flex: none }
 .paper p { margin: 0 }
 
+.outlook { margin: 0; font-size: 0.86rem }
+.shifts { display: flex; flex-wrap: wrap; gap: 0.1rem 1.1rem; margin: -0.35rem 0 0; padding: 0; list-style: none; font-size: 0.82rem; color: var(--muted-foreground) }
+.shifts li { margin: 0 }
+.shifts b { color: var(--destructive) }
+.shifts .gain b { color: var(--success) }
+
 @media (max-width: 44rem) {
   form { padding: 0.7rem }
   .paper { flex-direction: column }

@@ -1,6 +1,8 @@
 // The form in which a reply is put together.
 import icons { Icon }
 import ../drafting { Draft }
+import ../game
+import ../rules/survey
 import ../rules/replies { Stance, max_name_length }
 import ../rules/reviews { Review }
 import ../words/labels
@@ -47,6 +49,7 @@ pub view Composer(draft: Draft, review: Review) {
         <p class="muted">"A tradition needs a name, of up to {max_name_length} letters."</p>
       }
     </div>
+    <Consequences draft={draft}/>
     <div class="buttons">
       <button class="primary" disabled={@answer is none}>"Post reply"</button>
       <button type="button" class="ghost" on.click={finish(false)}>"Cancel"</button>
@@ -89,4 +92,36 @@ view Choices(draft: Draft, review: Review) {
       }
     </div>
   }
+}
+
+table outlook(stance: Stance) -> Str {
+  :apologize => "Guests will expect the worst, and forgive most of it."
+  :deny      => "Guests will expect no trouble, and be furious if they find any."
+  :promise   => "Guests will expect a repair. They'll be patient for one week."
+  :tradition => "Guests will expect it to be there, and some will come for nothing else."
+}
+
+view Consequences(draft: Draft) {
+  live shifts = survey.shifts(game.season.visible(), drafting.visible_if_posted)
+
+  // The two greatest gains and the two greatest losses are enough to go by.
+  live gains = @shifts.filter(shift => shift.after > shift.before)
+  live losses = @shifts.filter(shift => shift.after < shift.before).reversed()
+  live notable = @gains[..min(2, @gains.size)] + @losses[..min(2, @losses.size)]
+  live dropped =
+    game.season.visible().first_where(reply => not drafting.visible_if_posted.has(reply))
+
+  <p class="outlook">
+    {outlook(draft.stance)}
+    if @dropped is some(reply) {
+      " This takes your oldest reply off show, which is the {labels.noun(reply.answer.stance).lower_ascii()} about {labels.topic(reply.answer.quirk)}."
+    }
+  </p>
+  <ul class="shifts" aria-label="Who would book">
+    for shift in @notable {
+      <li class.gain={shift.after > shift.before}>
+        "{labels.people(shift.tribe)} " <b>"{shift.before}% → {shift.after}%"</b>
+      </li>
+    }
+  </ul>
 }

@@ -1,0 +1,77 @@
+// What a reader sees today, and who is tempted by it.
+import ../drafting
+import ../game
+import ../rules/guests { Tribe }
+import ../rules/replies { Reply, board_size, is_contradicted }
+import ../rules/survey
+import ../words/labels
+import ../words/letters
+import ./marks { QuirkIcon }
+
+pub view Board() {
+  live visible = game.season.visible()
+
+  <section class="panel" id="board">
+    <h3>"Replies on show"</h3>
+    <p class="hint">"Readers see only your {board_size} newest, and book by them."</p>
+    if @visible.is_empty() { <p class="blank">"The management has not yet commented."</p> }
+    <ol>
+      for reply in @visible.reversed() key reply.answer.review {
+        <Slip reply={reply} visible={@visible}/>
+      }
+    </ol>
+  </section>
+}
+
+view Slip(reply: Reply, visible: [Reply]) {
+  live answer = reply.answer
+
+  <li
+    class="slip"
+    class.leaving={not drafting.visible_if_posted.has(reply)}
+    data-stance={@answer.stance.name}
+  >
+    <QuirkIcon quirk={@answer.quirk}/>
+    <div>
+      <q>{letters.phrase(@answer)}</q>
+      <small>
+        "{labels.noun(@answer.stance)} about {labels.topic(@answer.quirk)}"
+        if warning_for(reply, visible) is some(warning) { " · " <b>{warning}</b> }
+      </small>
+    </div>
+  </li>
+}
+
+fn warning_for(reply: Reply, visible: [Reply]) -> Text? {
+  is_mended = game.season.mended.has(reply.answer.quirk)
+  match reply.answer.stance {
+    :deny if is_contradicted(reply, visible) => "contradicted"
+    :promise if not is_mended and reply.day < game.season.today() => "overdue"
+    :tradition | :apologize if is_mended => "no longer true"
+    else => none
+  }
+}
+
+// While a reply is being written, this shows how things would stand once it was posted.
+pub view Forecast() {
+  <section class="panel" id="forecast">
+    <h3>"Who would book"</h3>
+    <p class="hint">
+      if drafting.draft is none {
+        "Out of a hundred readers of each kind."
+      } else {
+        "If you post the reply that you're writing."
+      }
+    </p>
+    <ul>
+      for tribe in Tribe.all {
+        percent = survey.percent_tempted(tribe, drafting.visible_if_posted)
+        <li class="tribe" data-tribe={tribe.name}>
+          <span>{labels.people(tribe)}</span>
+          <span class="meter"><span style.width="{percent}%"></span></span>
+          <span class="percent">"{percent}%"</span>
+        </li>
+      }
+    </ul>
+  </section>
+}

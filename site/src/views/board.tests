@@ -1,0 +1,44 @@
+import test_tabs { css, open_tab }
+import ../owner { newest_button, pass_week, reply, reply_to_newest, text_of }
+import ../rules/samples { said }
+
+with test_tabs
+
+test "the board has the six newest replies, and the form says which one will go" {
+  tab = open_tab("/")
+  expect tab.is_visible("The management has not yet commented.")
+  reply(tab, "Deny it: Pauline Yardley")
+  for _ in 0..2 { reply_to_newest(tab, :tradition) }
+  pass_week(tab)
+  for _ in 0..3 { reply_to_newest(tab, :apologize) }
+  pass_week(tab)
+  expect tab.texts(css(".slip small"))[5] == "Denial about the towels · contradicted"
+
+  tab.click(newest_button(tab, :promise))
+  expect text_of(tab, ".outlook").ends_with("which is the denial about the towels.")
+  tab.click("Post reply")
+  kinds = tab.texts(css(".slip small")).map(text => Text(text.cut(' ').0))
+  expect kinds == ["Promise", "Apology", "Apology", "Apology", "Tradition", "Tradition"]
+  expect text_of(tab, ".reply.buried em") == "there are no towels on our loungers"
+}
+
+test "a promise is marked overdue after a week" {
+  tab = open_tab("/")
+  reply(tab, "Promise a fix: Pauline Yardley")
+  expect text_of(tab, ".slip small") == "Promise about the towels"
+  pass_week(tab)
+  expect text_of(tab, ".slip small") == "Promise about the towels · overdue"
+}
+
+test "the form's forecast is what the panel shows once the reply is posted" {
+  tab = open_tab("/")
+  risers = "#forecast [data-tribe=early_risers] .percent"
+  expected = survey.percent_tempted(:early_risers, [said(:tradition, :towels)])
+  expect text_of(tab, risers) == "0%"
+  tab.click("Call it a tradition: Pauline Yardley")
+  expect tab.texts(css(".shifts li"))[0] == "Early risers 0% → {expected}%"
+  tab.click("Cancel")
+  expect text_of(tab, risers) == "0%"
+  reply(tab, "Call it a tradition: Pauline Yardley")
+  expect text_of(tab, risers) == "{expected}%"
+}
