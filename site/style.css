@@ -31,6 +31,8 @@ main {
   padding: 1.25rem var(--gutter) 4rem;
 }
 
+h1, h2, h3 { font-family: var(--font-heading) }
+
 .panel { border: 1px solid var(--edge); border-radius: 12px; background: var(--card) }
 
 /* Each stance and each tribe has a color wherever it appears. */

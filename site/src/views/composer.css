@@ -11,7 +11,7 @@ form {
 
 .choices, .buttons, .name { display: flex; flex-wrap: wrap; align-items: center; gap: 0.4rem }
 .choices > span, .name > span { width: 3.6rem; font-size: 0.85rem; font-weight: 400; color: var(--muted-foreground) }
-.choices button { border-radius: 2rem; color: var(--tone); box-shadow: none }
+.choices button { border-radius: 2rem; background: var(--card); color: var(--tone); box-shadow: none }
 .choices button[aria-pressed="true"] { border-color: var(--tone); background: var(--tone); color: var(--card) }
 
 .name input { flex: 1; min-width: 0; max-width: 22rem; font-family: var(--font-heading); font-size: 1.08rem }

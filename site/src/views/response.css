@@ -1,6 +1,6 @@
 .stances { display: flex; flex-wrap: wrap; gap: 0.4rem; margin-top: 0.25rem }
-.stances button { border-color: color-mix(in srgb, var(--tone) 30%, var(--card)); border-radius: 2rem; color: var(--tone); box-shadow: none }
-.stances button:hover { border-color: var(--tone); background: var(--tint) }
+.stances button { border-color: color-mix(in srgb, var(--tone) 30%, var(--card)); border-radius: 2rem; background: var(--tint); color: var(--tone); box-shadow: none }
+.stances button:hover { background: var(--tone); color: var(--card) }
 
 .reply { margin-top: 0.25rem; padding: 0.7rem 1rem 0.8rem; border-radius: var(--radius); background: var(--tint); animation: appear 0.35s }
 .reply.buried { background: var(--muted) }

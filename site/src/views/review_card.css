@@ -15,6 +15,6 @@ p { margin: 0; overflow-wrap: anywhere }
 
 @media (max-width: 44rem) {
   .review { grid-template-columns: minmax(0, 1fr); gap: 0.6rem; padding: 1rem }
-  .author { display: flex; flex-wrap: wrap; align-items: center; gap: 0 0.4rem }
+  .author { --portrait: 2.2rem; display: flex; flex-wrap: wrap; align-items: center; gap: 0 0.4rem }
   .author b { margin: 0 }
 }

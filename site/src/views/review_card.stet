@@ -2,6 +2,7 @@
 import ../words/labels
 import ../words/opinions
 import ../words/posts { Post }
+import ./faces { Portrait }
 import ./marks { QuirkIcon }
 import ./response { Response }
 import ./stars { StarRow }
@@ -16,6 +17,7 @@ pub view ReviewCard(post: Post) {
     aria-label="Review by {labels.full_name(@guest)}"
   >
     <div class="author">
+      <Portrait guest={@guest} mood={post.review.stars}/>
       <b>{labels.full_name(@guest)}</b>
       <small>{labels.person(@guest.tribe)}</small>
       <small>"from {labels.home_town(@guest)}"</small>
