@@ -1,3 +1,5 @@
+.listing { display: grid; grid-template-columns: minmax(0, 1fr) var(--side-width); overflow: hidden }
+
 .summary { display: grid; align-content: space-between; gap: 0.9rem; padding: 1.25rem 1.5rem }
 h2 { margin: 0; font-size: 1.9rem; line-height: 1.15 }
 hgroup p { margin: 0.2rem 0 0; font-size: 0.88rem; color: var(--muted-foreground) }
@@ -10,3 +12,7 @@ hgroup p { margin: 0.2rem 0 0; font-size: 0.88rem; color: var(--muted-foreground
 .tally { flex: 1; margin: 0; padding: 0; font-size: 0.8rem; color: var(--muted-foreground) }
 .tally li { display: grid; grid-template-columns: 1.8rem 1fr 1.2rem; align-items: center; gap: 0.4rem; margin: 0 }
 .count { text-align: end; font-variant-numeric: tabular-nums }
+
+@media (max-width: 60rem) {
+  .listing { grid-template-columns: minmax(0, 1fr) }
+}

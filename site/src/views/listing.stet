@@ -1,5 +1,6 @@
 // The top of the hotel's page: its name, its rating and how that was earned.
 import ../game
+import ../picture/postcard { Postcard }
 import ../rules/rating
 import ../rules/town
 import ../words/labels
@@ -7,6 +8,7 @@ import ./stars { StarRow }
 
 pub view Listing() {
   <section class="listing panel" aria-label="The listing">
+    <div class="photo"><Postcard season={game.season}/></div>
     <div class="summary">
       <hgroup>
         <h2>{labels.hotel}</h2>
