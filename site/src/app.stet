@@ -1,8 +1,10 @@
+import widgets/dialog
 import widgets/toasts
 import ./views/board { Board, Forecast }
 import ./views/feed { Feed }
 import ./views/listing { Listing }
 import ./views/top_bar { TopBar }
+import ./views/week_report { WeekReport }
 
 view Page() {
   <TopBar/>
@@ -16,5 +18,7 @@ view Page() {
       </aside>
     </div>
   </main>
+  <WeekReport/>
+  <dialog.ConfirmDialog/>
   <toasts.ToastList/>
 }

@@ -1,4 +1,5 @@
 import test_tabs { css, open_tab }
+import ./owner { pass_week }
 
 with test_tabs
 
@@ -16,7 +17,7 @@ test "the season opens on four furious reviews" {
 
 test "a week's reviews go above the old ones, and are still there after a reload" {
   tab = open_tab("/")
-  tab.click("Take bookings")
+  pass_week(tab)
   titles = tab.texts(css(".review h4"))
   expect titles.size > 4 and titles[titles.size - 4] == "WHO IS DOING THIS"
   tab.reload()

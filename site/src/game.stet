@@ -34,4 +34,7 @@ pub fn can_take_back(move: Move) -> Bool { @saved.value.today.has(move) }
 
 pub fn take_back(move: Move) { @saved.change(it => it.take_back(move)) }
 
-pub fn run_week() { @saved.change(it => it.end_day()) }
+// This does nothing if another tab has ended that day already.
+pub fn run_week(day: Int) {
+  @saved.change(it => if it.past.size + 1 == day { it.end_day() })
+}

@@ -11,7 +11,10 @@ pub fn reply(tab: BrowserTab, button: Str) {
   tab.click("Post reply")
 }
 
-pub fn pass_week(tab: BrowserTab) { tab.click("Take bookings") }
+pub fn pass_week(tab: BrowserTab) {
+  tab.click("Take bookings")
+  tab.click(css(".report button"))
+}
 
 // The label of this stance's button, on the topmost review that can still be answered.
 pub fn newest_button(tab: BrowserTab, stance: Stance) -> Text {

@@ -3,6 +3,7 @@ import icons { Icon }
 import ../game
 import ../rules/season { replies_a_day, weeks_to_play }
 import ../words/labels
+import ./week_report
 
 pub view TopBar() {
   live today = game.season.today()
@@ -35,7 +36,7 @@ pub view TopBar() {
         }
       </dl>
       if not game.season.is_over() {
-        <button class="go" on.click={game.run_week()}>
+        <button class="go" on.click={week_report.take_bookings()}>
           "Take bookings" <Icon name={icons.arrow_right}/>
         </button>
       }

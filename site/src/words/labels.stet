@@ -51,15 +51,29 @@ pub table people(tribe: Tribe) -> Str {
 }
 
 pub table person(tribe: Tribe) -> Str {
-  :families        => "Family holiday"
+  :families        => "Family"
   :sunseekers      => "Sunseeker"
   :bargain_hunters => "Bargain hunter"
-  :early_risers    => "Competitive early riser"
+  :early_risers    => "Early riser"
   :ghost_hunters   => "Ghost hunter"
   :birdwatchers    => "Birdwatcher"
   :unpluggers      => "Burnt-out executive"
   :wild_swimmers   => "Wild swimmer"
   :romantics       => "Hopeless romantic"
+}
+
+// Gives "3 early risers and 1 family", with the most numerous first.
+pub fn head_count(guests: [Guest]) -> Text {
+  counts = Tribe.all.map(tribe => (tribe, guests.count(guest => guest.tribe == tribe)))
+  var parts = List<Text>()
+  for (tribe, count) in counts.sorted_by(((_, count)) => -count) {
+    if count > 0 {
+      parts.push(count.with_noun(person(tribe), people(tribe)).lower_ascii())
+    }
+  }
+
+  last = parts.pop() else return "nobody"
+  if parts.is_empty() { last } else { "{parts.join(", ")} and {last}" }
 }
 
 // The two lists of names have 41 and 37 entries. Those share no factor, so 1,517 ids in a row all

@@ -1,0 +1,125 @@
+// The report that comes up when a week has gone by: who booked, why, and what came of it.
+import widgets/dialog
+import ../drafting
+import ../game
+import ../rules/booking { rooms }
+import ../rules/crowds { Crowd }
+import ../rules/rating
+import ../rules/season { rating_of }
+import ../rules/week { Week, running_costs }
+import ../words/labels
+import ../words/letters
+import ./faces { Portrait }
+
+var reported_day: Int? = none
+
+pub action take_bookings() {
+  skip if running
+
+  day = game.season.today()
+  if drafting.draft is not none {
+    detail = "Nobody will read it unless you post it first."
+    if not await dialog.confirm(
+      "You haven't posted your reply",
+      detail: detail,
+      accept: "Throw it away",
+      decline: "Go back",
+    ) {
+      return
+    }
+  }
+
+  drafting.discard()
+  game.run_week(day)
+  @reported_day = day
+}
+
+fn close() {
+  @reported_day = none
+  Window.scroll("html", 0, 0)
+}
+
+// A click outside does nothing, or a double click on "Take bookings" would dismiss it unread.
+pub view WeekReport() {
+  week = game.season.weeks.get(@reported_day else return) else return
+
+  <dialog.AlertDialog
+    class="report"
+    aria-label="The week of {labels.date(week.day)}"
+    on.close={close()}
+  >
+    <hgroup>
+      <p>"The week of {labels.date(week.day)}"</p>
+      <h2>"{week.readers.size} people read your page, and {how_many_booked(week)}"</h2>
+    </hgroup>
+    <ul class="drawn">
+      for position, crowd in crowds.drawn(week) key position {
+        <Drawn crowd={crowd} position={position}/>
+      }
+    </ul>
+    if crowds.repelled(week).first() is some(crowd) and crowd.reason is some(reply) {
+      <p class="repelled" data-stance={reply.answer.stance.name}>
+        "Of those who stayed away, {crowd.guests.size} winced at "
+        <q>{letters.phrase(reply.answer)}</q> "."
+      </p>
+    }
+    <Figures week={week}/>
+    <button class="primary" autofocus on.click={close()}>
+      if game.season.is_over() { "Close for the winter" } else { "Read the reviews" }
+    </button>
+  </dialog.AlertDialog>
+}
+
+fn how_many_booked(week: Week) -> Text {
+  if week.stays.is_empty() { return "nobody booked" }
+  if week.turned_away() > 0 {
+    return "{rooms + week.turned_away()} wanted your {rooms} rooms"
+  }
+
+  "{week.stays.size} booked"
+}
+
+view Drawn(crowd: Crowd, position: Int) {
+  <li data-stance={crowd.reason?.answer.stance.name}>
+    <div class="faces">
+      for place, guest in crowd.guests {
+        <span
+          title={labels.full_name(guest)}
+          style.animation-delay="{250 * position + 70 * place}ms"
+        >
+          <Portrait guest={guest} mood={4}/>
+        </span>
+      }
+    </div>
+    <p>
+      {labels.head_count(crowd.guests)}
+      if crowd.reason is some(reply) {
+        " fell for " <q>{letters.phrase(reply.answer)}</q>
+      } else {
+        " needed no persuading"
+      }
+    </p>
+  </li>
+}
+
+view Figures(week: Week) {
+  before = rating_of(game.season.weeks[..week.day]) else return
+  after = rating_of(game.season.weeks[..week.day + 1]) else return
+
+  <dl>
+    <div><dt>"Takings"</dt><dd>{labels.pounds(week.takings())}</dd></div>
+    <div><dt>"Bills"</dt><dd>{labels.pounds(running_costs)}</dd></div>
+    <div>
+      <dt>
+        if week.profit() < 0 { "Loss" } else { "Profit" }
+      </dt>
+      <dd class.danger={week.profit() < 0}>{labels.pounds(week.profit().abs())}</dd>
+    </div>
+    <div>
+      <dt>"Rating"</dt>
+      <dd class.success={after > before} class.danger={after < before}>
+        "{rating.as_text(before)} → {rating.as_text(after)}"
+      </dd>
+    </div>
+  </dl>
+}
