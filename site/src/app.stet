@@ -1,7 +1,6 @@
 import widgets/dialog
 import widgets/toasts
-import ./views/board { Board, Forecast }
-import ./views/feed { Feed }
+import ./views/desk { Desk }
 import ./views/listing { Listing }
 import ./views/top_bar { TopBar }
 import ./views/week_report { WeekReport }
@@ -10,13 +9,7 @@ view Page() {
   <TopBar/>
   <main>
     <Listing/>
-    <div class="desk">
-      <Feed/>
-      <aside aria-label="What readers see">
-        <Board/>
-        <Forecast/>
-      </aside>
-    </div>
+    <Desk/>
   </main>
   <WeekReport/>
   <dialog.ConfirmDialog/>

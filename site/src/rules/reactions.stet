@@ -20,6 +20,9 @@ pub table Reaction | base: Int | weight: Int {
   cheated          | -2        | -2
 }
 
+// Whether the guest ran into the fault, and liked it.
+pub fn Reaction.is_enjoyment(self) -> Bool { self is :charmed | :protective | :fulfilled }
+
 // This is none where the guest would have nothing to say.
 pub table reaction(finding: Finding, expected: Expectation, is_fond: Bool) -> Reaction? {
   :found  | :unwarned              | false => :appalled

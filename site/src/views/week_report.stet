@@ -9,6 +9,7 @@ import ../rules/season { rating_of }
 import ../rules/week { Week, running_costs }
 import ../words/labels
 import ../words/letters
+import ./desk
 import ./faces { Portrait }
 
 var reported_day: Int? = none
@@ -36,18 +37,13 @@ pub action take_bookings() {
 
 fn close() {
   @reported_day = none
-  Window.scroll("html", 0, 0)
+  desk.start_afresh()
 }
 
-// A click outside does nothing, or a double click on "Take bookings" would dismiss it unread.
 pub view WeekReport() {
   week = game.season.weeks.get(@reported_day else return) else return
 
-  <dialog.AlertDialog
-    class="report"
-    aria-label="The week of {labels.date(week.day)}"
-    on.close={close()}
-  >
+  <dialog.Dialog class="report" aria-label="The week of {labels.date(week.day)}" on.close={close()}>
     <hgroup>
       <p>"The week of {labels.date(week.day)}"</p>
       <h2>"{week.readers.size} people read your page, and {how_many_booked(week)}"</h2>
@@ -67,7 +63,7 @@ pub view WeekReport() {
     <button class="primary" autofocus on.click={close()}>
       if game.season.is_over() { "Close for the winter" } else { "Read the reviews" }
     </button>
-  </dialog.AlertDialog>
+  </dialog.Dialog>
 }
 
 fn how_many_booked(week: Week) -> Text {

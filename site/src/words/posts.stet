@@ -55,7 +55,7 @@ fn Pen.paragraph(edit self, remark: Remark, is_first: Bool = false) -> Text {
 fn incidents_for(remark: Remark) -> List<Text> {
   quirk = remark.encounter.quirk
   match remark.encounter.finding {
-    :found if remark.reaction is :charmed | :protective | :fulfilled => incidents.joys(quirk)
+    :found if remark.reaction.is_enjoyment() => incidents.joys(quirk)
     :found => incidents.ordeals(quirk)
     :spared => incidents.escapes(quirk)
     :mended => incidents.absences(quirk)

@@ -1,4 +1,6 @@
-.desk { display: grid; grid-template-columns: minmax(0, 1fr) var(--side-width); align-items: start; gap: 1.25rem }
+#desk { outline: none; display: grid; grid-template-columns: minmax(0, 1fr) var(--side-width); align-items: start; gap: 1.25rem }
+
+.sheet { margin: 0; padding: 0.9rem 0 0 }
 
 aside {
   position: sticky;
@@ -10,6 +12,6 @@ aside {
 }
 
 @media (max-width: 60rem) {
-  .desk { grid-template-columns: minmax(0, 1fr) }
+  #desk { grid-template-columns: minmax(0, 1fr) }
   aside { position: static; max-height: none }
 }
