@@ -11,6 +11,15 @@ pub fn reply(tab: BrowserTab, button: Str) {
   tab.click("Post reply")
 }
 
+// Two boasts about the towels and an apology for the pipes, on the first day.
+pub fn open_with_a_tradition(tab: BrowserTab) {
+  reply(tab, "Call it a tradition: Pauline Yardley")
+  reply(tab, "Call it a tradition: Gareth Zielinski")
+  tab.click("Apologize: Rosalind Pickering")
+  tab.click("the pipes")
+  tab.click("Post reply")
+}
+
 pub fn pass_week(tab: BrowserTab) {
   tab.click("Take bookings")
   tab.click(css(".report button"))

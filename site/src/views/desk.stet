@@ -1,5 +1,6 @@
 // The part of the page under the listing, where the owner works.
 import widgets/tabs
+import ../game
 import ./board { Board, Forecast }
 import ./feed { Feed }
 import ./repairs { Repairs }
@@ -35,7 +36,7 @@ pub view Desk() {
       </tabs.Tabs>
       <tabs.Panel id="sections" class="sheet">
         match @section {
-          :reviews => <Feed/>
+          :reviews => <Feed key={game.season.today()}/>
           :repairs => <Repairs/>
         }
       </tabs.Panel>

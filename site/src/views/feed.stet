@@ -1,17 +1,45 @@
 // The reviews, with the newest week's first.
 import ../game
+import ../rules/quirks { Quirk }
 import ../words/labels
+import ./marks { QuirkIcon }
 import ./review_card { ReviewCard }
 
 pub view Feed() {
+  var subject: Quirk? = none
+  live shown = game.all_posts.filter(post => if @subject is some(quirk) {
+    post.review.mentions(quirk)
+  } else {
+    true
+  })
+
   <div class="feed">
+    // The first day has only four reviews, which need no filter.
+    if game.season.today() > 1 { <Subjects chosen={edit @subject}/> }
     for day in reverse 0..game.season.today() {
-      posts = game.all_posts.filter(post => post.review.stay.day == day)
+      posts = @shown.filter(post => post.review.stay.day == day)
+      if posts.is_empty() and @subject is not none { continue }
       <section>
         <h3>"Posted {labels.date(day + 1)}"</h3>
         if posts.is_empty() { <p class="muted">"Nobody stayed, so nobody complained."</p> }
         for post in posts key post.review.id() { <ReviewCard post={post}/> }
       </section>
+    }
+  </div>
+}
+
+view Subjects(edit chosen: Quirk?) {
+  <div class="subjects" role="group" aria-label="Show reviews that mention">
+    <button class="small" aria-pressed={@chosen is none} on.click={@chosen = none}>
+      "All ({game.all_posts.size})"
+    </button>
+    for quirk in Quirk.all {
+      count = game.all_posts.count(post => post.review.mentions(quirk))
+      if count == 0 { continue }
+      <button class="small" aria-pressed={@chosen == quirk} on.click={@chosen = quirk}>
+        <QuirkIcon quirk={quirk}/>
+        "{labels.heading(quirk)} ({count})"
+      </button>
     }
   </div>
 }

@@ -4,6 +4,7 @@ import ../words/opinions
 import ../words/posts { Post }
 import ./faces { Portrait }
 import ./marks { QuirkIcon }
+import ./receipt { Receipt }
 import ./response { Response }
 import ./stars { StarRow }
 
@@ -34,6 +35,7 @@ pub view ReviewCard(post: Post) {
         </p>
       }
       if post.paragraphs.is_empty() { <p>{opinions.uneventful_line}</p> }
+      <Receipt review={post.review}/>
       <Response review={post.review}/>
     </div>
   </article>

@@ -1,15 +1,11 @@
 import test_tabs { css, open_tab }
-import ../owner { reply, text_of }
+import ../owner { open_with_a_tradition, text_of }
 
 with test_tabs
 
 test "the report says who booked, why, and what that earned" {
   tab = open_tab("/")
-  reply(tab, "Call it a tradition: Pauline Yardley")
-  reply(tab, "Call it a tradition: Gareth Zielinski")
-  tab.click("Apologize: Rosalind Pickering")
-  tab.click("the pipes")
-  tab.click("Post reply")
+  open_with_a_tradition(tab)
   tab.click("Take bookings")
   expect text_of(tab, ".report h2") == "52 people read your page, and 9 booked"
   expect tab.texts(css(".drawn p")) == [

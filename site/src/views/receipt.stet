@@ -1,0 +1,65 @@
+// The evidence behind a review: when its author booked, what they had read, and what they found.
+import icons { Icon }
+import ../rules/booking { best_reason }
+import ../rules/replies { Expectation, expectation }
+import ../rules/reviews { Remark, Review }
+import ../words/labels
+import ../words/letters
+
+pub view Receipt(review: Review) {
+  var is_open = false
+  live stay = review.stay
+
+  <button
+    class="link"
+    aria-expanded={@is_open}
+    aria-label="Verified stay: {labels.full_name(@stay.guest)}"
+    on.click={@is_open = not @is_open}
+  >
+    <Icon name={icons.badge_check}/>
+    "Verified stay"
+    <Icon name={if @is_open { icons.chevron_up } else { icons.chevron_down }}/>
+  </button>
+  if @is_open {
+    <div class="receipt">
+      <p>
+        "Booked on {labels.date(@stay.day)}, with {@stay.read.size.with_noun("reply", "replies")} on show."
+        if best_reason(@stay.guest.tastes, @stay.read) is some(reply) {
+          " Fell for “{letters.phrase(reply.answer)}”."
+        }
+      </p>
+      <ul>
+        for position, remark in review.remarks key position {
+          expected = expectation(remark.encounter.quirk, @stay.day, @stay.read)
+          feeling = @stay.guest.tastes.about(remark.encounter.quirk)
+          <li>
+            <span>
+              <b>"{labels.heading(remark.encounter.quirk)}: "</b>
+              "{briefing(expected)}, and {outcome(remark)}. This guest {feeling.name} that sort of thing."
+            </span>
+            <b class="points" class.success={remark.points > 0} class.danger={remark.points < 0}>
+              {labels.signed(remark.points)}
+            </b>
+          </li>
+        }
+      </ul>
+    </div>
+  }
+}
+
+table briefing(expected: Expectation) -> Str {
+  :unwarned   => "was told nothing"
+  :warned     => "was warned"
+  :denied     => "was told that all was well"
+  :promised   => "was promised a fix"
+  :overdue    => "read an old promise"
+  :celebrated => "expected a tradition"
+}
+
+fn outcome(remark: Remark) -> Str {
+  match remark.encounter.finding {
+    :found => "ran into the trouble"
+    :spared => "happened to miss the trouble"
+    :mended => "found it mended"
+  }
+}
