@@ -3,11 +3,13 @@ import widgets/tabs
 import ../game
 import ./board { Board, Forecast }
 import ./feed { Feed }
+import ./register { Register }
 import ./repairs { Repairs }
 
 table Section | label: Str {
   reviews     | "Reviews"
   repairs     | "Repairs"
+  register    | "Guest register"
 }
 
 var section = Section.reviews
@@ -38,6 +40,7 @@ pub view Desk() {
         match @section {
           :reviews => <Feed key={game.season.today()}/>
           :repairs => <Repairs/>
+          :register => <Register/>
         }
       </tabs.Panel>
     </div>

@@ -1,0 +1,1 @@
+.register { padding: 1rem }

@@ -1,0 +1,49 @@
+// The guest register, which has everyone who has stayed.
+import fields
+import extra/data_table { DataTable }
+import ../game
+import ../rules/booking { best_reason }
+import ../rules/week { Week }
+import ../words/labels
+import ../words/letters
+
+data Entry { guest: Text, kind: Text, day: Int, reason: Text, stars: Int? }
+
+Entry is fields.Fields
+
+fn entries_of(week: Week) -> List<Entry> {
+  week.stays.map(stay => Entry {
+    guest: labels.full_name(stay.guest),
+    kind: labels.person(stay.guest.tribe),
+    day: stay.day,
+    reason: best_reason(stay.guest.tastes, stay.read)
+        .map(reply => "“{letters.phrase(reply.answer)}”")
+      else "",
+    stars: week.reviews
+      .first_where(review => review.id() == stay.guest.id)
+      .map(review => Int(review.stars)),
+  })
+}
+
+pub view Register() {
+  live entries = game.season.weeks.reversed().flat_map(week => entries_of(week))
+  live columns = [
+    data_table.column("guest", "Guest"),
+    data_table.column("kind", "Kind", filter: true),
+    data_table.column("day", "Arrived", searchable: false),
+    data_table.column("reason", "Fell for"),
+    data_table.column("stars", "Stars", numeric: true, searchable: false),
+  ]
+  live table = data_table.table(@entries, entry => entry.guest, @columns)
+
+  <div class="register panel">
+    <DataTable table={@table} label="Guest register">
+      view cell(entry, field) {
+        match field {
+          "day" => "{labels.date(entry.day)}"
+          else => "{@table.cell_text(entry, field)}"
+        }
+      }
+    </DataTable>
+  </div>
+}

@@ -1,0 +1,16 @@
+import test_tabs { css, open_tab }
+import ../owner { open_with_a_tradition, pass_week }
+
+with test_tabs
+
+test "the register has every guest, with a score for just those who reviewed" {
+  tab = open_tab("/")
+  open_with_a_tradition(tab)
+  pass_week(tab)
+  tab.click("Guest register")
+  expect tab.count(css(".register tbody tr")) == 13
+  expect tab.texts(css(".register tbody tr:nth-child(3) td"))
+    == ["Ingrid Vance", "Early riser", "3 July", "“The Dawn Towel Dash”", "5"]
+  expect tab.texts(css(".register tbody td:last-child"))
+    == ["3", "3", "5", "4", "", "", "", "", "", "2", "2", "1", "2"]
+}
