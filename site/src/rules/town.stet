@@ -2,6 +2,7 @@
 // higher.
 import ./rating { Tenths }
 
+// The best comes first.
 pub table Rival | label: Str                     | rating: Tenths {
   imperial      | "The Imperial"                 | 43
   mrs_pruitt    | "Mrs Pruitt's (No Visitors)"   | 39

@@ -5,10 +5,12 @@ import ./board { Board, Forecast }
 import ./feed { Feed }
 import ./register { Register }
 import ./repairs { Repairs }
+import ./summer { Summer }
 
 table Section | label: Str {
   reviews     | "Reviews"
   repairs     | "Repairs"
+  summer      | "Progress"
   register    | "Guest register"
 }
 
@@ -40,6 +42,7 @@ pub view Desk() {
         match @section {
           :reviews => <Feed key={game.season.today()}/>
           :repairs => <Repairs/>
+          :summer => <Summer/>
           :register => <Register/>
         }
       </tabs.Panel>

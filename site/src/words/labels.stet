@@ -104,6 +104,12 @@ pub fn date(day: Int) -> Text {
   "{of_month} September"
 }
 
+pub fn short_date(day: Int) -> Text {
+  long = date(day)
+  (of_month, month) = long.cut(' ')
+  "{of_month} {(month else "").first_bytes(3)}"
+}
+
 pub fn pounds(amount: Int) -> Text {
   sign = if amount < 0 { "−" } else { "" }
   "{sign}£{amount.abs().with_commas()}"
