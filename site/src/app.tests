@@ -1,5 +1,5 @@
 import test_tabs { css, open_tab }
-import ./owner { pass_week }
+import ./owner { open_with_a_tradition, pass_week }
 
 with test_tabs
 
@@ -13,6 +13,14 @@ test "the season opens on four furious reviews" {
   expect tab.texts(css("#rating")) == ["1.8"]
   expect tab.texts(css(".tally .count")) == ["0", "0", "0", "3", "1"]
   expect tab.texts(css("#rank")) == ["No. 8 of 9 places to stay in Sandling-on-Sea"]
+}
+
+test "the listing changes to suit the guests who have come to love the place" {
+  tab = open_tab("/")
+  expect tab.texts(css("#known-for")) == ["A hotel, with rooms, near the sea"]
+  open_with_a_tradition(tab)
+  for _ in 0..4 { pass_week(tab) }
+  expect tab.texts(css("#known-for")) == ["A beloved destination for competitive early risers"]
 }
 
 test "a week's reviews go above the old ones, and are still there after a reload" {

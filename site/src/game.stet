@@ -2,12 +2,14 @@
 import storage
 import widgets/toasts
 import ./rules/diary { Diary, Move }
+import ./rules/reputation { reputation_of }
 import ./rules/season { Refusal }
 import ./words/posts
 
 live saved = storage.slot("diary", Diary {})
 
 pub live season = @saved.value.replay()
+pub live known_for = reputation_of(@season)
 pub live all_posts = posts.write_all(@season.reviews())
 
 // Another tab may have got there first, so a move can be refused even though its button was

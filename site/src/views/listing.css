@@ -4,6 +4,10 @@
 h2 { margin: 0; font-size: 1.9rem; line-height: 1.15 }
 hgroup p { margin: 0.2rem 0 0; font-size: 0.88rem; color: var(--muted-foreground) }
 
+.known-for { display: grid; margin: 0; padding-inline-start: 0.9rem; border-inline-start: 3px solid var(--gold) }
+.known-for small { font-size: 0.72rem; font-weight: 700; letter-spacing: 0.07em; text-transform: uppercase; color: var(--muted-foreground) }
+.known-for span { font: italic 1.35rem/1.2 var(--font-heading); color: var(--primary-text); animation: appear 0.8s }
+
 .scores { display: flex; align-items: center; gap: 1.5rem }
 .overall { display: grid; justify-items: center; gap: 0.2rem }
 .overall strong { font: 700 3.2rem/1 var(--font-heading) }

@@ -4,6 +4,7 @@ import ../picture/postcard { Postcard }
 import ../rules/rating
 import ../rules/town
 import ../words/labels
+import ../words/write_ups { write_up }
 import ./stars { StarRow }
 
 pub view Listing() {
@@ -14,6 +15,10 @@ pub view Listing() {
         <h2>{labels.hotel}</h2>
         <p id="rank">"No. {game.season.rank()} of {town.places} places to stay in {labels.town}"</p>
       </hgroup>
+      <p class="known-for">
+        <small>"Guestimate says"</small>
+        <span id="known-for" key={game.known_for.name}>{write_up(game.known_for).headline}</span>
+      </p>
       <Scores/>
     </div>
   </section>

@@ -1,0 +1,65 @@
+// What the hotel has become known for. The latest reviews decide it, by a vote.
+import json { Json }
+import ./guests { Tribe }
+import ./reviews { Remark, Review }
+import ./season { Season }
+
+pub type Reputation =
+  | for_early_risers
+  | for_ghost_hunters
+  | for_birdwatchers
+  | for_unpluggers
+  | for_wild_swimmers
+  | for_romantics
+  | honest
+  | notorious
+  | imminent
+  | reformed
+  | shabby
+  | repossessed
+
+pub Reputation is Json
+
+const reviews_that_count = 16
+const support_needed = 5
+
+pub fn reputation_of(season: Season) -> Reputation {
+  if season.is_over() and season.till() < 0 { return :repossessed }
+  reviews = season.reviews()
+  votes = reviews[max(0, reviews.size - reviews_that_count)..].filter_map(review => vote(review))
+  winner = votes.max_by(choice => support(choice, votes)) else return :shabby
+  if support(winner, votes) >= support_needed { winner } else { :shabby }
+}
+
+// Enthusiasts tell all their friends, so their votes count twice.
+fn support(choice: Reputation, votes: [Reputation]) -> Int {
+  weight = if Tribe.all.any(tribe => following(tribe) == choice) { 2 } else { 1 }
+  weight * votes.count(other => other == choice)
+}
+
+// A review votes by the strongest of its remarks that suggests a reputation.
+fn vote(review: Review) -> Reputation? {
+  review.remarks.filter_map(remark => suggested_by(remark, review)).first()
+}
+
+fn suggested_by(remark: Remark, review: Review) -> Reputation? {
+  tribe = review.stay.guest.tribe
+  match remark.reaction {
+    :fulfilled if review.stars >= 4 and tribe.passion == remark.encounter.quirk => following(tribe)
+    :forewarned => Reputation.honest
+    :lied_to => Reputation.notorious
+    :patient | :strung_along => Reputation.imminent
+    :impressed | :reassured => Reputation.reformed
+    else => none
+  }
+}
+
+table following(tribe: Tribe) -> Reputation? {
+  :early_risers  => :for_early_risers
+  :ghost_hunters => :for_ghost_hunters
+  :birdwatchers  => :for_birdwatchers
+  :unpluggers    => :for_unpluggers
+  :wild_swimmers => :for_wild_swimmers
+  :romantics     => :for_romantics
+  else           => none
+}
