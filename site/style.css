@@ -28,7 +28,7 @@ main {
   gap: 1.25rem;
   max-width: var(--page-width);
   margin: 0 auto;
-  padding: 1.25rem var(--gutter) 4rem;
+  padding: 1.25rem var(--gutter) 2.5rem;
 }
 
 h1, h2, h3 { font-family: var(--font-heading) }

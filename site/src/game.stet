@@ -10,6 +10,7 @@ live saved = storage.slot("diary", Diary {})
 
 pub live season = @saved.value.replay()
 pub live known_for = reputation_of(@season)
+pub live plaques = @saved.value.plaques()
 pub live all_posts = posts.write_all(@season.reviews())
 
 // Another tab may have got there first, so a move can be refused even though its button was
@@ -39,4 +40,9 @@ pub fn take_back(move: Move) { @saved.change(it => it.take_back(move)) }
 // This does nothing if another tab has ended that day already.
 pub fn run_week(day: Int) {
   @saved.change(it => if it.past.size + 1 == day { it.end_day() })
+}
+
+pub fn start_over() {
+  seed = u32(Random.below(1_000_000_000))
+  @saved.change(it => it.start_over(seed))
 }

@@ -3,6 +3,7 @@
 import json { Json }
 import ./quirks { Quirk }
 import ./replies { Answer }
+import ./reputation { Reputation, reputation_of }
 import ./season { Season }
 
 pub type Move = reply(Answer) | repair(Quirk)
@@ -10,8 +11,13 @@ pub type Move = reply(Answer) | repair(Quirk)
 // Everyone's first summer has the same guests.
 const first_seed: u32 = 1959
 
-// `past` has the moves of each Saturday that has gone by.
-pub data Diary { seed: u32 = first_seed, past: List<List<Move>> = [], today: List<Move> = [] }
+// `past` has the moves of each Saturday that has gone by, and `won` has earlier summers' plaques.
+pub data Diary {
+  seed: u32 = first_seed,
+  past: List<List<Move>> = [],
+  today: List<Move> = [],
+  won: List<Reputation> = [],
+}
 
 pub Move is Json
 pub Diary is Json
@@ -60,4 +66,20 @@ pub fn Diary.take_back(edit self, move: Move) {
 pub fn Diary.end_day(edit self) {
   if @past.size >= season.weeks_to_play { return }
   @past.push(replace(edit @today, []))
+}
+
+// Every plaque that has been won, including this summer's once it's over.
+pub fn Diary.plaques(self) -> List<Reputation> {
+  claim every plaque in @won { result.has(plaque) }
+
+  played = @replay()
+  if not played.is_over() { return @won }
+  latest = reputation_of(played)
+  if @won.has(latest) { @won } else { @won + [latest] }
+}
+
+pub fn Diary.start_over(edit self, seed: u32) {
+  claim every plaque in old @won { @won.has(plaque) }
+
+  self = Diary { seed, won: @plaques() }
 }

@@ -25,7 +25,7 @@ pub type Refusal =
 
 // Week 0 is over before the owner logs in, so there are reviews to answer on day 1.
 pub type Season {
-  seed: u32,
+  pub readonly seed: u32,
   pub readonly weeks: List<Week>,
   pub readonly replies: List<Reply>,
   pub readonly mended: List<Quirk>,

@@ -1,0 +1,50 @@
+import test_tabs { BrowserTab, css, open_tab }
+import ../owner { open_with_a_tradition, pass_week, reply, text_of }
+
+with test_tabs
+
+fn wait_for_autumn(tab: BrowserTab) {
+  while tab.is_visible("Take bookings") { pass_week(tab) }
+}
+
+test "a summer of proud towels ends in a plaque, and nothing more can be done" {
+  tab = open_tab("/")
+  open_with_a_tradition(tab)
+  wait_for_autumn(tab)
+  expect text_of(tab, "#date") == "25 September" and tab.count(css(".stances")) == 0
+  expect text_of(tab, ".plaque h2") == "A beloved destination for competitive early risers"
+
+  // Each guest paid £100, except the four who came before the game began.
+  guests = tab.texts(css(".totals dd"))[1].to_int() else panic("not a number")
+  expect text_of(tab, "#till") == labels.pounds(600 + 100 * (guests - 4) - 12 * 700)
+  expect tab.texts(css(".totals dd"))[2..] == ["3", "0"]
+
+  tab.click("Copy your result")
+  expect tab.copied()
+    == "I answered the reviews of the Hotel Splendide, and by autumn it had {text_of(tab, "#rating")} stars: “{text_of(tab, ".plaque h2")}”."
+}
+
+test "plaques are kept from summer to summer, and each is counted once" {
+  set_time_limit(120s)
+  tab = open_tab("/")
+  open_with_a_tradition(tab)
+  for expected in [1, 2, 2] {
+    wait_for_autumn(tab)
+    expect text_of(tab, ".shelf h3") == "Your plaques: {expected} of 12"
+    expect tab.count(css(".won")) == expected
+    tab.click("Play another summer")
+    expect text_of(tab, "#date") == "3 July" and tab.count(css(".review")) == 4
+    tab.reload()
+  }
+}
+
+test "a summer isn't abandoned without asking" {
+  tab = open_tab("/")
+  reply(tab, "Deny it: Pauline Yardley")
+  tab.click("Start a new summer")
+  tab.click("Cancel")
+  expect tab.count(css(".reply")) == 1
+  tab.click("Start a new summer")
+  tab.click("Start again")
+  expect tab.count(css(".reply")) == 0 and not tab.is_visible("Pauline Yardley")
+}
