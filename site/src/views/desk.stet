@@ -3,6 +3,7 @@ import widgets/tabs
 import ../game
 import ./board { Board, Forecast }
 import ./feed { Feed }
+import ./memo { Memo }
 import ./register { Register }
 import ./repairs { Repairs }
 import ./summer { Summer }
@@ -40,7 +41,10 @@ pub view Desk() {
       </tabs.Tabs>
       <tabs.Panel id="sections" class="sheet">
         match @section {
-          :reviews => <Feed key={game.season.today()}/>
+          :reviews => {
+            <Memo/>
+            <Feed key="{game.season.seed} {game.season.today()}"/>
+          }
           :repairs => <Repairs/>
           :summer => <Summer/>
           :register => <Register/>

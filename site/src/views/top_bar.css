@@ -36,6 +36,13 @@ dd.danger { color: #ffb4a6 }
 .go { border: 0; background: var(--gold); color: #33260a; font-weight: 700; white-space: nowrap }
 .go:hover { background: #ffd469 }
 
+.go.ready { animation: beckon 1.8s ease-out infinite }
+
+@keyframes beckon {
+  from { box-shadow: 0 0 0 0 #f7c445b0 }
+  70%, to { box-shadow: 0 0 0 0.6rem #f7c44500 }
+}
+
 @media (max-width: 60rem) {
   h1 { position: absolute; clip-path: inset(50%); width: 1px; overflow: hidden }
 }

@@ -36,7 +36,11 @@ pub view TopBar() {
         }
       </dl>
       if not game.season.is_over() {
-        <button class="go" on.click={week_report.take_bookings()}>
+        <button
+          class="go"
+          class.ready={game.season.replies_left() == 0}
+          on.click={week_report.take_bookings()}
+        >
           "Take bookings" <Icon name={icons.arrow_right}/>
         </button>
       }
