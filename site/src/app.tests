@@ -31,3 +31,19 @@ test "a week's reviews go above the old ones, and are still there after a reload
   tab.reload()
   expect tab.texts(css("#date")) == ["10 July"] and tab.texts(css(".review h4")) == titles
 }
+
+test "on a phone, every tab fits, and the replies on show have their own" {
+  tab = open_tab("/")
+  open_with_a_tradition(tab)
+  pass_week(tab)
+  tab.resize(360, 740)
+  tab.click("Call it a tradition: Ingrid Vance")
+  for section in ["Reviews", "Repairs", "Progress", "Register", "On show"] {
+    tab.click(section)
+    expect not tab.overflows_horizontally(css("html"))
+  }
+
+  expect tab.count(css(".slip")) == 3
+  tab.resize(1280, 800)
+  expect tab.count(css(".slip")) == 3 and tab.is_visible("Post reply")
+}

@@ -1,17 +1,15 @@
 // The reviews, with the newest week's first.
+import ../drafting
 import ../game
 import ../rules/quirks { Quirk }
+import ../rules/reviews { Review }
 import ../words/labels
 import ./marks { QuirkIcon }
 import ./review_card { ReviewCard }
 
 pub view Feed() {
   var subject: Quirk? = none
-  live shown = game.all_posts.filter(post => if @subject is some(quirk) {
-    post.review.mentions(quirk)
-  } else {
-    true
-  })
+  live shown = game.all_posts.filter(post => is_shown(post.review, @subject))
 
   <div class="feed">
     // The first day has only four reviews, which need no filter.
@@ -26,6 +24,11 @@ pub view Feed() {
       </section>
     }
   </div>
+}
+
+// A filter never hides the review that's being answered.
+fn is_shown(review: Review, subject: Quirk?) -> Bool {
+  review.mentions(subject else return true) or drafting.draft?.review == review.id()
 }
 
 view Subjects(edit chosen: Quirk?) {

@@ -24,3 +24,12 @@ test "a filter leaves the reviews that mention its subject, until the next week"
   pass_week(tab)
   expect tab.count(css(".review")) == 12
 }
+
+test "a filter doesn't hide a reply that's being written" {
+  tab = open_tab("/")
+  open_with_a_tradition(tab)
+  pass_week(tab)
+  tab.click("Deny it: Len Okafor")
+  tab.click("Gulls (3)")
+  expect tab.count(css(".review")) == 4 and tab.is_visible("Post reply")
+}

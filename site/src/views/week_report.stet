@@ -18,21 +18,20 @@ pub action take_bookings() {
   skip if running
 
   day = game.season.today()
-  if drafting.draft is not none {
-    detail = "Nobody will read it unless you post it first."
-    if not await dialog.confirm(
-      "You haven't posted your reply",
-      detail: detail,
-      accept: "Throw it away",
-      decline: "Go back",
-    ) {
-      return
-    }
-  }
-
+  if drafting.draft is not none and not await may_discard_draft() { return desk.show_draft() }
   drafting.discard()
   game.run_week(day)
   @reported_day = day
+}
+
+fn may_discard_draft() -> Bool {
+  detail = "Nobody will read it unless you post it first."
+  await dialog.confirm(
+    "You haven't posted your reply",
+    detail: detail,
+    accept: "Throw it away",
+    decline: "Go back",
+  )
 }
 
 fn close() {

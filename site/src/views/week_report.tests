@@ -30,6 +30,7 @@ test "a double click passes one week, and leaves its report open" {
 test "an unposted reply isn't lost without asking, and is never posted by accident" {
   tab = open_tab("/")
   tab.click("Deny it: Pauline Yardley")
+  tab.click("Repairs")
   tab.click("Take bookings")
   tab.click("Go back")
   expect text_of(tab, "#date") == "3 July" and tab.is_visible("Post reply")
