@@ -53,8 +53,21 @@ h1, h2, h3 { font-family: var(--font-heading) }
 [data-tribe="romantics"] { --tone: #e67fb0 }
 
 /* A bar whose one child is as wide as the amount that it shows. */
-.meter { display: block; height: 0.5rem; border-radius: 1rem; background: var(--track); overflow: hidden }
-.meter > span { display: block; height: 100%; border-radius: 1rem; background: var(--tone, #eda71c); transition: width 0.5s }
+.meter {
+  display: block;
+  height: 0.5rem;
+  border-radius: 1rem;
+  background: var(--track);
+  overflow: hidden;
+}
+
+.meter > span {
+  display: block;
+  height: 100%;
+  border-radius: 1rem;
+  background: var(--tone, #eda71c);
+  transition: width 0.5s;
+}
 
 @media (prefers-reduced-motion: reduce) {
   * { animation: none !important; transition: none !important }

@@ -38,7 +38,7 @@ test "on a phone, every tab fits, and the replies on show have their own" {
   pass_week(tab)
   tab.resize(360, 740)
   tab.click("Call it a tradition: Ingrid Vance")
-  for section in ["Reviews", "Repairs", "Progress", "Register", "On show"] {
+  for section in ["Reviews", "Repairs", "Progress", "Guests", "On show"] {
     tab.click(section)
     expect not tab.overflows_horizontally(css("html"))
   }

@@ -22,7 +22,7 @@ pub view Building(week: Week, rating: Tenths) {
   <GroundFloor/>
 }
 
-// Each letter comes back on at its own rating, so a bad hotel is only "SP END  E".
+// Each letter comes back on at its own rating, so a bad hotel is only "SP END E".
 const letters: List<(Text, Int)> = [
   ("S", 0), ("P", 0), ("L", 25), ("E", 0), ("N", 0), ("D", 0), ("I", 40), ("D", 33), ("E", 0),
 ]

@@ -10,18 +10,61 @@ form {
 }
 
 .choices, .buttons, .name { display: flex; flex-wrap: wrap; align-items: center; gap: 0.4rem }
-.choices > span, .name > span { width: 3.6rem; font-size: 0.85rem; font-weight: 400; color: var(--muted-foreground) }
-.choices button { border-radius: 2rem; background: var(--card); color: var(--tone); box-shadow: none }
-.choices button[aria-pressed="true"] { border-color: var(--tone); background: var(--tone); color: var(--card) }
 
-.name input { flex: 1; min-width: 0; max-width: 22rem; font-family: var(--font-heading); font-size: 1.08rem }
+.choices > span, .name > span {
+  width: 3.6rem;
+  font-size: 0.85rem;
+  font-weight: 400;
+  color: var(--muted-foreground);
+}
 
-.paper { display: flex; align-items: start; justify-content: space-between; gap: 0.5rem; padding: 0.75rem 0.5rem 0.75rem 1rem; border-radius: var(--radius); background: var(--card) }
+.choices button {
+  border-radius: 2rem;
+  background: var(--card);
+  color: var(--tone);
+  box-shadow: none;
+}
+
+.choices button[aria-pressed="true"] {
+  border-color: var(--tone);
+  background: var(--tone);
+  color: var(--card);
+}
+
+.name input {
+  flex: 1;
+  min-width: 0;
+  max-width: 22rem;
+  font-family: var(--font-heading);
+  font-size: 1.08rem;
+}
+
+.paper {
+  display: flex;
+  align-items: start;
+  justify-content: space-between;
+  gap: 0.5rem;
+  padding: 0.75rem 0.5rem 0.75rem 1rem;
+  border-radius: var(--radius);
+  background: var(--card);
+}
+
 .paper button { flex: none }
 .paper p { margin: 0 }
 
 .outlook { margin: 0; font-size: 0.86rem }
-.shifts { display: flex; flex-wrap: wrap; gap: 0.1rem 1.1rem; margin: -0.35rem 0 0; padding: 0; list-style: none; font-size: 0.82rem; color: var(--muted-foreground) }
+
+.shifts {
+  display: flex;
+  flex-wrap: wrap;
+  gap: 0.1rem 1.1rem;
+  margin: -0.35rem 0 0;
+  padding: 0;
+  list-style: none;
+  font-size: 0.82rem;
+  color: var(--muted-foreground);
+}
+
 .shifts li { margin: 0 }
 .shifts b { color: var(--destructive) }
 .shifts .gain b { color: var(--success) }

@@ -13,7 +13,7 @@ table Section | label: Str {
   readers     | "On show"
   repairs     | "Repairs"
   summer      | "Progress"
-  register    | "Register"
+  register    | "Guests"
 }
 
 // In a narrow window there's no room for the side column, so it gets a tab instead.

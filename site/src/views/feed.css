@@ -10,5 +10,16 @@ h3 {
 }
 
 .subjects { display: flex; flex-wrap: wrap; gap: 0.4rem; margin-bottom: -0.5rem }
-.subjects button { border: 1px solid var(--edge); border-radius: 2rem; background: var(--card); box-shadow: none }
-.subjects button[aria-pressed="true"] { border-color: var(--sea); background: var(--sea); color: #fff }
+
+.subjects button {
+  border: 1px solid var(--edge);
+  border-radius: 2rem;
+  background: var(--card);
+  box-shadow: none;
+}
+
+.subjects button[aria-pressed="true"] {
+  border-color: var(--sea);
+  background: var(--sea);
+  color: #fff;
+}

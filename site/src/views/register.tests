@@ -7,7 +7,7 @@ test "the register has every guest, with a score for just those who reviewed" {
   tab = open_tab("/")
   open_with_a_tradition(tab)
   pass_week(tab)
-  tab.click("Register")
+  tab.click("Guests")
   expect tab.count(css(".register tbody tr")) == 13
   expect tab.texts(css(".register tbody tr:nth-child(3) td"))
     == ["Ingrid Vance", "Early riser", "3 July", "“The Dawn Towel Dash”", "5"]

@@ -1,7 +1,15 @@
 .terms { margin: 0 0 0.9rem; color: var(--muted-foreground) }
 ul { margin: 0; padding: 0; list-style: none }
 
-.job { display: flex; align-items: center; gap: 1rem; margin: 0; padding: 0.9rem 1.25rem; outline: none }
+.job {
+  display: flex;
+  align-items: center;
+  gap: 1rem;
+  margin: 0;
+  padding: 0.9rem 1.25rem;
+  outline: none;
+}
+
 .job + .job { border-top: 1px solid var(--edge) }
 .job > :global(svg) { flex: none; width: 1.6rem; height: 1.6rem; color: var(--primary-text) }
 

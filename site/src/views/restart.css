@@ -1,2 +1,12 @@
-footer { display: flex; flex-wrap: wrap; justify-content: center; gap: 0.2rem 0.8rem; padding: 0 var(--gutter) 2rem; font-size: 0.82rem; text-align: center; color: var(--muted-foreground) }
+footer {
+  display: flex;
+  flex-wrap: wrap;
+  justify-content: center;
+  gap: 0.2rem 0.8rem;
+  padding: 0 var(--gutter) 2rem;
+  font-size: 0.82rem;
+  text-align: center;
+  color: var(--muted-foreground);
+}
+
 button { font-size: inherit }

@@ -16,7 +16,14 @@ header {
   padding: 0 var(--gutter);
 }
 
-.logo { display: flex; align-items: center; gap: 0.5rem; margin-inline-end: auto; white-space: nowrap }
+.logo {
+  display: flex;
+  align-items: center;
+  gap: 0.5rem;
+  margin-inline-end: auto;
+  white-space: nowrap;
+}
+
 .logo > :global(svg) { width: 1.6rem; height: 1.6rem; color: var(--gold) }
 .logo b { font-size: 1.3rem; letter-spacing: -0.02em }
 
@@ -53,4 +60,5 @@ dd.danger { color: #ffb4a6 }
   .logo { position: absolute }
   dl { gap: 0.9rem; font-size: 0.88rem }
   dt { font-size: 0.66rem }
+  .go { padding-inline: 0.6rem; font-size: 0.9rem }
 }

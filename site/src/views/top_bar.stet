@@ -20,7 +20,8 @@ pub view TopBar() {
           <dt id="week">
             if game.season.is_over() { "Autumn" } else { "Week {@today} of {weeks_to_play}" }
           </dt>
-          <dd id="date">{labels.date(@today)}</dd>
+          <dd id="date" class="wide-only">{labels.date(@today)}</dd>
+          <dd class="narrow-only">{labels.short_date(@today)}</dd>
         </div>
         <div>
           <dt>"In the till"</dt>

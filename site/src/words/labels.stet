@@ -78,9 +78,22 @@ pub fn head_count(guests: [Guest]) -> Text {
 
 // The two lists of names have 41 and 37 entries. Those share no factor, so 1,517 ids in a row all
 // get different names, and that's more than a season has.
-const first_names = "Maureen Keith Priya Dennis Bernadette Tunde Glenys Nigel Siobhan Marek Yvonne Clive Mei Barry Philippa Rashid Doreen Graham Ingrid Trevor Comfort Malcolm Hilary Kwame Beryl Alastair Noor Colin Agnieszka Derek Winifred Sanjay Pauline Gareth Rosalind Len Fatima Hamish Carol Otto Jean"
-const surnames = "Pickering Okafor Thrupp Nair Blenkinsop Kowalski Mudge Chen Ollerenshaw Haddad Spratt Lindqvist Tibbs Mensah Crabtree Doyle Fenwick Patel Gosling Huxtable Ito Jellicoe Kettle Lumb Marchetti Nuttall Osei Prosser Quill Rahman Sowerby Tapp Umpleby Vance Whelk Yardley Zielinski"
-const home_towns = "Kettering Slough Wigan Dundee Stroud Luton Goole Bangor Redditch Penge Crewe Frome Thirsk Diss Larne Yeovil Dorking Buxton Hull"
+const first_names = """
+  Maureen Keith Priya Dennis Bernadette Tunde Glenys Nigel Siobhan Marek Yvonne Clive Mei Barry
+  Philippa Rashid Doreen Graham Ingrid Trevor Comfort Malcolm Hilary Kwame Beryl Alastair Noor
+  Colin Agnieszka Derek Winifred Sanjay Pauline Gareth Rosalind Len Fatima Hamish Carol Otto Jean
+  """
+
+const surnames = """
+  Pickering Okafor Thrupp Nair Blenkinsop Kowalski Mudge Chen Ollerenshaw Haddad Spratt Lindqvist
+  Tibbs Mensah Crabtree Doyle Fenwick Patel Gosling Huxtable Ito Jellicoe Kettle Lumb Marchetti
+  Nuttall Osei Prosser Quill Rahman Sowerby Tapp Umpleby Vance Whelk Yardley Zielinski
+  """
+
+const home_towns = """
+  Kettering Slough Wigan Dundee Stroud Luton Goole Bangor Redditch Penge Crewe Frome Thirsk Diss
+  Larne Yeovil Dorking Buxton Hull
+  """
 
 fn word_for(id: Size, list: Str) -> Text {
   words = list.words().list()

@@ -122,8 +122,8 @@ pub fn titles(reaction: Reaction, quirk: Quirk) -> List<Text> {
     :patient => ["Work in progress", "Came a week too soon", "Nearly nice"]
     :strung_along => ["Still waiting", "Any day now, apparently", "Jam tomorrow"]
     :unamused => ["Not for me", "That is not a tradition", "I don't get it"]
-    :relieved => ["Better than I feared", "Pleasantly uneventful", "Survived"]
-    :reassured => ["Nothing wrong with it", "The management has a point", "Can't fault it"]
+    :relieved => ["Better than I feared", "Could have been worse", "Survived"]
+    :reassured => ["Fair's fair", "The management has a point", "Credit where it's due"]
     :impressed => [
       "They actually fixed it",
       "A hotel of its word",
