@@ -1,5 +1,6 @@
-import test_tabs { css, open_tab }
-import ./owner { open_with_a_tradition, pass_week }
+import test_tabs { BrowserTab, css, open_tab }
+import ./owner { open_with_a_tradition, pass_week, reply_to_newest, text_of }
+import ./rules/replies { Stance }
 
 with test_tabs
 
@@ -46,4 +47,54 @@ test "on a phone, every tab fits, and the replies on show have their own" {
   expect tab.count(css(".slip")) == 3
   tab.resize(1280, 800)
   expect tab.count(css(".slip")) == 3 and tab.is_visible("Post reply")
+}
+
+// This works from the stars on the page's cards, and by long division, so it shares no code with
+// the rating that it checks.
+fn expect_rating_to_match_cards(tab: BrowserTab) {
+  counts = [5, 4, 3, 2, 1].map(stars => tab.count(css(".review .stars[aria-label^='{stars} out']")))
+  reviews = counts.sum()
+  total = 5 * counts[0] + 4 * counts[1] + 3 * counts[2] + 2 * counts[3] + counts[4]
+  hundredths = 100 * total / reviews
+  tenths = hundredths / 10 + (if hundredths % 10 >= 5 { 1 } else { 0 })
+  expect reviews == tab.count(css(".review"))
+    and text_of(tab, "#review-count") == "{reviews} reviews"
+  expect text_of(tab, "#rating") == "{tenths / 10}.{tenths % 10}"
+  expect tab.attribute(css(".overall .stars svg"), "width") == "{2 * tenths}"
+  expect tab.texts(css(".tally .count")) == counts.map(count => "{count}")
+}
+
+test "all season, the rating is the rounded average of the cards, and reviewers are guests" {
+  set_time_limit(120s)
+  tab = open_tab("/")
+  for week in 0..12 {
+    for _ in 0..2 { reply_to_newest(tab, Stance.all[week / 3]) }
+    pass_week(tab)
+    expect_rating_to_match_cards(tab)
+
+    newest = tab.texts(css(".feed section:first-of-type .author b"))
+    tab.click("Guests")
+    expect tab.texts(css(".register tbody td:first-child"))[..newest.size] == newest
+    tab.click("Reviews")
+  }
+}
+
+test "a save that can't be read starts a fresh season" {
+  tab = open_tab("/")
+  tab.store(:local, "diary", `{"past": 7}`)
+  tab.reload()
+  expect text_of(tab, "#date") == "3 July" and tab.count(css(".review")) == 4
+}
+
+test "the game goes on when the browser can't save it" {
+  tab = open_tab("/")
+  tab.set_storage_full(true)
+  open_with_a_tradition(tab)
+  pass_week(tab)
+  expect text_of(tab, "#date") == "10 July" and tab.count(css(".reply")) == 3
+}
+
+test "clicking at random breaks nothing" {
+  set_time_limit(120s)
+  open_tab("/").run_random_steps(120)
 }

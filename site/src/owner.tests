@@ -22,7 +22,7 @@ pub fn open_with_a_tradition(tab: BrowserTab) {
 
 pub fn pass_week(tab: BrowserTab) {
   tab.click("Take bookings")
-  tab.click(css(".report button"))
+  tab.click(css(".report > .primary"))
 }
 
 // The label of this stance's button, on the topmost review that can still be answered.
