@@ -36,7 +36,7 @@ view RoofSign(rating: Tenths) {
   }
 }
 
-view Room(stay: Stay?) {
+view Room(stay: read Stay?) {
   <rect x="-23" y="-21" width="46" height="42" rx="2" fill="#fff6ea"/>
   if stay is some(taken) {
     <rect x="-20" y="-18" width="40" height="37" fill="#ffe9a8"/>

@@ -73,9 +73,8 @@ pub fn Diary.plaques(self) -> List<Reputation> {
   claim every plaque in @won { result.has(plaque) }
 
   played = @replay()
-  if not played.is_over() { return @won }
   latest = reputation_of(played)
-  if @won.has(latest) { @won } else { @won + [latest] }
+  Reputation.all.filter(plaque => @won.has(plaque) or (played.is_over() and plaque == latest))
 }
 
 pub fn Diary.start_over(edit self, seed: u32) {

@@ -46,7 +46,13 @@ pub fn Season.is_over(self) -> Bool { @today() > weeks_to_play }
 // Every review that has been posted, oldest first.
 pub fn Season.reviews(self) -> List<Review> { @weeks.flat_map(week => week.reviews) }
 
-pub fn Season.rating(self) -> Tenths? { rating_of(@weeks) }
+pub fn Season.rating(self) -> Tenths? {
+  spec posted = @reviews().map(review => review.stars)
+  claim (result is none) == posted.is_empty()
+  claim if result is some(tenths) { is_rounded_average(tenths, posted) }
+
+  rating_of(@weeks)
+}
 
 // The rating as it stood when the last of these weeks was over.
 pub fn rating_of(weeks: [Week]) -> Tenths? {

@@ -40,6 +40,6 @@ fn notes_for(season: Season) -> List<Text> {
 }
 
 fn is_news(quirk: Quirk, season: Season) -> Bool {
-  first = season.reviews().first_where(review => review.mentions(quirk))
-  first?.stay.day == season.today() - 1
+  first_week = season.weeks.find_where(week => week.reviews.any(review => review.mentions(quirk)))
+  first_week == season.today() - 1
 }

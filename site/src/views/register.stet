@@ -3,30 +3,33 @@ import fields
 import extra/data_table { DataTable }
 import ../game
 import ../rules/booking { best_reason }
+import ../rules/rating { Stars }
+import ../rules/reviews { Review }
+import ../rules/stays { Stay }
 import ../rules/week { Week }
 import ../words/labels
 import ../words/letters
 
-data Entry { guest: Text, kind: Text, day: Int, reason: Text, stars: Int? }
+data Entry { guest: Text, kind: Text, day: Int, reason: Text, stars: Stars? }
 
 Entry is fields.Fields
 
-fn entries_of(week: Week) -> List<Entry> {
-  week.stays.map(stay => Entry {
+fn entry_for(stay: Stay, week: Week) -> Entry {
+  reason =
+    best_reason(stay.guest.tastes, stay.read).map(reply => "“{letters.phrase(reply.answer)}”")
+  review: read Review? = week.reviews.first_where(it => it.id() == stay.guest.id)
+  Entry {
     guest: labels.full_name(stay.guest),
     kind: labels.person(stay.guest.tribe),
     day: stay.day,
-    reason: best_reason(stay.guest.tastes, stay.read)
-        .map(reply => "“{letters.phrase(reply.answer)}”")
-      else "",
-    stars: week.reviews
-      .first_where(review => review.id() == stay.guest.id)
-      .map(review => Int(review.stars)),
-  })
+    reason: reason else "",
+    stars: review?.stars,
+  }
 }
 
 pub view Register() {
-  live entries = game.season.weeks.reversed().flat_map(week => entries_of(week))
+  live entries =
+    game.season.weeks.reversed().flat_map(week => week.stays.map(stay => entry_for(stay, week)))
   live columns = [
     data_table.column("guest", "Guest"),
     data_table.column("kind", "Kind", filter: true),

@@ -54,19 +54,19 @@ view Chart(weeks: [Week]) {
 }
 
 // A block for each room, with each tribe's together.
-view Column(day: Int, week: Week?) {
-  live guests = if week is some(past) {
-    past.stays.map(stay => stay.guest).sorted_by(guest => -Int(guest.tribe))
+view Column(day: Int, week: read Week?) {
+  live tribes = if week is some(past) {
+    past.stays.map(stay => stay.guest.tribe).sorted_by(tribe => -Int(tribe))
   } else {
     []
   }
 
   <g class="column" transform="translate({column_x(day)} 308)">
     for room in 0..booking.rooms {
-      guest = @guests.get(room)
+      tribe = @tribes.get(room)
       <rect
         class="room"
-        data-tribe={guest?.tribe.name}
+        data-tribe={tribe?.name}
         x="-21"
         y={-15 * room}
         width="42"
