@@ -13,6 +13,8 @@ test "the season opens on four furious reviews" {
   // The scores are 1, 2, 2 and 2, so this is a tie that rounds up.
   expect tab.texts(css("#rating")) == ["1.8"]
   expect tab.texts(css(".tally .count")) == ["0", "0", "0", "3", "1"]
+  expect tab.count(css(".tally li:nth-child(4) .meter > [style*='75%']")) == 1
+  expect tab.count(css(".remark")) == 6 and tab.count(css(".remark.glad")) == 1
   expect tab.texts(css("#rank")) == ["No. 8 of 9 places to stay in Sandling-on-Sea"]
 }
 
@@ -27,6 +29,7 @@ test "the listing changes to suit the guests who have come to love the place" {
 test "a week's reviews go above the old ones, and are still there after a reload" {
   tab = open_tab("/")
   pass_week(tab)
+  expect tab.texts(css(".feed h3")) == ["Posted 10 July", "Posted 3 July"]
   titles = tab.texts(css(".review h4"))
   expect titles.size > 4 and titles[titles.size - 4] == "WHO IS DOING THIS"
   tab.reload()

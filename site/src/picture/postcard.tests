@@ -7,6 +7,7 @@ test "the picture has last week's guests, and each trouble once it has begun" {
   tab = open_tab("/")
   expect tab.count(css(".lodger")) == 4 and tab.count(css(".towel")) == 6
   expect tab.count(css("[data-condition=faulty]")) == 2 and tab.count(css(".gull")) == 0
+  expect text_of(tab, ".fallen") == "L | I | D"
   pass_week(tab)
   expect tab.count(css("[data-condition=faulty]")) == 3 and tab.count(css(".gull")) == 3
 }

@@ -37,8 +37,25 @@ test "the form's forecast is what the panel shows once the reply is posted" {
   expect text_of(tab, risers) == "0%"
   tab.click("Call it a tradition: Pauline Yardley")
   expect tab.texts(css(".shifts li"))[0] == "Early risers 0% → {expected}%"
+  expect tab.texts(css(".shifts li:not(.gain)"))
+    == ["Sunseekers 21% → 5%", "Bargain hunters 15% → 9%"]
   tab.click("Cancel")
   expect text_of(tab, risers) == "0%"
   reply(tab, "Call it a tradition: Pauline Yardley")
   expect text_of(tab, risers) == "{expected}%"
+  expect tab.count(css("[data-tribe=early_risers] .meter > [style*='{expected}%']")) == 1
+}
+
+test "a repair settles a promise, and makes a tradition untrue" {
+  tab = open_tab("/")
+  for name in ["Pauline Yardley", "Gareth Zielinski"] { reply(tab, "Promise a fix: {name}") }
+  pass_week(tab)
+  reply(tab, "Call it a tradition: Len Okafor")
+  tab.click("Repairs")
+  tab.click("Pay £800: Hire a night porter")
+  expect tab.texts(css(".slip small")) == [
+    "Tradition about the towels · no longer true",
+    "Promise about the towels",
+    "Promise about the towels",
+  ]
 }

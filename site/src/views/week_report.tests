@@ -1,5 +1,8 @@
 import test_tabs { css, open_tab }
-import ../owner { open_with_a_tradition, text_of }
+import ../owner { open_with_a_tradition, pass_week, reply_to_newest, text_of }
+import ../rules/booking { would_book }
+import ../rules/diary { Diary }
+import ../rules/samples { said }
 
 with test_tabs
 
@@ -46,4 +49,26 @@ test "two tabs that end the same day pass one week between them" {
   other.click("Take bookings")
   tab.click("Throw it away")
   expect text_of(tab, "#date") == "10 July" and text_of(other, "#date") == "10 July"
+}
+
+test "a thin week is reported as a loss" {
+  tab = open_tab("/")
+
+  // With no replies, the third week is the first that has fewer than seven guests.
+  for _ in 0..2 { pass_week(tab) }
+  tab.click("Take bookings")
+  guests = tab.count(css(".drawn .portrait"))
+  expect tab.texts(css(".report dt"))[2] == "Loss"
+  expect tab.texts(css(".report dd"))[2] == "£{700 - 100 * guests}"
+}
+
+test "a full week's report counts those who were too late" {
+  tab = open_tab("/")
+  for _ in 0..3 { reply_to_newest(tab, :deny) }
+  tab.click("Take bookings")
+  denials = List.filled(3, said(:deny, :towels))
+  willing = Diary { past: [[]] }.replay().weeks[1].readers
+    .count(reader => would_book(reader.tastes, denials))
+  expect text_of(tab, ".report h2")
+    == "52 people read your page, and {willing} wanted your 10 rooms"
 }

@@ -78,3 +78,22 @@ test "later reviews don't change the words of earlier ones" {
   reviews = play(3, [(:tradition, :towels)]).reviews()
   expect write_all(reviews)[..9] == write_all(reviews[..9])
 }
+
+test "each paragraph tells of the kind of encounter that its guest had" (
+  seed: u32,
+  steps: List<Step>,
+) {
+  for post in write_all(play_steps(seed, steps).reviews()) {
+    for position, remark in post.review.remarks {
+      (quirk, finding) = (remark.encounter.quirk, remark.encounter.finding)
+      is_fond = post.review.stay.guest.tastes.about(quirk).is_fond
+      text = post.paragraphs[position]
+      expect tells_of(text, incidents.joys(quirk)) == (finding == :found and is_fond)
+      expect tells_of(text, incidents.ordeals(quirk)) == (finding == :found and not is_fond)
+      expect tells_of(text, incidents.escapes(quirk)) == (finding == :spared)
+      expect tells_of(text, incidents.absences(quirk)) == (finding == :mended)
+    }
+  }
+}
+
+fn tells_of(text: Str, lines: [Text]) -> Bool { lines.any(line => text.contains(line)) }
