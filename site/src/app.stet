@@ -1,5 +1,6 @@
 import widgets/dialog
 import widgets/toasts
+import widgets/tooltips
 import ./game
 import ./views/autumn { Autumn }
 import ./views/desk { Desk }
@@ -19,4 +20,5 @@ view Page() {
   <WeekReport/>
   <dialog.ConfirmDialog/>
   <toasts.ToastList/>
+  <tooltips.Tooltips/>
 }

@@ -79,7 +79,7 @@ view Drawn(crowd: Crowd, position: Int) {
     <div class="faces">
       for place, guest in crowd.guests {
         <span
-          title={labels.full_name(guest)}
+          data-tip="{labels.full_name(guest)}, from {labels.home_town(guest)}"
           style.animation-delay="{250 * position + 70 * place}ms"
         >
           <Portrait guest={guest} mood={4}/>

@@ -1,4 +1,4 @@
-import test_tabs { css, open_tab }
+import test_tabs { css, open_tab, wait }
 import ../owner { open_with_a_tradition, pass_week, reply_to_newest, text_of }
 import ../rules/booking { would_book }
 import ../rules/diary { Diary }
@@ -22,6 +22,10 @@ test "the report says who booked, why, and what that earned" {
   // The scores are 2, 2, 1 and 2, and then 3, 3, 5 and 4.
   expect tab.texts(css(".report dd")) == ["£900", "£700", "£200", "1.8 → 2.8"]
   expect text_of(tab, "#till") == "£800"
+
+  tab.hover(css(".drawn li:first-child .faces > :first-child"))
+  wait(1s)
+  expect tab.is_visible("Ingrid Vance, from Dorking")
 }
 
 test "a double click passes one week, and leaves its report open" {
