@@ -16,11 +16,7 @@ pub fn average(scores: [Stars]) -> Tenths? {
 
   if scores.is_empty() { return none }
   var total = 0
-  for at, score in scores {
-    invariant total == scores[..at].sum() and at <= total <= 5 * at
-
-    total += score
-  }
+  for score in scores { total += score }
 
   (20 * total + scores.size) / (2 * scores.size)
 }

@@ -47,7 +47,7 @@ pub fn points(finding: Finding, expected: Expectation, feeling: Feeling) -> Int 
   felt.base + felt.weight * feeling.strength
 }
 
-// The site's advice to owners says these things, so a change to the tables has to keep them true.
+// However the tables are tuned, these have to stay true.
 pub proof fn guests_are_fair(feeling: Feeling, other: Expectation) {
   // For a guest who minds the thing and finds it, an apology is best, and a denial is worst.
   claim feeling.is_fond or points(:found, :warned, feeling) >= points(:found, other, feeling)

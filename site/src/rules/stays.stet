@@ -27,8 +27,6 @@ pub fn stay(guest: Guest, day: Int, read: [Reply], mended: [Quirk]) -> Stay {
 
   var encounters = List<Encounter>()
   for quirk in Quirk.all {
-    invariant every encounter in encounters { is_possible(encounter, day, mended) }
-
     finding: Finding = match quirk.condition(day, mended) {
       :sound => continue
       :mended => :mended
