@@ -40,9 +40,11 @@ pub fn Draft.answer(self) -> Answer? {
   Answer { review: @review, quirk: @quirk, stance: @stance, wording: @wording, name }
 }
 
+// Only a tradition starts out as an answer to praise, if the review has anything else to answer.
 pub fn begin(review: Review, stance: Stance) {
-  quirk = review.remarks.first()?.encounter.quirk else return
-  @started = fresh_draft(review.id(), quirk, stance)
+  fitting =
+    review.remarks.find_where(remark => stance == :tradition or not remark.reaction.is_enjoyment())
+  @started = fresh_draft(review.id(), review.remarks[fitting else 0].encounter.quirk, stance)
 }
 
 // A draft starts from the next wording that hasn't been used, and the tradition's latest name.

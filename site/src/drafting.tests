@@ -1,5 +1,5 @@
 import test_tabs { css, open_tab }
-import ./owner { pass_week, reply, text_of }
+import ./owner { open_with_a_tradition, pass_week, reply, text_of }
 
 with test_tabs
 
@@ -72,4 +72,22 @@ test "a draft lapses when another tab answers its review" {
   reply(other, "Deny it: Pauline Yardley")
   expect tab.count(css("#composer")) == 0
   expect text_of(tab, ".reply em") == "there are no towels on our loungers"
+}
+
+test "an apology to a delighted guest starts from their one complaint" {
+  tab = open_tab("/")
+  open_with_a_tradition(tab)
+  pass_week(tab)
+  tab.click("Apologize: Ingrid Vance")
+  expect text_of(tab, "[aria-label=Subject] [aria-pressed=true]") == "the pipes"
+}
+
+test "the form doesn't offer patience for a promise that's been made before" {
+  tab = open_tab("/")
+  tab.click("Promise a fix: Pauline Yardley")
+  expect text_of(tab, ".outlook").ends_with("patient for one week.")
+  tab.click("Post reply")
+  pass_week(tab)
+  tab.click("Promise a fix: Len Okafor")
+  expect text_of(tab, ".outlook").ends_with("expect it done by now.")
 }

@@ -3,7 +3,7 @@ import icons { Icon }
 import ../drafting { Draft }
 import ../game
 import ../rules/survey
-import ../rules/replies { Stance, max_name_length }
+import ../rules/replies { Expectation, Stance, expectation, max_name_length }
 import ../rules/reviews { Review }
 import ../words/labels
 import ./marks { QuirkIcon, StanceIcon }
@@ -94,11 +94,13 @@ view Choices(draft: Draft, review: Review) {
   }
 }
 
-table outlook(stance: Stance) -> Str {
-  :apologize => "Guests will expect the worst, and forgive most of it."
-  :deny      => "Guests will expect no trouble, and be furious if they find any."
-  :promise   => "Guests will expect a repair. They'll be patient for one week."
-  :tradition => "Guests will expect it to be there, and some will come for nothing else."
+table outlook(expected: Expectation) -> Str {
+  :unwarned   => ""
+  :warned     => "Guests will expect the worst, and forgive most of it."
+  :denied     => "Guests will expect no trouble, and be furious if they find any."
+  :promised   => "Guests will expect a repair. They'll be patient for one week."
+  :overdue    => "Your earlier promise is still on show, so guests will expect it done by now."
+  :celebrated => "Guests will expect it to be there, and some will come for nothing else."
 }
 
 view Consequences(draft: Draft) {
@@ -112,7 +114,7 @@ view Consequences(draft: Draft) {
     game.season.visible().first_where(reply => not drafting.visible_if_posted.has(reply))
 
   <p class="outlook">
-    {outlook(draft.stance)}
+    {outlook(expectation(draft.quirk, game.season.today(), drafting.visible_if_posted))}
     if @dropped is some(reply) {
       " This takes your oldest reply off show, which is the {labels.noun(reply.answer.stance).lower_ascii()} about {labels.topic(reply.answer.quirk)}."
     }
