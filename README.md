@@ -1,3 +1,72 @@
 # The Management Replies
 
-Answer a shabby resort's reviews on a pretend website. SPEC.md has the brief.
+You own the Hotel Splendide, and somebody is putting towels on all the loungers before dawn. You
+can barely afford repairs, but you can answer your reviews.
+
+Each week, reply to up to three of them. You can apologize, deny it, promise a fix, or call it a
+tradition and give it a name. Then press **Take bookings**. Readers see your six newest replies and
+book by them, and the guests review their stay against what they were led to expect. After twelve
+weeks the hotel gets one of twelve plaques, for whatever it has become. **Verified stay**, on any
+review, shows what its author was told and what they found.
+
+    stet run --watch    # serves the page at http://127.0.0.1:8080
+    stet test           # runs the tests, some of them in Chromium
+    stet prove          # proves the claims
+    stet release        # writes the site to site/dist
+
+It's written in Stet, whose pages are experimental. It has only been tried in Chromium.
+
+## The rules that it keeps
+
+**Each review comes from a guest who stayed, and mentions only what they read or experienced.**
+- Proved: each of a week's reviews is of a different one of that week's stays. Each remark in it is
+  about something that happened in that stay, and any reply that it quotes is one that the guest
+  read. Nobody runs into a fault before it begins or after it's mended, or finds a repair that
+  wasn't made.
+- Only tested: that the sentences written for a remark say what the remark does, and no more.
+
+**Guests book according to their own tastes and the replies visible that day.**
+- Proved: a week's guests are just the first ten readers who would book, or all of them if there
+  are fewer. That decision is made from a reader's tastes and the visible replies alone. Those are
+  the six newest that had been posted by that day, whatever is posted later.
+- Only tested: how far each reply moves each reader, and the forecast that the page gives of it.
+
+**The rating is the correctly rounded average of all posted scores.**
+- Proved: the rating is that average to the nearest tenth, with a tie going up, and its digits are
+  written correctly.
+- Only tested: that the page draws this rating, and the same scores on its cards.
+
+It's also proved that nothing is mended twice or with money that isn't in the till, and that
+starting a new summer keeps the plaques that were saved. For a guest who minds a fault and runs
+into it, no reply earns more points than an apology, or fewer than a denial.
+
+Everything else is only tested, including the till's sums, the three replies a week, saving, who
+wins which plaque, and all that's drawn.
+
+## Choices where the brief is silent
+
+- The game moves a week at a time. Guests book and arrive on Saturday, and the first four review.
+- The rating sets the hotel's rank in its town, and so how many people look at the page. It has no
+  say in what any of them decides. Nor do the reviews, or repairs that no reply mentions.
+- A review gets one reply, about one thing that it mentions. A reply or a repair can be taken back
+  until bookings are taken.
+- Every visible reply counts toward a booking, but the newest on a subject sets what's expected.
+- A hotel that's overdrawn in autumn goes to the bank, however well it's loved.
+- Everyone's first summer has the same readers, and later ones are random.
+- A save is the list of your moves, which are replayed. So a change to the rules would change the
+  course of a summer that's under way.
+
+## The code
+
+It's all in site/src.
+
+| | |
+|-|-|
+| rules/ | The game and its claims, with no vars or views. Start at season.stet |
+| words/ | The text of the replies, the reviews and the plaques |
+| game.stet, drafting.stet | The saved game, and the reply that's being written |
+| views/, picture/ | The page, and the SVG picture of the hotel |
+
+The page uses Stet's look, icons, tabs, dialogs, toasts, tooltips and data table. It leaves out
+`avatar`, since a drawn face can show a guest's kind and mood where initials can't. The town's
+ranking is a plain numbered list and not a data table, since its order is all that it has to say.
