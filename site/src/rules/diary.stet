@@ -8,7 +8,7 @@ import ./season { Season }
 
 pub type Move = reply(Answer) | repair(Quirk)
 
-// Everyone's first summer has the same guests.
+// Everyone's first summer has the same readers.
 const first_seed: u32 = 1959
 
 // `past` has the moves of each Saturday that has gone by, and `won` has earlier summers' plaques.
