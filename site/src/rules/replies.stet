@@ -38,6 +38,7 @@ pub fn visible_on(day: Int, replies: [Reply]) -> List<Reply> {
 pub fn last_word(quirk: Quirk, visible: [Reply]) -> Reply? {
   claim if result is some(reply) { visible.has(reply) and reply.answer.quirk == quirk }
   claim (result is none) == visible.all(reply => reply.answer.quirk != quirk)
+  claim result == visible.filter(reply => reply.answer.quirk == quirk).last()
 
   visible.last_where(reply => reply.answer.quirk == quirk)
 }

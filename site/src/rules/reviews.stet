@@ -18,13 +18,67 @@ pub spec fn is_first_hand(remark: Remark, stay: Stay) -> Bool {
   }
 }
 
+// Whether all that a reaction's lines take for granted is true of this guest. "And they DENY it."
+// needs a denial and a fault, and "A promise kept." needs a promise and a repair. This is written
+// from those lines, and mustn't call the code that chooses a reaction.
+pub spec fn is_warranted(remark: Remark, stay: Stay) -> Bool {
+  (quirk, finding) = (remark.encounter.quirk, remark.encounter.finding)
+  told = remark.heard.map(reply => reply.answer.stance)
+  is_fond = stay.guest.tastes.about(quirk).is_fond
+  suffered = finding == :found and not is_fond
+  enjoyed = finding == :found and is_fond
+  read_old_promise = any reply in stay.read {
+    reply.answer.quirk == quirk and reply.answer.stance == :promise and reply.day < stay.day
+  }
+
+  match remark.reaction {
+    :appalled => suffered and told is none
+    :forewarned => suffered and told == :apologize
+    :lied_to => suffered and told == :deny
+    :patient => suffered and told == :promise and not read_old_promise
+    :strung_along => suffered and told == :promise and read_old_promise
+    :unamused => suffered and told == :tradition
+    :charmed => enjoyed and told is none
+    :protective => enjoyed and told is some(:apologize | :deny | :promise)
+    :fulfilled => enjoyed and told == :tradition
+    :relieved => finding != :found and not is_fond and (finding == :mended or told is not none)
+    :reassured => finding != :found and not is_fond and told == :deny
+    :impressed => finding == :mended and not is_fond and told == :promise
+    :cheated => finding == :mended and is_fond and told is some(:apologize | :tradition)
+  }
+}
+
 // Only this file can make a review, and it can't make one without a stay.
 pub type Review {
   pub readonly stay: Stay,
   pub readonly remarks: List<Remark>,
   pub readonly stars: Stars,
 }
-  claim every remark in @remarks { is_first_hand(remark, @stay) }
+  claim every remark in @remarks { is_first_hand(remark, @stay) and is_warranted(remark, @stay) }
+
+  // Of the replies that a guest read on a subject, they go by the newest.
+  claim every remark in @remarks {
+    remark.heard == @stay.read.filter(reply => reply.answer.quirk == remark.encounter.quirk).last()
+  }
+
+  claim @remarks.size <= max_remarks
+
+  // The score comes from those reactions, so nothing that the guest didn't read or meet moves it.
+  claim every remark in @remarks {
+    remark.points
+      == remark.reaction.base
+        + remark.reaction.weight * @stay.guest.tastes.about(remark.encounter.quirk).strength
+  }
+  claim @stars == stars_for(@remarks.sum(remark => remark.points))
+  claim (@stars >= 4) == (@remarks.sum(remark => remark.points) > 0)
+
+  // Saying nothing would keep all of the above. A guest leaves out something that they ran into
+  // only if their review is full.
+  claim every encounter in @stay.encounters {
+    encounter.finding != :found
+      or @remarks.size == max_remarks
+      or @remarks.any(remark => remark.encounter == encounter)
+  }
 
 // A guest mentions the few things that they felt most strongly about, with the strongest first.
 pub fn Review.new(stay: Stay) -> Review {

@@ -10,7 +10,20 @@ pub data Encounter { quirk: Quirk, finding: Finding }
 
 // `day` is the Saturday on which the guest booked and arrived, and `read` has the replies that
 // were visible then.
-pub data Stay { guest: Guest, day: Int, read: List<Reply>, encounters: List<Encounter> }
+pub type Stay {
+  pub readonly guest: Guest,
+  pub readonly day: Int,
+  pub readonly read: List<Reply>,
+  pub readonly encounters: List<Encounter>,
+}
+  // A guest meets a fault just if they stumble on it, or are fond of it and have read of it.
+  claim every encounter in @encounters {
+    encounter.finding == :mended
+      or (encounter.finding == :found)
+        == (@guest.stumbles_on.has(encounter.quirk)
+          or (@guest.tastes.about(encounter.quirk).is_fond
+            and @read.any(reply => reply.answer.quirk == encounter.quirk)))
+  }
 
 // Whether the hotel, as it was that week, could have given a guest this encounter.
 pub spec fn is_possible(encounter: Encounter, day: Int, mended: [Quirk]) -> Bool {
@@ -24,6 +37,11 @@ pub spec fn is_possible(encounter: Encounter, day: Int, mended: [Quirk]) -> Bool
 pub fn stay(guest: Guest, day: Int, read: [Reply], mended: [Quirk]) -> Stay {
   claim result.guest == guest and result.day == day and result.read == read
   claim every encounter in result.encounters { is_possible(encounter, day, mended) }
+
+  // No fault that has begun is left out, whether or not it has been mended.
+  claim every quirk: Quirk {
+    day < quirk.first_week or result.encounters.any(encounter => encounter.quirk == quirk)
+  }
 
   var encounters = List<Encounter>()
   for quirk in Quirk.all {
