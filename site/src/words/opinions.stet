@@ -3,7 +3,8 @@ import ../rules/quirks { Quirk }
 import ../rules/reactions { Reaction }
 import ../rules/replies { Stance }
 
-// How a guest brings up a reply. TOPIC and PHRASE are filled in from the one that they read.
+// How a guest brings up a reply. TOPIC and PHRASE are filled in from the one that they read. It
+// has to suit a guest who never ran into the thing.
 pub fn citations(stance: Stance) -> List<Text> {
   match stance {
     :apologize => [
@@ -24,13 +25,14 @@ pub fn citations(stance: Stance) -> List<Text> {
     :tradition => [
       "I had read about “PHRASE”.",
       "The management calls it “PHRASE”.",
-      "So this is “PHRASE”.",
+      "The management makes much of “PHRASE”.",
       "A word on “PHRASE”.",
     ]
   }
 }
 
-// A line mentions the management's words only if that reaction needs a reply to have been read.
+// A verdict or a title may take for granted only what `is_warranted`, in reviews.stet, says of its
+// reaction.
 pub fn verdicts(reaction: Reaction) -> List<Text> {
   match reaction {
     :appalled => [

@@ -1,8 +1,13 @@
+import codec
+import sha256
+import ../rules/guests { Feeling, Guest, Tastes }
 import ../rules/players { Step, play, play_steps }
 import ../rules/quirks { Quirk }
 import ../rules/reactions { Reaction }
+import ../rules/replies { Reply, Stance }
 import ../rules/samples { guest_who, said }
-import ../rules/stays { stay }
+import ../rules/stays { Stay, stay }
+import ./allusions { allusions }
 
 // The words that give away which quirk a sentence is about.
 fn telltales(quirk: Quirk) -> List<Text> {
@@ -97,3 +102,114 @@ test "each paragraph tells of the kind of encounter that its guest had" (
 }
 
 fn tells_of(text: Str, lines: [Text]) -> Bool { lines.any(line => text.contains(line)) }
+
+// Expects that a title or a paragraph about this quirk takes nothing for granted that the guest
+// didn't read or meet.
+fn expect_first_hand(text: Str, quirk: Quirk, visit: Stay) {
+  newest = visit.read.filter(reply => reply.answer.quirk == quirk).map(it => it.answer).last()
+  is_mended = visit.encounters.any(it => it.quirk == quirk and it.finding == :mended)
+  own_words: Text = match newest {
+    some(answer) => text.replace("“{letters.phrase(answer)}”", "")
+    none => text
+  }
+
+  unfounded = allusions(own_words).filter(allusion => match allusion {
+    :any_reply => newest is none
+    :reply(stance) => newest?.stance != stance
+    :silence => newest is not none
+    :repair => not is_mended
+    :hearsay => true
+  })
+
+  expect (text, unfounded) == (text, [])
+  expect not own_words.contains("“")
+  expect Quirk.all.all(other => other == quirk or not is_about(own_words, other))
+}
+
+fn expect_all_first_hand(post: Post) {
+  subjects = post.review.remarks.map(remark => remark.encounter.quirk)
+  if subjects.first() is some(quirk) { expect_first_hand(post.title, quirk, post.review.stay) }
+  for position, quirk in subjects {
+    expect_first_hand(post.paragraphs[position], quirk, post.review.stay)
+  }
+}
+
+// Every way in which a guest can have read about one quirk and met it. The distracted ones were
+// also lied to about another, which takes over their title and their first paragraph.
+fn every_kind_of_stay(quirk: Quirk) -> List<Stay> {
+  other = Quirk.all[(Int(quirk) + 1) % Quirk.all.size]
+  var boards: List<List<Reply>> = [[], [said(:promise, quirk, day: 8)]]
+  for stance in Stance.all { boards.push([said(stance, quirk, day: 9)]) }
+
+  var found = List<Stay>()
+  for feeling in [Feeling.dislikes, Feeling.likes] {
+    feelings = Quirk.all.map(each => if each == quirk { feeling } else { Feeling.loathes })
+    tastes = Tastes { feelings, soft_spot: none, reluctance: 0 }
+    for met in [List<Quirk>(), List.filled(1, quirk)] {
+      guest = Guest { id: 0, tribe: :families, tastes, stumbles_on: met }
+      distracted = Guest { ..guest, stumbles_on: met + [other] }
+      for mended in [List<Quirk>(), List.filled(1, quirk)] {
+        for board in boards {
+          found.push(stay(guest, 9, board, mended))
+          found.push(stay(distracted, 9, board + [said(:deny, other, day: 9)], mended))
+        }
+      }
+    }
+  }
+
+  found
+}
+
+// All that can be said of a quirk, apart from citations, with a blank line after each list.
+fn lines_about(quirk: Quirk) -> List<Text> {
+  var lists = List<List<Text>>()
+  lists.extend([incidents.ordeals(quirk), incidents.joys(quirk)])
+  lists.extend([incidents.escapes(quirk), incidents.absences(quirk)])
+  for reaction in Reaction.all {
+    lists.extend([opinions.verdicts(reaction), opinions.titles(reaction, quirk)])
+  }
+
+  lists.flat_map(lines => lines + [""])
+}
+
+test "no line is given to a guest who didn't read or meet what it alludes to" {
+  quirk = each(Quirk.all)
+  var written = ""
+  for visit in every_kind_of_stay(quirk) {
+    // The same review is written often enough to get through the longest list.
+    for post in write_all(List.filled(10, Review(visit))) {
+      expect_all_first_hand(post)
+      written.add("{post.title} {post.paragraphs.join(" ")} ")
+    }
+  }
+
+  expect lines_about(quirk).filter(line => not written.contains(line)) == []
+}
+
+const lines_for_anyone =
+  opinions.mixed_titles + opinions.uneventful_titles + [opinions.uneventful_line]
+
+test "the lines that any guest can be given allude to nothing" {
+  for line in lines_for_anyone {
+    expect (line, allusions(line), Quirk.all.filter(quirk => is_about(line, quirk)))
+      == (line, [], [])
+  }
+}
+
+test "all season, a post alludes only to what its guest read or met" (
+  seed: u32,
+  steps: List<Step>,
+) {
+  for post in write_all(play_steps(seed, steps).reviews()) { expect_all_first_hand(post) }
+}
+
+// No list of giveaways is complete: "Jam tomorrow" needs a promise, and has no word that says so.
+// So this fails when any line is added, changed or moved. Read that line against its reaction's row
+// of `is_warranted` in reviews.stet. An incident, or a line for anyone, has to suit a guest who
+// read nothing. Only then copy the new digest here.
+test "the reviews' lines haven't changed since they were last proofread" {
+  lines = Quirk.all.flat_map(quirk => lines_about(quirk))
+    + Stance.all.flat_map(stance => opinions.citations(stance) + [""])
+    + lines_for_anyone
+  expect codec.hex(sha256.sha256(lines.join("\n"))[..6]) == "88a1c071a725"
+}
