@@ -12,7 +12,7 @@ pub const weeks_to_play = 12
 pub const replies_a_day = 3
 pub const opening_till = 600
 
-// This is more than any week has readers, so no two of a season's readers share an id.
+// Each week's readers are numbered from their own block of this many ids.
 const ids_a_week = 101
 
 pub type Refusal =
@@ -33,6 +33,14 @@ pub type Season {
   // Each week's readers saw just the replies that were visible that day, whatever was posted since.
   claim every day, week in @weeks {
     week.day == day and week.visible == visible_on(day, @replies)
+  }
+
+  claim 1 <= @weeks.size <= weeks_to_play + 1
+
+  // Each week's readers are numbered in order, and fit in that week's block of ids.
+  claim every day, week in @weeks {
+    week.readers.size <= ids_a_week
+      and every place, reader in week.readers { reader.id == first_id(@seed, day) + place }
   }
 
 pub fn Season.new(seed: u32) -> Season {
@@ -133,7 +141,7 @@ pub fn Season.run_week(edit self) {
 }
 
 // The same people come by on the same day, in the same order, whatever the owner has done.
-fn readers_on(seed: u32, day: Int, count: Int) -> List<Guest> {
+fn readers_on(seed: u32, day: Size, count: Int) -> List<Guest> {
   var rng = random.stream(seed, day), readers = List<Guest>()
   for position in 0..count {
     tribe = random_tribe(edit rng)
@@ -163,4 +171,18 @@ fn first_guests(seed: u32) -> List<Guest> {
 }
 
 // Guests are named after their ids, so each season starts them from a different number.
-fn first_id(seed: u32, day: Int) -> Int { Int(seed) % 10_000 + day * ids_a_week }
+fn first_id(seed: u32, day: Size) -> Int { Int(seed) % 10_000 + day * ids_a_week }
+
+// Replies and the register find a guest by id, so no two of a season's stays can share one. Nor can
+// two reviews, since each is of its own stay.
+pub proof fn guests_have_their_own_ids(season: Season) {
+  claim every day, week in season.weeks {
+    every other_day, other_week in season.weeks {
+      every room, stay in week.stays {
+        every other_room, other in other_week.stays {
+          (stay.guest.id == other.guest.id) == (day == other_day and room == other_room)
+        }
+      }
+    }
+  }
+}

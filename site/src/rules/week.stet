@@ -42,6 +42,7 @@ spec fn willing(readers: [Guest], visible: [Reply]) -> [Guest] {
 
 pub fn Week.new(day: Int, visible: [Reply], mended: [Quirk], readers: [Guest]) -> Week {
   claim result.day == day and result.visible == visible and result.mended == mended
+  claim result.readers == readers
 
   all_stays =
     booking.bookings(readers, visible).map(guest => stays.stay(guest, day, visible, mended))

@@ -2,6 +2,7 @@
 import ../rules/guests { Guest, Tribe }
 import ../rules/quirks { Quirk }
 import ../rules/replies { Stance }
+import ../rules/season { Season, guests_have_their_own_ids }
 
 pub const hotel = "Hotel Splendide"
 pub const town = "Sandling-on-Sea"
@@ -76,35 +77,68 @@ pub fn head_count(guests: [Guest]) -> Text {
   if parts.is_empty() { last } else { "{parts.join(", ")} and {last}" }
 }
 
-// The two lists of names have 41 and 37 entries. Those share no factor, so 1,517 ids in a row all
-// get different names, and that's more than a season has.
-const first_names = """
+const first_names = words_of("""
   Maureen Keith Priya Dennis Bernadette Tunde Glenys Nigel Siobhan Marek Yvonne Clive Mei Barry
   Philippa Rashid Doreen Graham Ingrid Trevor Comfort Malcolm Hilary Kwame Beryl Alastair Noor
   Colin Agnieszka Derek Winifred Sanjay Pauline Gareth Rosalind Len Fatima Hamish Carol Otto Jean
-  """
+  """)
 
-const surnames = """
+const surnames = words_of("""
   Pickering Okafor Thrupp Nair Blenkinsop Kowalski Mudge Chen Ollerenshaw Haddad Spratt Lindqvist
   Tibbs Mensah Crabtree Doyle Fenwick Patel Gosling Huxtable Ito Jellicoe Kettle Lumb Marchetti
   Nuttall Osei Prosser Quill Rahman Sowerby Tapp Umpleby Vance Whelk Yardley Zielinski
-  """
+  """)
 
-const home_towns = """
+const home_towns = words_of("""
   Kettering Slough Wigan Dundee Stroud Luton Goole Bangor Redditch Penge Crewe Frome Thirsk Diss
   Larne Yeovil Dorking Buxton Hull
-  """
+  """)
 
-fn word_for(id: Size, list: Str) -> Text {
-  words = list.words().list()
-  words[id % words.size]
-}
+fn words_of(list: Str) -> List<Text> { list.words().list().map(word => Text(word)) }
+
+fn word_for(id: Size, words: [Text]) -> Text { words[id % words.size] }
 
 pub fn first_name(guest: Guest) -> Text { word_for(guest.id, first_names) }
 
 pub fn full_name(guest: Guest) -> Text { "{first_name(guest)} {word_for(guest.id, surnames)}" }
 
 pub fn home_town(guest: Guest) -> Text { word_for(guest.id, home_towns) }
+
+// The lengths of the two lists share no factor, so this many ids go by before a name comes again.
+const name_count = first_names.size * surnames.size
+
+proof fn near_ids_have_different_names(one: Guest, other: Guest) {
+  claim if 0 < (one.id - other.id).abs() < name_count { full_name(one) != full_name(other) }
+
+  prove first_names.all_distinct(name => name)
+  prove surnames.all_distinct(name => name)
+  prove every name in first_names { not name.has(' ') }
+  prove full_name(one).cut(' ').0 == first_name(one)
+  prove full_name(other).cut(' ').0 == first_name(other)
+  prove if full_name(one) == full_name(other) {
+    one.id % first_names.size == other.id % first_names.size
+  }
+
+  prove if full_name(one) == full_name(other) { one.id % surnames.size == other.id % surnames.size }
+}
+
+// The register and the reply buttons go by name, so no two of a season's guests can share one.
+pub proof fn guests_have_their_own_names(season: Season) {
+  claim every day, week in season.weeks {
+    every other_day, other_week in season.weeks {
+      every room, stay in week.stays {
+        every other_room, other in other_week.stays {
+          (full_name(stay.guest) == full_name(other.guest))
+            == (day == other_day and room == other_room)
+        }
+      }
+    }
+  } by {
+    near_ids_have_different_names(stay.guest, other.guest)
+  }
+
+  guests_have_their_own_ids(season)
+}
 
 // Day 1 is Saturday 3 July, so the season ends on 25 September.
 pub fn date(day: Int) -> Text {
