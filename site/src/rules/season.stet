@@ -43,6 +43,31 @@ pub type Season {
       and every place, reader in week.readers { reader.id == first_id(@seed, day) + place }
   }
 
+  // The replies are in the order of their days, so the last ones are the newest.
+  claim every later, reply in @replies {
+    1 <= reply.day <= @weeks.size
+      and every earlier in @replies[..later] { earlier.day <= reply.day }
+  }
+
+  // Each answers a review that had been posted, about something that it mentions.
+  claim every reply in @replies {
+    any week in @weeks {
+      week.day < reply.day and any review in week.reviews {
+        review.id() == reply.answer.review and review.mentions(reply.answer.quirk)
+      }
+    }
+  }
+
+  // No review is answered twice, and no day has more than its share of replies.
+  claim @replies.all_distinct(reply => reply.answer.review)
+  claim every day: Int { @replies.count(reply => reply.day == day) <= replies_a_day }
+
+  // A repair lasts, so each week had all the repairs of the weeks before it.
+  claim every later, week in @weeks {
+    week.mended.is_prefix_of(@mended)
+      and every earlier in @weeks[..later] { earlier.mended.size <= week.mended.size }
+  }
+
 pub fn Season.new(seed: u32) -> Season {
   Season { seed, weeks: [Week(0, [], [], first_guests(seed))], replies: [], mended: [] }
 }
@@ -99,9 +124,17 @@ pub fn Season.knows_of(self, quirk: Quirk) -> Bool {
 }
 
 pub fn Season.reply(edit self, answer: Answer) {
+  spec is_open = old @weeks.size <= weeks_to_play
+  spec is_unanswered = every reply in old @replies { reply.answer.review != answer.review }
+  spec has_one_left = (old @replies).count(reply => reply.day == (old @weeks).size) < replies_a_day
+  spec is_mentioned = any review in (old @reviews()) {
+    review.id() == answer.review and review.mentions(answer.quirk)
+  }
+
+  claim succeeds == (is_open and is_unanswered and has_one_left and is_mentioned)
   claim if fails { identical(self, old self) }
   claim if succeeds { @replies == old @replies + [Reply { day: @today(), answer }] }
-  claim @weeks == old @weeks and @mended == old @mended
+  claim @weeks == old @weeks and @mended == old @mended and @seed == old @seed
 
   if @is_over() { fail Refusal.season_over }
   if @reply_to(answer.review) is not none { fail Refusal.already_answered }
@@ -115,9 +148,13 @@ pub fn Season.reply(edit self, answer: Answer) {
 
 pub fn Season.repair(edit self, quirk: Quirk) {
   claim if fails { identical(self, old self) } else { @mended == old @mended + [quirk] }
+  claim @weeks == old @weeks and @replies == old @replies and @seed == old @seed
 
   // Nothing is paid for twice, or with money that the hotel doesn't have.
   claim if succeeds { not (old @mended).has(quirk) and @till() >= 0 }
+  claim if fails {
+    @is_over() or @mended.has(quirk) or not @knows_of(quirk) or @till() < quirk.repair_cost
+  }
 
   if @is_over() { fail Refusal.season_over }
   if @mended.has(quirk) or not @knows_of(quirk) { fail Refusal.not_faulty }
@@ -133,7 +170,8 @@ pub fn Season.run_week(edit self) {
   }
 
   claim if succeeds { @weeks[old @today()].mended == @mended }
-  claim @replies == old @replies and @mended == old @mended
+  claim @replies == old @replies and @mended == old @mended and @seed == old @seed
+  claim if fails { identical(self, old self) }
 
   if @is_over() { fail Refusal.season_over }
   readers = readers_on(@seed, @today(), town.readers_at(@rank()))
