@@ -6,7 +6,7 @@ import ./rules/reputation { reputation_of }
 import ./rules/season { Refusal }
 import ./words/posts
 
-live saved = storage.slot("diary", Diary {})
+live saved = storage.slot("diary", Diary())
 
 pub live season = @saved.value.replay()
 pub live known_for = reputation_of(@season)

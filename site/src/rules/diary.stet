@@ -2,9 +2,9 @@
 // save can hold a review without a guest, or a rating that doesn't match its scores.
 import json { Json }
 import ./quirks { Quirk }
-import ./replies { Answer }
+import ./replies { Answer, Reply }
 import ./reputation { Reputation, reputation_of }
-import ./season { Season }
+import ./season { Season, weeks_to_play }
 
 pub type Move = reply(Answer) | repair(Quirk)
 
@@ -12,32 +12,64 @@ pub type Move = reply(Answer) | repair(Quirk)
 const first_seed: u32 = 1959
 
 // `past` has the moves of each Saturday that has gone by, and `won` has earlier summers' plaques.
-pub data Diary {
-  seed: u32 = first_seed,
-  past: List<List<Move>> = [],
-  today: List<Move> = [],
-  won: List<Reputation> = [],
+pub type Diary {
+  pub readonly seed: u32 = first_seed,
+  pub readonly past: List<List<Move>> = [],
+  pub readonly today: List<Move> = [],
+  pub readonly won: List<Reputation> = [],
 }
+  // Only this file can change a diary, and only a new summer rewrites what the page has shown.
+  claim every method except [start_over] { keeps_history((old self).replay(), @replay()) }
 
 pub Move is Json
 pub Diary is Json
 
-pub fn Diary.replay(self) -> Season {
-  var season = Season(@seed)
-  for moves in @past {
-    make_all(edit season, moves)
-    season.run_week() catch _ { return season }
-  }
+// Whether every week that had gone by still has the same readers, guests, reviews and scores, and
+// every earlier day has the same replies.
+spec fn keeps_history(before: Season, after: Season) -> Bool {
+  before.weeks.is_prefix_of(after.weeks)
+    and posted_before(before.today(), after) == posted_before(before.today(), before)
+}
 
-  make_all(edit season, @today)
+spec fn posted_before(day: Int, season: Season) -> [Reply] {
+  season.replies.filter(reply => reply.day < day)
+}
+
+pub fn Diary.new() -> Diary { Diary {} }
+
+pub fn Diary.replay(self) -> Season {
+  // Every save replays to some season, even one that was edited by hand.
+  claim never panics
+  claim terminates
+
+  after_moves(morning(@seed, @past), @today)
+}
+
+// The season as the owner finds it once these days have gone by, and before any move.
+fn morning(seed: u32, past: [List<Move>]) -> Season {
+  var season = Season(seed)
+  for moves in past { season = after_week(after_moves(season, moves)) }
   season
 }
 
+// Once the season is over, a day changes nothing.
+fn after_week(take season: Season) -> Season {
+  var next = season
+  _ = next.run_week() catch _ {}
+  next
+}
+
+fn after_moves(take season: Season, moves: [Move]) -> Season {
+  var next = season
+  for move in moves { next = after_move(next, move) }
+  next
+}
+
 // Only a save that was edited by hand has a move that the rules refuse, and that move is skipped.
-fn make_all(edit season: Season, moves: [Move]) {
-  for move in moves {
-    _ = make(edit season, move) catch _ {}
-  }
+fn after_move(take season: Season, move: Move) -> Season {
+  var next = season
+  _ = make(edit next, move) catch _ {}
+  next
 }
 
 fn make(edit season: Season, move: Move) {
@@ -47,25 +79,52 @@ fn make(edit season: Season, move: Move) {
   }
 }
 
+spec fn has_just_made(move: Move, before: Season, after: Season) -> Bool {
+  match move {
+    :reply(answer) => after.replies == before.replies + [Reply { day: before.today(), answer }]
+      and after.mended == before.mended
+    :repair(quirk) => after.mended == before.mended + [quirk] and after.replies == before.replies
+  }
+}
+
 // Fails if the rules refuse the move.
 pub fn Diary.record(edit self, move: Move) {
   claim if fails { identical(self, old self) }
 
+  // A move that's recorded shows in the replay, and has no effect on any guest until the day ends.
+  claim @replay().weeks == (old self).replay().weeks
+  claim if succeeds { has_just_made(move, (old self).replay(), @replay()) }
+
   var season = @replay()
   make(edit season, move)
   @today.push(move)
+  proof one_more_move(morning(@seed, @past), old @today, @today)
 }
 
 // No guest has seen today's moves yet, so those can be taken back. Earlier ones can't.
 pub fn Diary.take_back(edit self, move: Move) {
   claim @seed == old @seed and @past == old @past and not @today.has(move)
+  claim every other in old @today { other == move or @today.has(other) }
+  claim @replay().weeks == (old self).replay().weeks
 
   @today.retain(other => other != move)
+  proof moves_only_change_today(morning(@seed, @past), old @today)
+  proof moves_only_change_today(morning(@seed, @past), @today)
 }
 
 pub fn Diary.end_day(edit self) {
-  if @past.size >= season.weeks_to_play { return }
+  spec before = (old self).replay()
+  claim @replay().today() == if before.is_over() { before.today() } else { before.today() + 1 }
+  claim @replay().replies == before.replies and @replay().mended == before.mended
+
+  // The new week's readers see the replies that the page had on show.
+  claim before.is_over() or @replay().weeks[before.today()].visible == before.visible()
+
+  proof moves_only_change_today(morning(@seed, @past), @today)
+  proof each_day_is_a_week(@seed, @past)
+  if @past.size >= weeks_to_play { return }
   @past.push(replace(edit @today, []))
+  proof one_more_day(@seed, old @past, @past)
 }
 
 // Every plaque that has been won, including this summer's once it's over.
@@ -79,6 +138,58 @@ pub fn Diary.plaques(self) -> List<Reputation> {
 
 pub fn Diary.start_over(edit self, seed: u32) {
   claim every plaque in old @won { @won.has(plaque) }
+  claim @won == (old self).plaques() and @past.is_empty() and @today.is_empty()
 
   self = Diary { seed, won: @plaques() }
+}
+
+// The lemmas below follow the replay's two loops, for the claims above.
+
+proof fn one_more_day(seed: u32, past: [List<Move>], longer: [List<Move>]) {
+  require longer.size == past.size + 1 and past.is_prefix_of(longer)
+  claim morning(seed, longer) == after_week(after_moves(morning(seed, past), longer[past.size]))
+}
+
+proof fn one_more_move(season: Season, moves: [Move], longer: [Move]) {
+  require longer.size == moves.size + 1 and moves.is_prefix_of(longer)
+  claim after_moves(season, longer) == after_move(after_moves(season, moves), longer[moves.size])
+}
+
+proof fn moves_only_change_today(season: Season, moves: [Move]) {
+  claim if after_moves(season, moves) returns after {
+    after.weeks == season.weeks
+      and posted_before(season.today(), after) == posted_before(season.today(), season)
+  } by {
+    prove every n in 0..=moves.size {
+      if after_moves.given(season, moves).reaches(n) {
+        after_moves.given(season, moves).after(n).next.weeks == season.weeks
+          and posted_before(season.today(), after_moves.given(season, moves).after(n).next)
+            == posted_before(season.today(), season)
+      }
+    }
+
+    prove if after_moves(season, moves) returns last {
+      last == after_moves.given(season, moves).after(moves.size).next
+    }
+  }
+}
+
+proof fn each_day_is_a_week(seed: u32, past: [List<Move>]) {
+  claim if morning(seed, past) returns season {
+    season.today() == min(past.size, weeks_to_play) + 1
+  }
+
+  prove every n in 0..=past.size {
+    if morning.given(seed, past).reaches(n) {
+      morning.given(seed, past).after(n).season.today() == min(n, weeks_to_play) + 1
+    }
+  } by {
+    if n > 0 and morning.given(seed, past).reaches(n - 1) {
+      moves_only_change_today(morning.given(seed, past).after(n - 1).season, past[n - 1])
+    }
+  }
+
+  prove if morning(seed, past) returns last {
+    last == morning.given(seed, past).after(past.size).season
+  }
 }

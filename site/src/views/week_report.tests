@@ -71,8 +71,9 @@ test "a full week's report counts those who were too late" {
   for _ in 0..3 { reply_to_newest(tab, :deny) }
   tab.click("Take bookings")
   denials = List.filled(3, said(:deny, :towels))
-  willing = Diary { past: [[]] }.replay().weeks[1].readers
-    .count(reader => would_book(reader.tastes, denials))
+  var diary = Diary()
+  diary.end_day()
+  willing = diary.replay().weeks[1].readers.count(reader => would_book(reader.tastes, denials))
   expect text_of(tab, ".report h2")
     == "52 people read your page, and {willing} wanted your 10 rooms"
 }
