@@ -1,5 +1,5 @@
 import test_tabs { BrowserTab, css, open_tab }
-import ./owner { open_with_a_tradition, pass_week, reply_to_newest, text_of }
+import ./owner { open_with_a_tradition, pass_week, reply, reply_to_newest, text_of }
 import ./rules/replies { Stance }
 
 with test_tabs
@@ -80,6 +80,44 @@ test "all season, the rating is the rounded average of the cards, and reviewers 
     expect tab.texts(css(".register tbody td:first-child"))[..newest.size] == newest
     tab.click("Reviews")
   }
+}
+
+// Each card's author, title and words, and then their scores, from the oldest card's to the
+// newest's.
+fn posted(tab: BrowserTab) -> (List<Text>, List<Text>) {
+  words = tab.texts(css(".review .author b, .review h4, .review .remark")).reversed()
+  cards = tab.texts(css(".review .author b")).reversed()
+  scores = cards.map(
+    name => tab.attribute(css("[aria-label='Review by {name}'] .stars"), "aria-label") else ""
+  )
+  (words, scores)
+}
+
+test "nothing that the owner does, in either of two tabs, changes a review that's been posted" {
+  set_time_limit(120s)
+  (tab, other) = (open_tab("/"), open_tab("/"))
+  for _ in 0..2 { reply_to_newest(tab, :promise) }
+  pass_week(tab)
+  (words, scores) = posted(tab)
+  expect scores.size == 8 and scores.all(score => score.ends_with("out of 5 stars"))
+
+  reply(other, "Deny it: Len Okafor")
+  expect posted(tab) == (words, scores)
+  tab.click("Take back the reply to Len Okafor")
+  expect posted(other) == (words, scores)
+
+  other.click("Repairs")
+  for button in ["Pay £800", "Call it off", "Pay £800"] {
+    other.click("{button}: Hire a night porter")
+    expect posted(tab) == (words, scores)
+  }
+
+  reply(tab, "Call it a tradition: Len Okafor")
+  pass_week(other)
+  tab.reload()
+  (later_words, later_scores) = posted(tab)
+  expect later_scores.size == 12
+  expect (later_words[..words.size], later_scores[..8]) == (words, scores)
 }
 
 test "a save that can't be read starts a fresh season" {

@@ -11,6 +11,10 @@ pub data Post { review: Review, title: Text, paragraphs: List<Text> }
 
 // A review's words depend only on the reviews before it, so they never change once it's posted.
 pub fn write_all(reviews: [Review]) -> List<Post> {
+  // The page's cards are these posts, so it shows each review once, with the score that it gave.
+  claim result.map(post => post.review) == reviews
+  claim every post in result { post.paragraphs.size == post.review.remarks.size }
+
   var pen = Pen { start: reviews.first()?.id() else 0 }, posts = List<Post>()
   for review in reviews { posts.push(pen.write(review)) }
   posts
