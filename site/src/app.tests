@@ -70,15 +70,30 @@ fn expect_rating_to_match_cards(tab: BrowserTab) {
 test "all season, the rating is the rounded average of the cards, and reviewers are guests" {
   set_time_limit(120s)
   tab = open_tab("/")
+  var ratings: List<Text> = [text_of(tab, "#rating")]
   for week in 0..12 {
     for _ in 0..2 { reply_to_newest(tab, Stance.all[week / 3]) }
-    pass_week(tab)
+    tab.click("Take bookings")
+    reported = tab.texts(css(".report dd"))[3]
+    tab.click(css(".report > .primary"))
     expect_rating_to_match_cards(tab)
+    ratings.push(text_of(tab, "#rating"))
+    expect reported == "{ratings[week]} → {ratings[week + 1]}"
 
     newest = tab.texts(css(".feed section:first-of-type .author b"))
     tab.click("Guests")
     expect tab.texts(css(".register tbody td:first-child"))[..newest.size] == newest
     tab.click("Reviews")
+  }
+
+  // Everywhere else that the page gives a rating, it gives the same one.
+  tab.click("Progress")
+  expect tab.texts(css(".figure")) == ratings and text_of(tab, ".ranking .ours b") == ratings[12]
+  for place in [".plaque", ".ranking .ours"] {
+    for (part, name) in [(".stars", "aria-label"), (".stars svg", "width")] {
+      expect tab.attribute(css("{place} {part}"), name)
+        == tab.attribute(css(".overall {part}"), name)
+    }
   }
 }
 

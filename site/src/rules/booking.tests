@@ -39,3 +39,21 @@ test "a reader's reasons are the replies that moved them most" {
   expect worst_reason(tastes, visible) == visible[2]
   expect worst_reason(tastes, visible[..2]) is none
 }
+
+test "each stance moves each feeling by a set amount, and only on its own subject" {
+  // The columns are for readers who loathe, dislike, mind, like and love the thing.
+  for (stance, amounts) in [
+    (Stance.apologize, [-3, -2, 0, 1, 3]),
+    (Stance.deny, [3, 2, 1, -1, -3]),
+    (Stance.promise, [3, 2, 1, -1, -3]),
+    (Stance.tradition, [-3, -2, -1, 2, 6]),
+  ] {
+    (reply, unrelated) = (said(stance, :towels), said(stance, :lift))
+    for column, feeling in Feeling.all {
+      tastes = guest_who(feeling).tastes
+      expect pull(reply, tastes, [reply]) == amounts[column]
+      expect pull(reply, Tastes { ..tastes, soft_spot: stance }, [reply]) == amounts[column] + 2
+      expect pull(unrelated, tastes, [unrelated]) == amounts[Int(Feeling.minds)]
+    }
+  }
+}

@@ -1,5 +1,11 @@
+import json
 import test_tabs { css, open_tab }
 import ../owner { open_with_a_tradition, pass_week, text_of }
+import ../rules/diary { Diary }
+import ../rules/replies { Answer, Stance }
+import ../rules/reviews { Remark }
+import ../rules/stays { Stay }
+import ../words/posts
 
 with test_tabs
 
@@ -32,4 +38,71 @@ test "a filter doesn't hide a reply that's being written" {
   tab.click("Deny it: Len Okafor")
   tab.click("Gulls (3)")
   expect tab.count(css(".review")) == 4 and tab.is_visible("Post reply")
+}
+
+// Six weeks in which the owner tries every stance, and mends the towels.
+fn varied_summer() -> Diary {
+  var diary = Diary()
+  for stance in [Stance.deny, :promise, :promise, :tradition, :apologize, :promise] {
+    _ = diary.record(:repair(:towels)) catch _ {}
+    for review in diary.replay().reviews().reversed() {
+      quirk = review.remarks.last()?.encounter.quirk else continue
+      _ = diary.record(:reply(Answer { review: review.id(), quirk, stance })) catch _ {}
+    }
+
+    diary.end_day()
+  }
+
+  diary
+}
+
+// What a receipt should say that the guest was told, going by the replies that they read.
+fn told(remark: Remark, stay: Stay) -> Str {
+  on_subject = stay.read.filter(reply => reply.answer.quirk == remark.encounter.quirk)
+  is_stale = on_subject.any(reply => reply.answer.stance == :promise and reply.day < stay.day)
+  match on_subject.last()?.answer.stance else return "was told nothing" {
+    :apologize => "was warned"
+    :deny => "was told that all was well"
+    :promise => if is_stale { "read an old promise" } else { "was promised a fix" }
+    :tradition => "expected a tradition"
+  }
+}
+
+fn found(remark: Remark) -> Str {
+  match remark.encounter.finding {
+    :found => "ran into the trouble"
+    :spared => "happened to miss the trouble"
+    :mended => "found it mended"
+  }
+}
+
+test "every card has its own review's words and score, and a receipt for its own stay" {
+  set_time_limit(120s)
+  diary = varied_summer()
+  tab = open_tab("/")
+  tab.store(:local, "diary", json.encode(diary))
+  tab.reload()
+
+  var phrases_seen = Set<Text>()
+  for post in posts.write_all(diary.replay().reviews()) {
+    (review, card) = (post.review, "#review-{post.review.id()}")
+    name = labels.full_name(review.stay.guest)
+    expect text_of(tab, "{card} .author b") == name and text_of(tab, "{card} h4") == post.title
+    expect tab.texts(css("{card} .remark")) == post.paragraphs
+    expect tab.attribute(css("{card} .stars"), "aria-label") == "{review.stars} out of 5 stars"
+
+    tab.click("Verified stay: {name}")
+    lines = tab.texts(css("{card} .receipt li span"))
+    expect lines.size == review.remarks.size
+    for position, remark in review.remarks {
+      subject = labels.heading(remark.encounter.quirk)
+      expect lines[position].cut('.').0
+        == "{subject}: {told(remark, review.stay)}, and {found(remark)}"
+      phrases_seen.add(told(remark, review.stay))
+      phrases_seen.add(found(remark))
+    }
+  }
+
+  // The summer has all six things that a guest can be told, and all three that they can find.
+  expect phrases_seen.size == 9
 }
