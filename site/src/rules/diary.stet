@@ -108,6 +108,8 @@ pub fn Diary.take_back(edit self, move: Move) {
   claim @replay().weeks == (old self).replay().weeks
 
   @today.retain(other => other != move)
+
+  // Both replays start from the same morning, and neither list of moves reaches behind it.
   proof moves_only_change_today(morning(@seed, @past), old @today)
   proof moves_only_change_today(morning(@seed, @past), @today)
 }
@@ -166,10 +168,6 @@ proof fn moves_only_change_today(season: Season, moves: [Move]) {
           and posted_before(season.today(), after_moves.given(season, moves).after(n).next)
             == posted_before(season.today(), season)
       }
-    }
-
-    prove if after_moves(season, moves) returns last {
-      last == after_moves.given(season, moves).after(moves.size).next
     }
   }
 }

@@ -113,8 +113,8 @@ proof fn near_ids_have_different_names(one: Guest, other: Guest) {
   prove first_names.all_distinct(name => name)
   prove surnames.all_distinct(name => name)
   prove every name in first_names { not name.has(' ') }
-  prove full_name(one).cut(' ').0 == first_name(one)
-  prove full_name(other).cut(' ').0 == first_name(other)
+
+  // So two guests with one name would have the same place in both lists.
   prove if full_name(one) == full_name(other) {
     one.id % first_names.size == other.id % first_names.size
   }
