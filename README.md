@@ -19,29 +19,57 @@ It's written in Stet, whose pages are experimental. It has only been tried in Ch
 ## The rules that it keeps
 
 **Each review comes from a guest who stayed, and mentions only what they read or experienced.**
-- Proved: each of a week's reviews is of a different one of that week's stays. Each remark in it is
-  about something that happened in that stay, and any reply that it quotes is one that the guest
-  read. Nobody runs into a fault before it begins or after it's mended, or finds a repair that
-  wasn't made.
-- Only tested: that the sentences written for a remark say what the remark does, and no more.
+- Proved: each of a week's reviews is of a different one of that week's stays, and the page's posts
+  are just those reviews. Each remark is about something that happened in that stay, and any reply
+  that it quotes is the newest that the guest read on that subject. Nobody runs into a fault before
+  it begins or after it's mended, or finds a repair that wasn't made.
+- Proved: each remark's reaction fits what the guest read and met. Only someone who read a denial
+  and then met the fault feels lied to, and only someone who read a promise and found a repair is
+  impressed (`is_warranted` has all thirteen). The score comes from those reactions alone. A guest
+  leaves out a fault that they met only if their review is full.
+- Only tested: that the sentences say what the remark does, and no more. Every line is written out
+  for every kind of stay, and searched for words that give away a reply, a repair or another fault.
+  A list of words can't catch every hint, so a test also fails whenever a line changes, until
+  someone has proofread it. That test is in words/posts.tests, and says how.
 
 **Guests book according to their own tastes and the replies visible that day.**
 - Proved: a week's guests are just the first ten readers who would book, or all of them if there
   are fewer. That decision is made from a reader's tastes and the visible replies alone. Those are
   the six newest that had been posted by that day, whatever is posted later.
-- Only tested: how far each reply moves each reader, and the forecast that the page gives of it.
+- Only tested: the decision itself, which is how far each reply moves each reader and how much is
+  enough. So are the forecast, and that the page's list of replies on show is those six.
 
 **The rating is the correctly rounded average of all posted scores.**
 - Proved: the rating is that average to the nearest tenth, with a tie going up, and its digits are
   written correctly.
-- Only tested: that the page draws this rating, and the same scores on its cards.
+- Only tested: that the page draws this rating in the listing, the week's report, the chart, the
+  ranking and the plaque, and the same scores on its cards.
+
+**What has been posted stays posted.** The page shows a replay of the save.
+- Proved: a reply, a repair, a take-back or the end of a day leaves every earlier week's readers,
+  guests, reviews and scores as they were, and every earlier day's replies. Any method that's added
+  to the diary has to prove the same, and only starting a new summer is let off. A move that's
+  accepted shows in the replay, and ending a day adds one week until autumn. Every save that can be
+  read replays without a crash, even one that was edited by hand.
+- Only tested: that a review's words stay the same, and that the four functions in game.stet that
+  save do no more than call the diary. The compiler checks that nothing else saves.
+- The proof is about one version of the rules. One old save is kept in a test, which fails if a
+  change to the rules gives it other guests or scores.
+
+**Nobody is mistaken for anyone else.**
+- Proved: no two of a season's guests share an id or a full name. Each reply answers a review that
+  had been posted, about something that it mentions. No review gets two replies, and no day more
+  than three. Until autumn, any reply within those limits is accepted.
+- Only tested: that the page puts each reply under its review, and each score in the register.
 
 It's also proved that nothing is mended twice or with money that isn't in the till, and that
 starting a new summer keeps the plaques that were saved. For a guest who minds a fault and runs
 into it, no reply earns more points than an apology, or fewer than a denial.
 
-Everything else is only tested, including the till's sums, the three replies a week, saving, who
-wins which plaque, and all that's drawn.
+The claims take their limits, such as the ten rooms, the six replies on show and the three a week,
+from the code's constants, so only tests hold those numbers. The proofs take Stet's own libraries
+as given. Everything else is only tested, including the till's sums, how many points make each
+star, the browser's storage, who wins which plaque, and all that's drawn.
 
 ## Choices where the brief is silent
 
