@@ -19,10 +19,10 @@ It's written in Stet, whose pages are experimental. It has only been tried in Ch
 ## The rules that it keeps
 
 **Each review comes from a guest who stayed, and mentions only what they read or experienced.**
-- Proved: each of a week's reviews is of a different one of that week's stays, and the page's posts
-  are just those reviews. Each remark is about something that happened in that stay, and any reply
-  that it quotes is the newest that the guest read on that subject. Nobody runs into a fault before
-  it begins or after it's mended, or finds a repair that wasn't made.
+- Proved: each of a week's reviews is of a different one of that week's stays, and putting them
+  into words adds none and drops none. Each remark is about something that happened in that stay,
+  and any reply that it quotes is the newest that the guest read on that subject. Nobody runs into
+  a fault before it begins or after it's mended, or finds a repair that wasn't made.
 - Proved: each remark's reaction fits what the guest read and met. Only someone who read a denial
   and then met the fault feels lied to, and only someone who read a promise and found a repair is
   impressed (`is_warranted` has all thirteen). The score comes from those reactions alone. A guest
@@ -31,6 +31,7 @@ It's written in Stet, whose pages are experimental. It has only been tried in Ch
   for every kind of stay, and searched for words that give away a reply, a repair or another fault.
   A list of words can't catch every hint, so a test also fails whenever a line changes, until
   someone has proofread it. That test is in words/posts.tests, and says how.
+- Only tested: that each card has its own review's words, and that Verified stay is true to it.
 
 **Guests book according to their own tastes and the replies visible that day.**
 - Proved: a week's guests are just the first ten readers who would book, or all of them if there
