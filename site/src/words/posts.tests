@@ -79,6 +79,14 @@ test "a guest who was lied to quotes the lie, and one who loved it tells of a jo
   expect posts[1].paragraphs[0].starts_with("I took lounger three")
 }
 
+test "a guest who never read of the gulls, and came after they had gone, doesn't bring them up" {
+  newcomer = Guest { ..guest_who(:minds), stumbles_on: [] }
+  for post in write_all(List.filled(3, Review(stay(newcomer, 1, [], [:gulls])))) {
+    words = "{post.title} {post.paragraphs.join(" ")}"
+    expect (words, words.contains("gull") or words.contains("feared")) == (words, false)
+  }
+}
+
 test "later reviews don't change the words of earlier ones" {
   reviews = play(3, [(:tradition, :towels)]).reviews()
   expect write_all(reviews)[..9] == write_all(reviews[..9])
