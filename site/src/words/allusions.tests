@@ -52,12 +52,25 @@ pub fn allusions(text: Str) -> List<Allusion> {
   words = spaced_words(rest)
   var found = List<Allusion>()
   for (allusion, starts) in giveaways {
-    is_given_away = starts.split('|').list().any(start => words.contains(" {start}"))
-    if is_given_away and not found.has(allusion) { found.push(allusion) }
+    if has_any(words, starts) and not found.has(allusion) { found.push(allusion) }
   }
 
   if about_silence.any(line => text.contains(line)) { found.push(:silence) }
   found
+}
+
+// Only someone who knows of a trouble can name it, notice that it isn't there, or be glad to have
+// escaped it. "t " is the end of "didn't".
+const signs_of_trouble = [
+  "towel|gull|frog|newt|green|nois|murmur|stuck|trap",
+  "no |not |t |none|nothing|nobody|never|without|at last|any more|again",
+  "fear|dread|worse|surviv|relie|mercy|all right|safe|spared|escape",
+].join("|")
+
+pub fn knows_of_trouble(text: Str) -> Bool { has_any(spaced_words(text), signs_of_trouble) }
+
+fn has_any(words: Str, starts: Str) -> Bool {
+  starts.split('|').list().any(start => words.contains(" {start}"))
 }
 
 // Gives " they deny it " for "They DENY it.", with a space for each mark.
@@ -78,4 +91,11 @@ test allusions {
   "Nobody warned us."                          => [:silence]
   "Nobody warned us. The reviews did."         => [:hearsay, :silence]
   "I went into the pool blond."                => []
+}
+
+test knows_of_trouble {
+  "No gull came."                       => true
+  "I didn't get to know anybody."       => true
+  "Better than I feared"                => true
+  "I could see the bottom of the pool." => false
 }

@@ -7,7 +7,7 @@ import ../rules/reactions { Reaction }
 import ../rules/replies { Reply, Stance }
 import ../rules/samples { guest_who, said }
 import ../rules/stays { Stay, stay }
-import ./allusions { allusions }
+import ./allusions { allusions, knows_of_trouble }
 
 // The words that give away which quirk a sentence is about.
 fn telltales(quirk: Quirk) -> List<Text> {
@@ -130,6 +130,13 @@ fn expect_first_hand(text: Str, quirk: Quirk, visit: Stay) {
   })
 
   expect (text, unfounded) == (text, [])
+
+  // To a guest who neither read of a fault nor ran into it, there never was one.
+  has_met = visit.encounters.any(it => it.quirk == quirk and it.finding == :found)
+  if newest is none and not has_met and not lines_for_anyone.has(text) {
+    expect not knows_of_trouble(text)
+  }
+
   expect not own_words.contains("“")
   expect Quirk.all.all(other => other == quirk or not is_about(own_words, other))
 }
