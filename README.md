@@ -25,7 +25,7 @@ It's written in Stet, whose pages are experimental. It has only been tried in Ch
   a fault before it begins or after it's mended, or finds a repair that wasn't made.
 - Proved: each remark's reaction fits what the guest read and met. Only someone who read a denial
   and then met the fault feels lied to, and only someone who read a promise and found a repair is
-  impressed (`is_warranted` has all thirteen). The score comes from those reactions alone. A guest
+  impressed (`is_warranted` has all fourteen). The score comes from those reactions alone. A guest
   leaves out a fault that they met only if their review is full.
 - Only tested: that the sentences say what the remark does, and no more. Every line is written out
   for every kind of stay, and searched for words that give away a reply, a repair or another fault.

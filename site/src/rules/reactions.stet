@@ -14,6 +14,7 @@ pub table Reaction | base: Int | weight: Int {
   charmed          | 1         | 1
   protective       | 0         | 1
   fulfilled        | 2         | 2
+  pleased          | 0         | 1
   relieved         | 0         | 1
   reassured        | 1         | 1
   impressed        | 4         | 1
@@ -37,6 +38,7 @@ pub table reaction(finding: Finding, expected: Expectation, is_fond: Bool) -> Re
   _       | :celebrated or :warned | true  => :cheated
   _       | _                      | true  => none
   :spared | :unwarned              | false => none
+  :mended | :unwarned              | false => :pleased
   _       | :denied                | false => :reassured
   :mended | :promised or :overdue  | false => :impressed
   _       | _                      | false => :relieved

@@ -41,6 +41,7 @@ pub spec fn is_warranted(remark: Remark, stay: Stay) -> Bool {
     :charmed => enjoyed and told is none
     :protective => enjoyed and told is some(:apologize | :deny | :promise)
     :fulfilled => enjoyed and told == :tradition
+    :pleased => finding == :mended and not is_fond and told is none
     :relieved => finding != :found and not is_fond and told is not none
     :reassured => finding != :found and not is_fond and told == :deny
     :impressed => finding == :mended and not is_fond and told == :promise

@@ -1,5 +1,5 @@
 // What a guest can have been through. Each line is about its own quirk alone, and says nothing of
-// what the guest had read, so it suits anyone who had that encounter.
+// what the guest had read, so it suits anyone that its list's comment describes.
 import ../rules/quirks { Quirk }
 
 // The guest ran into the thing, and minded.
@@ -136,7 +136,7 @@ pub fn joys(quirk: Quirk) -> List<Text> {
   }
 }
 
-// The thing was faulty, and the guest happened never to run into it.
+// The thing was faulty, and the guest had read of it, but happened never to run into it.
 pub fn escapes(quirk: Quirk) -> List<Text> {
   match quirk {
     :towels => [
@@ -166,7 +166,8 @@ pub fn escapes(quirk: Quirk) -> List<Text> {
   }
 }
 
-// The thing had been mended. These are deadpan, since some guests are sorry about it.
+// The thing had been mended, and the guest had read of it. These are deadpan, since some guests are
+// sorry about it.
 pub fn absences(quirk: Quirk) -> List<Text> {
   match quirk {
     :towels => [
@@ -192,12 +193,49 @@ pub fn absences(quirk: Quirk) -> List<Text> {
     :pool => [
       "The pool is blue, and has nothing in it but water.",
       "I could see the bottom of the pool. It's tiled.",
-      "The pool smells of chlorine. I swam alone, without one frog.",
+      "The pool smells of chlorine. I was the only thing living in it.",
     ]
     :lift => [
       "The lift went up, and later it came down.",
       "The lift takes nine seconds. I didn't get to know anybody.",
       "I pressed 2 in the lift and was taken to the second floor.",
+    ]
+  }
+}
+
+// The thing had been mended, and the guest had read nothing of it. They don't know that it was ever
+// faulty, so they can tell only of what's there, and not of what's gone.
+pub fn comforts(quirk: Quirk) -> List<Text> {
+  match quirk {
+    :towels => [
+      "I strolled down at ten and had my pick of the loungers.",
+      "A porter stands by the loungers all night, which I thought very grand.",
+      "I lay on a lounger from breakfast until tea, and turned over once.",
+    ]
+    :pipes => [
+      "The plumbing is brand new. I had four baths in a day.",
+      "The radiator was warm, and I slept like a pudding.",
+      "Such shiny pipes. I took a photograph.",
+    ]
+    :gulls => [
+      "There is a hawk on the roof. It watched over my breakfast like an uncle.",
+      "I had a sausage on the terrace, and a hawk nodded to me.",
+      "A hawk presides at breakfast. I sat up straight and finished my egg.",
+    ]
+    :wifi => [
+      "The Wi-Fi connected at once, and I watched a film about otters.",
+      "The Wi-Fi is so quick that I did my tax return for fun.",
+      "Five bars of signal on the terrace. I rang everybody.",
+    ]
+    :pool => [
+      "The pool is a lovely blue. I did forty lengths.",
+      "I floated in the pool until I went wrinkly.",
+      "The pool has very good tiles. I went down twice to look.",
+    ]
+    :lift => [
+      "The lift is very smooth. I rode it for pleasure.",
+      "The lift has a mirror in which I look well.",
+      "I pressed 2 in the lift, and was there before I had finished pressing.",
     ]
   }
 }

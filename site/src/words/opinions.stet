@@ -88,6 +88,7 @@ pub fn verdicts(reaction: Reaction) -> List<Text> {
       "Even better than they say.",
       "Worth the drive.",
     ]
+    :pleased => ["Very nice.", "Most agreeable.", "I approve."]
     :relieved => ["No complaints there.", "So that was all right.", "A small mercy."]
     :reassured => [
       "Just as the management said.",
@@ -124,6 +125,7 @@ pub fn titles(reaction: Reaction, quirk: Quirk) -> List<Text> {
     :patient => ["Work in progress", "Came a week too soon", "Nearly nice"]
     :strung_along => ["Still waiting", "Any day now, apparently", "Jam tomorrow"]
     :unamused => ["Not for me", "That is not a tradition", "I don't get it"]
+    :pleased => ["Rather pleasant", "A decent week", "Small comforts"]
     :relieved => ["Better than I feared", "Could have been worse", "Survived"]
     :reassured => ["Fair's fair", "The management has a point", "Credit where it's due"]
     :impressed => [

@@ -62,6 +62,7 @@ fn incidents_for(remark: Remark) -> List<Text> {
     :found if remark.reaction.is_enjoyment() => incidents.joys(quirk)
     :found => incidents.ordeals(quirk)
     :spared => incidents.escapes(quirk)
+    :mended if remark.heard is none => incidents.comforts(quirk)
     :mended => incidents.absences(quirk)
   }
 }

@@ -31,6 +31,7 @@ test "each incident is about its own quirk and no other" {
       + incidents.joys(quirk)
       + incidents.escapes(quirk)
       + incidents.absences(quirk)
+      + incidents.comforts(quirk)
     for line in lines {
       expect (line, Quirk.all.filter(other => is_about(line, other))) == (line, [quirk])
     }
@@ -104,7 +105,9 @@ test "each paragraph tells of the kind of encounter that its guest had" (
       expect tells_of(text, incidents.joys(quirk)) == (finding == :found and is_fond)
       expect tells_of(text, incidents.ordeals(quirk)) == (finding == :found and not is_fond)
       expect tells_of(text, incidents.escapes(quirk)) == (finding == :spared)
-      expect tells_of(text, incidents.absences(quirk)) == (finding == :mended)
+      has_read = post.review.stay.read.any(reply => reply.answer.quirk == quirk)
+      expect tells_of(text, incidents.absences(quirk)) == (finding == :mended and has_read)
+      expect tells_of(text, incidents.comforts(quirk)) == (finding == :mended and not has_read)
     }
   }
 }
@@ -179,7 +182,7 @@ fn every_kind_of_stay(quirk: Quirk) -> List<Stay> {
 fn lines_about(quirk: Quirk) -> List<Text> {
   var lists = List<List<Text>>()
   lists.extend([incidents.ordeals(quirk), incidents.joys(quirk)])
-  lists.extend([incidents.escapes(quirk), incidents.absences(quirk)])
+  lists.extend([incidents.escapes(quirk), incidents.absences(quirk), incidents.comforts(quirk)])
   for reaction in Reaction.all {
     lists.extend([opinions.verdicts(reaction), opinions.titles(reaction, quirk)])
   }
@@ -220,11 +223,12 @@ test "all season, a post alludes only to what its guest read or met" (
 
 // No list of giveaways is complete: "Jam tomorrow" needs a promise, and has no word that says so.
 // So this fails when any line is added, changed or moved. Read that line against its reaction's row
-// of `is_warranted` in reviews.stet. An incident, or a line for anyone, has to suit a guest who
-// read nothing. Only then copy the new digest here.
+// of `is_warranted` in reviews.stet. An incident has to suit any guest that its list's comment
+// describes, and a line for anyone has to suit one who read nothing. Only then copy the new digest
+// here.
 test "the reviews' lines haven't changed since they were last proofread" {
   lines = Quirk.all.flat_map(quirk => lines_about(quirk))
     + Stance.all.flat_map(stance => opinions.citations(stance) + [""])
     + lines_for_anyone
-  expect codec.hex(sha256.sha256(lines.join("\n"))[..6]) == "88a1c071a725"
+  expect codec.hex(sha256.sha256(lines.join("\n"))[..6]) == "c587bbe290ae"
 }
