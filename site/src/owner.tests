@@ -25,6 +25,11 @@ pub fn pass_week(tab: BrowserTab) {
   tab.click(css(".report > .primary"))
 }
 
+pub fn start_new_summer(tab: BrowserTab) {
+  tab.click("Start a new summer")
+  tab.click("Start again")
+}
+
 // The label of this stance's button, on the topmost review that can still be answered.
 pub fn newest_button(tab: BrowserTab, stance: Stance) -> Text {
   author = tab.texts(css(".review:has(.stances) .author b"))[0]

@@ -1,5 +1,7 @@
 import test_tabs { BrowserTab, css, open_tab }
-import ../owner { open_with_a_tradition, pass_week, reply, text_of }
+import ../owner {
+  open_with_a_tradition, pass_week, reply, reply_to_newest, start_new_summer, text_of,
+}
 
 with test_tabs
 
@@ -48,4 +50,14 @@ test "a summer isn't abandoned without asking" {
   tab.click("Start a new summer")
   tab.click("Start again")
   expect tab.count(css(".reply")) == 0 and not tab.is_visible("Pauline Yardley")
+}
+
+test "agreeing to abandon one summer doesn't erase the next, which another tab has begun" {
+  (tab, other) = (open_tab("/"), open_tab("/"))
+  tab.click("Start a new summer")
+  start_new_summer(other)
+  reply_to_newest(other, :deny)
+  pass_week(other)
+  tab.click("Start again")
+  expect text_of(other, "#date") == "10 July" and other.count(css(".reply")) == 1
 }

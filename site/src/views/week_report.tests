@@ -1,5 +1,5 @@
 import test_tabs { css, open_tab, wait }
-import ../owner { open_with_a_tradition, pass_week, reply_to_newest, text_of }
+import ../owner { open_with_a_tradition, pass_week, reply_to_newest, start_new_summer, text_of }
 import ../rules/booking { would_book }
 import ../rules/diary { Diary }
 import ../rules/samples { said }
@@ -76,4 +76,13 @@ test "a full week's report counts those who were too late" {
   willing = diary.replay().weeks[1].readers.count(reader => would_book(reader.tastes, denials))
   expect text_of(tab, ".report h2")
     == "52 people read your page, and {willing} wanted your 10 rooms"
+}
+
+test "a question that's left open doesn't pass a week of a summer that another tab has begun" {
+  (tab, other) = (open_tab("/"), open_tab("/"))
+  tab.click("Deny it: Pauline Yardley")
+  tab.click("Take bookings")
+  start_new_summer(other)
+  tab.click("Throw it away")
+  expect text_of(other, "#date") == "3 July"
 }
