@@ -1,0 +1,71 @@
+import test_tabs { BrowserTab, css, open_tab }
+import ./owner { pass_week, reply }
+
+with test_tabs
+
+fn save_of(tab: BrowserTab) -> Text { tab.stored(:local, "diary") else panic("nothing is saved") }
+
+// The second Saturday, with a reply to take back and enough in the till for a porter.
+fn open_in_week_two() -> BrowserTab {
+  tab = open_tab("/")
+  for name in ["Pauline Yardley", "Gareth Zielinski"] { reply(tab, "Promise a fix: {name}") }
+  pass_week(tab)
+  reply(tab, "Deny it: Len Okafor")
+  tab
+}
+
+type Elsewhere = next_week | other_summer
+
+// What another tab might save next. The other summer has got to the same day, and its seed gives
+// its guests the same ids, so nothing but the seed tells it from this one.
+fn moved_on(save: Str, elsewhere: Elsewhere) -> Text {
+  if elsewhere == :other_summer { return save.replace(`"seed":1959`, `"seed":11959`) }
+  other = open_tab("/", browser: "elsewhere")
+  other.store(:local, "diary", save)
+  pass_week(other)
+  save_of(other)
+}
+
+// Every way to change the save, as the presses that it takes.
+const changes: List<List<Text>> = [
+  ["Apologize: Rosalind Pickering", "Post reply"],
+  ["Take back the reply to Len Okafor"],
+  ["Repairs", "Pay £800: Hire a night porter"],
+  ["Take bookings"],
+  ["Apologize: Rosalind Pickering", "Take bookings", "Throw it away"],
+  ["Start a new summer", "Start again"],
+]
+
+test "a press changes only the Saturday that the owner was looking at" {
+  (presses, elsewhere) = (each(changes), each(Elsewhere.all))
+  tab = open_in_week_two()
+  for press in presses[..presses.size - 1] { tab.click(press) }
+
+  // A tab that was frozen misses the news. One with a question open hears it, but has asked.
+  is_heard = tab.count(css("dialog[open]")) > 0 and each(true, false)
+  newer = moved_on(save_of(tab), elsewhere)
+  expect newer != save_of(tab)
+  tab.store(:local, "diary", newer, is_heard: is_heard)
+  tab.click(presses[presses.size - 1])
+  expect save_of(tab) == newer
+}
+
+test "a tab that still shows autumn doesn't erase the summer that has begun since" {
+  tab = open_tab("/")
+  pass_week(tab)
+  under_way = moved_on(save_of(tab), :other_summer)
+  while tab.is_visible("Take bookings") { pass_week(tab) }
+  tab.store(:local, "diary", under_way, is_heard: false)
+  tab.click("Play another summer")
+  expect save_of(tab) == under_way
+}
+
+test "a report or a draft doesn't carry over into another summer" {
+  (press, left_open) =
+    each(("Take bookings", ".report"), ("Deny it: Rosalind Pickering", "#composer"))
+  tab = open_in_week_two()
+  tab.click(press)
+  expect tab.count(css(left_open)) == 1
+  tab.store(:local, "diary", moved_on(save_of(tab), :other_summer))
+  expect tab.count(css(left_open)) == 0
+}
