@@ -52,8 +52,11 @@ It's written in Stet, whose pages are experimental. It has only been tried in Ch
   to the diary has to prove the same, and only starting a new summer is let off. A move that's
   accepted shows in the replay, and ending a day adds one week until autumn. Every save that can be
   read replays without a crash, even one that was edited by hand.
-- Only tested: that a review's words stay the same, and that the four functions in game.stet that
-  save do no more than call the diary. The compiler checks that nothing else saves.
+- Proved: a change is refused unless the save is still on the summer and the day that it was asked
+  for, so another tab's progress is safe from it.
+- Only tested: that a review's words stay the same, that the page passes the day that it was
+  showing, and that `apply` in game.stet does no more than call the diary. The compiler checks that
+  nothing else saves.
 - The proof is about one version of the rules. One old save is kept in a test, which fails if a
   change to the rules gives it other guests or scores.
 

@@ -9,8 +9,8 @@ import ./views/restart { Footer }
 import ./views/top_bar { TopBar }
 import ./views/week_report { WeekReport }
 
-// The save changes only through these four, and each should just call one of the diary's methods.
-claim never uses Storage.set except [game.make, game.take_back, game.run_week, game.start_over]
+// The save changes only through this, which should do no more than call `Diary.apply`.
+claim never uses Storage.set except [game.apply]
 
 view Page() {
   <TopBar/>

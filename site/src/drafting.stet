@@ -5,13 +5,16 @@ import ./rules/replies { Answer, Name, Reply, Stance, visible_on }
 import ./rules/reviews { Review }
 import ./words/reply_lines { usual_name }
 
-// `name` is whatever is in the field, so unlike an answer's it may be blank.
-pub data Draft { review: Int, quirk: Quirk, stance: Stance, wording: Size, name: Text }
+// `seed` is its summer's, since two summers' reviews can share an id. `name` is whatever is in the
+// field, so unlike an answer's it may be blank.
+pub data Draft { seed: u32, review: Int, quirk: Quirk, stance: Stance, wording: Size, name: Text }
 
 var started: Draft? = none
 
 // A draft lapses if its review can no longer be answered, as when another tab has answered it.
-pub live draft: Draft? = if @started is some(open) and can_answer(open.review) {
+pub live draft: Draft? = if @started is some(open)
+    and open.seed == game.season.seed
+    and can_answer(open.review) {
   open
 } else {
   none
@@ -53,7 +56,7 @@ fn fresh_draft(review: Int, quirk: Quirk, stance: Stance) -> Draft {
     game.season.replies.filter(reply => reply.answer.quirk == quirk).map(reply => reply.answer)
   wording = earlier.count(answer => answer.stance == stance)
   name: Text = earlier.filter_map(answer => answer.name).last() else usual_name(quirk)
-  Draft { review, quirk, stance, wording, name }
+  Draft { seed: game.season.seed, review, quirk, stance, wording, name }
 }
 
 pub fn choose_quirk(quirk: Quirk) {

@@ -48,6 +48,10 @@ test "a press changes only the Saturday that the owner was looking at" {
   tab.store(:local, "diary", newer, is_heard: is_heard)
   tab.click(presses[presses.size - 1])
   expect save_of(tab) == newer
+  expect tab.has_text(css("body"), "The game has moved on in another tab")
+
+  // The tab has caught up, so the owner can carry on.
+  expect tab.texts(css("#date, #till, .tally")) == open_tab("/").texts(css("#date, #till, .tally"))
 }
 
 test "a tab that still shows autumn doesn't erase the summer that has begun since" {

@@ -4,9 +4,15 @@ import json { Json }
 import ./quirks { Quirk }
 import ./replies { Answer, Reply }
 import ./reputation { Reputation, reputation_of }
-import ./season { Season, weeks_to_play }
+import ./season { Refusal, Season, weeks_to_play }
 
 pub type Move = reply(Answer) | repair(Quirk)
+
+// All that can be done to a diary.
+pub type Change = make(Move) | take_back(Move) | end_day | start_over(seed: u32)
+
+// One day of one summer. Each summer has its own seed.
+pub data Saturday { seed: u32, day: Int }
 
 // Everyone's first summer has the same readers.
 const first_seed: u32 = 1959
@@ -18,8 +24,9 @@ pub type Diary {
   pub readonly today: List<Move> = [],
   pub readonly won: List<Reputation> = [],
 }
-  // Only this file can change a diary, and only a new summer rewrites what the page has shown.
-  claim every method except [start_over] { keeps_history((old self).replay(), @replay()) }
+  // Only a new summer rewrites what the page has shown. `apply` can start one, so it has its own
+  // claim for every other change.
+  claim every method except [apply, start_over] { keeps_history((old self).replay(), @replay()) }
 
 pub Move is Json
 pub Diary is Json
@@ -36,6 +43,24 @@ spec fn posted_before(day: Int, season: Season) -> [Reply] {
 }
 
 pub fn Diary.new() -> Diary { Diary {} }
+
+pub fn Diary.saturday(self) -> Saturday { Saturday { seed: @seed, day: @past.size + 1 } }
+
+// `seen` is the Saturday that the page showed when the owner asked for the change. Another tab may
+// have moved on since, and then the change is refused.
+pub fn Diary.apply(edit self, change: Change, seen: Saturday) {
+  claim if fails { identical(self, old self) }
+  claim if succeeds { seen.seed == old @seed and seen.day == old @past.size + 1 }
+  claim change is :start_over(_) or keeps_history((old self).replay(), @replay())
+
+  if seen != @saturday() { fail Refusal.moved_on }
+  match change {
+    :make(move) => @record(move)
+    :take_back(move) => @take_back(move)
+    :end_day => @end_day()
+    :start_over(seed) => @start_over(seed)
+  }
+}
 
 pub fn Diary.replay(self) -> Season {
   // Every save replays to some season, even one that was edited by hand.
@@ -88,7 +113,7 @@ spec fn has_just_made(move: Move, before: Season, after: Season) -> Bool {
 }
 
 // Fails if the rules refuse the move.
-pub fn Diary.record(edit self, move: Move) {
+fn Diary.record(edit self, move: Move) {
   claim if fails { identical(self, old self) }
 
   // A move that's recorded shows in the replay, and has no effect on any guest until the day ends.
@@ -102,7 +127,7 @@ pub fn Diary.record(edit self, move: Move) {
 }
 
 // No guest has seen today's moves yet, so those can be taken back. Earlier ones can't.
-pub fn Diary.take_back(edit self, move: Move) {
+fn Diary.take_back(edit self, move: Move) {
   claim @seed == old @seed and @past == old @past and not @today.has(move)
   claim every other in old @today { other == move or @today.has(other) }
   claim @replay().weeks == (old self).replay().weeks
@@ -114,7 +139,7 @@ pub fn Diary.take_back(edit self, move: Move) {
   proof moves_only_change_today(morning(@seed, @past), @today)
 }
 
-pub fn Diary.end_day(edit self) {
+fn Diary.end_day(edit self) {
   spec before = (old self).replay()
   claim @replay().today() == if before.is_over() { before.today() } else { before.today() + 1 }
   claim @replay().replies == before.replies and @replay().mended == before.mended
@@ -138,7 +163,7 @@ pub fn Diary.plaques(self) -> List<Reputation> {
   Reputation.all.filter(plaque => @won.has(plaque) or (played.is_over() and plaque == latest))
 }
 
-pub fn Diary.start_over(edit self, seed: u32) {
+fn Diary.start_over(edit self, seed: u32) {
   claim every plaque in old @won { @won.has(plaque) }
   claim @won == (old self).plaques() and @past.is_empty() and @today.is_empty()
 

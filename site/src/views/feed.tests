@@ -44,13 +44,14 @@ test "a filter doesn't hide a reply that's being written" {
 fn varied_summer() -> Diary {
   var diary = Diary()
   for stance in [Stance.deny, :promise, :promise, :tradition, :apologize, :promise] {
-    _ = diary.record(:repair(:towels)) catch _ {}
+    _ = diary.apply(:make(:repair(:towels)), diary.saturday()) catch _ {}
     for review in diary.replay().reviews().reversed() {
       quirk = review.remarks.last()?.encounter.quirk else continue
-      _ = diary.record(:reply(Answer { review: review.id(), quirk, stance })) catch _ {}
+      answer = Answer { review: review.id(), quirk, stance }
+      _ = diary.apply(:make(:reply(answer)), diary.saturday()) catch _ {}
     }
 
-    diary.end_day()
+    _ = diary.apply(:end_day, diary.saturday()) catch _ {}
   }
 
   diary

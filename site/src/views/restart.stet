@@ -7,6 +7,7 @@ import ./desk
 pub action new_summer() {
   skip if running
 
+  seen = game.saturday
   if not game.season.is_over() {
     detail = "This summer's replies and reviews will be lost. You keep your plaques."
     is_sure = await dialog.confirm(
@@ -18,8 +19,8 @@ pub action new_summer() {
     if not is_sure { return }
   }
 
+  if not game.apply(:start_over(u32(Random.below(1_000_000_000))), seen) { return }
   drafting.discard()
-  game.start_over()
   desk.start_afresh()
 }
 

@@ -4,6 +4,7 @@ import ../drafting
 import ../game
 import ../rules/booking { rooms }
 import ../rules/crowds { Crowd }
+import ../rules/diary { Saturday }
 import ../rules/rating
 import ../rules/season { rating_of }
 import ../rules/week { Week, running_costs }
@@ -12,16 +13,15 @@ import ../words/letters
 import ./desk
 import ./faces { Portrait }
 
-var reported_day: Int? = none
+var reported: Saturday? = none
 
 pub action take_bookings() {
   skip if running
 
-  day = game.season.today()
+  seen = game.saturday
   if drafting.draft is not none and not await may_discard_draft() { return desk.show_draft() }
   drafting.discard()
-  game.run_week(day)
-  @reported_day = day
+  if game.apply(:end_day, seen) { @reported = seen }
 }
 
 fn may_discard_draft() -> Bool {
@@ -35,12 +35,16 @@ fn may_discard_draft() -> Bool {
 }
 
 fn close() {
-  @reported_day = none
+  @reported = none
   desk.start_afresh()
 }
 
 pub view WeekReport() {
-  week = game.season.weeks.get(@reported_day else return) else return
+  saturday = @reported else return
+
+  if saturday.seed != game.season.seed { return }
+
+  week = game.season.weeks.get(saturday.day) else return
 
   <dialog.Dialog class="report" aria-label="The week of {labels.date(week.day)}" on.close={close()}>
     <hgroup>

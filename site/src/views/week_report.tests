@@ -72,7 +72,7 @@ test "a full week's report counts those who were too late" {
   tab.click("Take bookings")
   denials = List.filled(3, said(:deny, :towels))
   var diary = Diary()
-  diary.end_day()
+  diary.apply(:end_day, diary.saturday())
   willing = diary.replay().weeks[1].readers.count(reader => would_book(reader.tastes, denials))
   expect text_of(tab, ".report h2")
     == "52 people read your page, and {willing} wanted your 10 rooms"
