@@ -1,3 +1,4 @@
+import json
 import test_tabs { BrowserTab, css, open_tab }
 import ./owner { pass_week, reply }
 
@@ -52,6 +53,19 @@ test "a press changes only the Saturday that the owner was looking at" {
 
   // The tab has caught up, so the owner can carry on.
   expect tab.texts(css("#date, #till, .tally")) == open_tab("/").texts(css("#date, #till, .tally"))
+}
+
+// No claim covers the closure that saves, which could put any diary in place of the saved one.
+test "in a later summer, every press is saved, and none loses a plaque or an earlier week" {
+  presses = each(changes)
+  tab = open_in_week_two()
+  tab.store(:local, "diary", save_of(tab).replace(`"won":[]`, `"won":["honest"]`))
+  before = json.decode<Diary>(save_of(tab))
+  for press in presses { tab.click(press) }
+  after = json.decode<Diary>(save_of(tab))
+  expect after != before and after.won == [:honest]
+  expect presses.has("Start again")
+    or (after.seed == before.seed and after.past[0] == before.past[0])
 }
 
 test "a tab that still shows autumn doesn't erase the summer that has begun since" {

@@ -49,9 +49,25 @@ pub fn Diary.saturday(self) -> Saturday { Saturday { seed: @seed, day: @past.siz
 // `seen` is the Saturday that the page showed when the owner asked for the change. Another tab may
 // have moved on since, and then the change is refused.
 pub fn Diary.apply(edit self, change: Change, seen: Saturday) {
+  spec is_current = seen.seed == old @seed and seen.day == old @past.size + 1
+  spec is_allowed = if change is :make(move) { allows((old self).replay(), move) } else { true }
+
+  claim succeeds == (is_current and is_allowed)
   claim if fails { identical(self, old self) }
-  claim if succeeds { seen.seed == old @seed and seen.day == old @past.size + 1 }
   claim change is :start_over(_) or keeps_history((old self).replay(), @replay())
+
+  // A change that's accepted is made.
+  claim if succeeds {
+    match change {
+      :make(move) => has_just_made(move, (old self).replay(), @replay())
+      :take_back(move) => @today == (old @today).filter(other => other != move)
+      :end_day => has_ended_day((old self).replay(), @replay())
+      :start_over(seed) => self == Diary { seed, won: (old self).plaques() }
+    }
+  }
+
+  // No change takes a plaque off the shelf.
+  claim every plaque in old @won { @won.has(plaque) }
 
   if seen != @saturday() { fail Refusal.moved_on }
   match change {
@@ -98,9 +114,18 @@ fn after_move(take season: Season, move: Move) -> Season {
 }
 
 fn make(edit season: Season, move: Move) {
+  claim succeeds == allows(old season, move)
+
   match move {
     :reply(answer) => season.reply(answer)
     :repair(quirk) => season.repair(quirk)
+  }
+}
+
+spec fn allows(season: Season, move: Move) -> Bool {
+  match move {
+    :reply(answer) => season.allows_reply(answer)
+    :repair(quirk) => season.allows_repair(quirk)
   }
 }
 
@@ -112,8 +137,21 @@ spec fn has_just_made(move: Move, before: Season, after: Season) -> Bool {
   }
 }
 
+// The new week's readers see the replies that the page had on show.
+spec fn has_ended_day(before: Season, after: Season) -> Bool {
+  after.replies == before.replies
+    and after.mended == before.mended
+    and if before.is_over() {
+      after.today() == before.today()
+    } else {
+      after.today() == before.today() + 1
+        and after.weeks[before.today()].visible == before.visible()
+    }
+}
+
 // Fails if the rules refuse the move.
 fn Diary.record(edit self, move: Move) {
+  claim succeeds == allows((old self).replay(), move)
   claim if fails { identical(self, old self) }
 
   // A move that's recorded shows in the replay, and has no effect on any guest until the day ends.
@@ -128,8 +166,9 @@ fn Diary.record(edit self, move: Move) {
 
 // No guest has seen today's moves yet, so those can be taken back. Earlier ones can't.
 fn Diary.take_back(edit self, move: Move) {
-  claim @seed == old @seed and @past == old @past and not @today.has(move)
-  claim every other in old @today { other == move or @today.has(other) }
+  // The other moves keep their order, since the newest reply on a subject is the one that counts.
+  claim @today == (old @today).filter(other => other != move)
+  claim @seed == old @seed and @past == old @past
   claim @replay().weeks == (old self).replay().weeks
 
   @today.retain(other => other != move)
@@ -140,12 +179,7 @@ fn Diary.take_back(edit self, move: Move) {
 }
 
 fn Diary.end_day(edit self) {
-  spec before = (old self).replay()
-  claim @replay().today() == if before.is_over() { before.today() } else { before.today() + 1 }
-  claim @replay().replies == before.replies and @replay().mended == before.mended
-
-  // The new week's readers see the replies that the page had on show.
-  claim before.is_over() or @replay().weeks[before.today()].visible == before.visible()
+  claim has_ended_day((old self).replay(), @replay())
 
   proof moves_only_change_today(morning(@seed, @past), @today)
   proof each_day_is_a_week(@seed, @past)
@@ -157,6 +191,7 @@ fn Diary.end_day(edit self) {
 // Every plaque that has been won, including this summer's once it's over.
 pub fn Diary.plaques(self) -> List<Reputation> {
   claim every plaque in @won { result.has(plaque) }
+  claim not @replay().is_over() or result.has(reputation_of(@replay()))
 
   played = @replay()
   latest = reputation_of(played)

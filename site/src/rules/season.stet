@@ -124,15 +124,19 @@ pub fn Season.knows_of(self, quirk: Quirk) -> Bool {
   @weeks.any(week => week.reviews.any(review => review.mentions(quirk)))
 }
 
-pub fn Season.reply(edit self, answer: Answer) {
-  spec is_open = old @weeks.size <= weeks_to_play
-  spec is_unanswered = every reply in old @replies { reply.answer.review != answer.review }
-  spec has_one_left = (old @replies).count(reply => reply.day == (old @weeks).size) < replies_a_day
-  spec is_mentioned = any review in (old @reviews()) {
+pub spec fn Season.allows_reply(self, answer: Answer) -> Bool {
+  is_open = @weeks.size <= weeks_to_play
+  is_unanswered = every reply in @replies { reply.answer.review != answer.review }
+  has_one_left = @replies.count(reply => reply.day == @weeks.size) < replies_a_day
+  is_mentioned = any review in @reviews() {
     review.id() == answer.review and review.mentions(answer.quirk)
   }
 
-  claim succeeds == (is_open and is_unanswered and has_one_left and is_mentioned)
+  is_open and is_unanswered and has_one_left and is_mentioned
+}
+
+pub fn Season.reply(edit self, answer: Answer) {
+  claim succeeds == (old self).allows_reply(answer)
   claim if fails { identical(self, old self) }
   claim if succeeds { @replies == old @replies + [Reply { day: @today(), answer }] }
   claim @weeks == old @weeks and @mended == old @mended and @seed == old @seed
@@ -147,15 +151,17 @@ pub fn Season.reply(edit self, answer: Answer) {
   @replies.push(Reply { day: @today(), answer })
 }
 
+pub spec fn Season.allows_repair(self, quirk: Quirk) -> Bool {
+  not @is_over() and not @mended.has(quirk) and @knows_of(quirk) and @till() >= quirk.repair_cost
+}
+
 pub fn Season.repair(edit self, quirk: Quirk) {
+  claim succeeds == (old self).allows_repair(quirk)
   claim if fails { identical(self, old self) } else { @mended == old @mended + [quirk] }
   claim @weeks == old @weeks and @replies == old @replies and @seed == old @seed
 
   // Nothing is paid for twice, or with money that the hotel doesn't have.
   claim if succeeds { not (old @mended).has(quirk) and @till() >= 0 }
-  claim if fails {
-    @is_over() or @mended.has(quirk) or not @knows_of(quirk) or @till() < quirk.repair_cost
-  }
 
   if @is_over() { fail Refusal.season_over }
   if @mended.has(quirk) or not @knows_of(quirk) { fail Refusal.not_faulty }
