@@ -2,6 +2,7 @@ import widgets/dialog
 import widgets/toasts
 import widgets/tooltips
 import ./game
+import ./rules/season { Season }
 import ./views/autumn { Autumn }
 import ./views/desk { Desk }
 import ./views/listing { Listing }
@@ -11,6 +12,12 @@ import ./views/week_report { WeekReport }
 
 // The save changes only through this, which should do no more than call `Diary.apply`.
 claim never uses Storage.set except [game.apply]
+
+// A summer that's under way is abandoned only if the owner has been asked. If this is broken,
+// `stet prove` searches for minutes in the view that's at fault, and names it as it goes.
+claim before game.apply(change, _) {
+  change is not :start_over(_) or dialog.confirm returned true or Season.is_over returned true
+}
 
 view Page() {
   <TopBar/>

@@ -38,6 +38,7 @@ const changes: List<List<Text>> = [
 ]
 
 test "a press changes only the Saturday that the owner was looking at" {
+  set_time_limit(120s)
   (presses, elsewhere) = (each(changes), each(Elsewhere.all))
   tab = open_in_week_two()
   for press in presses[..presses.size - 1] { tab.click(press) }
