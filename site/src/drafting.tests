@@ -91,3 +91,13 @@ test "the form doesn't offer patience for a promise that's been made before" {
   tab.click("Promise a fix: Len Okafor")
   expect text_of(tab, ".outlook").ends_with("expect it done by now.")
 }
+
+test "a name that's been typed is still there after a look at the review's other subject" {
+  tab = open_tab("/")
+  tab.click("Call it a tradition: Pauline Yardley")
+  tab.type("Name it", "The Scramble")
+  tab.click("the pipes")
+  expect tab.value("Name it") == "The Midnight Lament"
+  tab.click("the towels")
+  expect tab.value("Name it") == "The Scramble"
+}
