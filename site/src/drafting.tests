@@ -1,4 +1,4 @@
-import test_tabs { css, open_tab }
+import test_tabs { BrowserTab, css, open_tab }
 import ./owner { open_with_a_tradition, pass_week, reply, text_of }
 
 with test_tabs
@@ -100,4 +100,47 @@ test "a name that's been typed is still there after a look at the review's other
   expect tab.value("Name it") == "The Midnight Lament"
   tab.click("the towels")
   expect tab.value("Name it") == "The Scramble"
+}
+
+// All that the owner can do with a draft open, short of posting it or giving it up.
+type Detour = subject | stance | reword | other_review | other_reply | other_section
+
+fn take_detour(tab: BrowserTab, detour: Detour) {
+  match detour {
+    :subject => tab.click("the pipes")
+    :stance => tab.click("Promise a fix")
+    :reword => tab.click("Reword")
+    :other_review => tab.click("Deny it: Gareth Zielinski")
+    :other_reply => reply(tab, "Apologize: Len Okafor")
+    :other_section => for section in ["Repairs", "Reviews"] { tab.click(section) }
+  }
+
+  if tab.is_visible("Apologize: Pauline Yardley") { tab.click("Apologize: Pauline Yardley") }
+}
+
+test "a typed name lasts until it's posted or given up, whatever is pressed meanwhile" {
+  (first, second) = (each(Detour.all), each(Detour.all))
+  if first == :other_reply and second == :other_reply { return }
+  tab = open_tab("/")
+  tab.click("Call it a tradition: Pauline Yardley")
+  tab.type("Name it", "The Scramble")
+  for detour in [first, second] { take_detour(tab, detour) }
+  for press in ["the towels", "Call it a tradition", "Post reply"] { tab.click(press) }
+  expect text_of(tab, ".reply[data-stance=tradition] em") == "The Scramble"
+}
+
+test "the browser asks before a reload just when that would lose a typed name" {
+  (name, last_press, asks) = each(
+    ("", "Reword", false),
+    ("The Scramble", "Reword", true),
+    ("The Scramble", "Deny it: Len Okafor", true),
+    ("The Scramble", "Post reply", false),
+    ("The Scramble", "Cancel", false),
+  )
+  tab = open_tab("/")
+  tab.click("Call it a tradition: Pauline Yardley")
+  if name != "" { tab.type("Name it", name) }
+  tab.click(last_press)
+  tab.reload()
+  expect tab.browser_messages().has("Leave site?") == asks
 }
