@@ -1,4 +1,5 @@
 // The reply that's being written. There's only ever one, and it isn't saved.
+import router
 import ./game
 import ./rules/quirks { Quirk }
 import ./rules/replies { Answer, Name, Reply, Stance, visible_on }
@@ -10,6 +11,15 @@ import ./words/reply_lines { usual_name }
 pub data Draft { seed: u32, review: Int, quirk: Quirk, stance: Stance, wording: Size, name: Text }
 
 var started: Draft? = none
+
+// A name that's been typed outlasts its draft, until that tradition is posted or canceled.
+var typed_names = Map<Quirk, Text>()
+
+task protect_typing {
+  run while @draft is not none and not @typed_names.is_empty()
+
+  await router.ask_before_leaving("You haven't posted your reply. Leave anyway?")
+}
 
 // A draft lapses if its review can no longer be answered, as when another tab has answered it.
 pub live draft: Draft? = if @started is some(open)
@@ -55,7 +65,8 @@ fn fresh_draft(review: Int, quirk: Quirk, stance: Stance) -> Draft {
   earlier =
     game.season.replies.filter(reply => reply.answer.quirk == quirk).map(reply => reply.answer)
   wording = earlier.count(answer => answer.stance == stance)
-  name: Text = earlier.filter_map(answer => answer.name).last() else usual_name(quirk)
+  posted_name: Text = earlier.filter_map(answer => answer.name).last() else usual_name(quirk)
+  name: Text = @typed_names.get(quirk) else posted_name
   Draft { seed: game.season.seed, review, quirk, stance, wording, name }
 }
 
@@ -66,9 +77,7 @@ pub fn choose_quirk(quirk: Quirk) {
 
 pub fn choose_stance(stance: Stance) {
   open = @started else return
-  if stance != open.stance {
-    @started = Draft { ..fresh_draft(open.review, open.quirk, stance), name: open.name }
-  }
+  if stance != open.stance { @started = fresh_draft(open.review, open.quirk, stance) }
 }
 
 pub fn reword() {
@@ -76,10 +85,16 @@ pub fn reword() {
 }
 
 pub fn rename(name: Str) {
-  if edit @started is some(open) { open.name = name }
+  if edit @started is some(open) {
+    open.name = name
+    @typed_names[open.quirk] = name
+  }
 }
 
-pub fn discard() { @started = none }
+pub fn discard() {
+  open = @started.take() else return
+  if open.stance == :tradition { _ = @typed_names.swap_remove(open.quirk) }
+}
 
 pub fn post() {
   answer = @draft?.answer() else return

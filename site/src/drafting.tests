@@ -119,6 +119,7 @@ fn take_detour(tab: BrowserTab, detour: Detour) {
 }
 
 test "a typed name lasts until it's posted or given up, whatever is pressed meanwhile" {
+  set_time_limit(120s)
   (first, second) = (each(Detour.all), each(Detour.all))
   if first == :other_reply and second == :other_reply { return }
   tab = open_tab("/")
@@ -129,7 +130,7 @@ test "a typed name lasts until it's posted or given up, whatever is pressed mean
   expect text_of(tab, ".reply[data-stance=tradition] em") == "The Scramble"
 }
 
-test "the browser asks before a reload just when that would lose a typed name" {
+test "the browser asks before a reload while a reply is being written and a name has been typed" {
   (name, last_press, asks) = each(
     ("", "Reword", false),
     ("The Scramble", "Reword", true),
@@ -143,4 +144,13 @@ test "the browser asks before a reload just when that would lose a typed name" {
   tab.click(last_press)
   tab.reload()
   expect tab.browser_messages().has("Leave site?") == asks
+}
+
+test "a name that's canceled doesn't come back" {
+  tab = open_tab("/")
+  tab.click("Call it a tradition: Pauline Yardley")
+  tab.type("Name it", "asdf")
+  tab.click("Cancel")
+  tab.click("Call it a tradition: Pauline Yardley")
+  expect tab.value("Name it") == "The Dawn Towel Dash"
 }

@@ -19,8 +19,11 @@ pub action take_bookings() {
   skip if running
 
   seen = game.saturday
-  if drafting.draft is not none and not await may_discard_draft() { return desk.show_draft() }
-  drafting.discard()
+  if drafting.draft is not none {
+    if not await may_discard_draft() { return desk.show_draft() }
+    drafting.discard()
+  }
+
   if game.apply(:end_day, seen) { @reported = seen }
 }
 
