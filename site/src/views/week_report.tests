@@ -86,3 +86,14 @@ test "a question that's left open doesn't pass a week of a summer that another t
   tab.click("Throw it away")
   expect text_of(other, "#date") == "3 July"
 }
+
+test "the keyboard can find out who each new guest is, as the mouse can" {
+  tab = open_tab("/")
+  open_with_a_tradition(tab)
+  tab.click("Take bookings")
+
+  // The faces come just before the button that has the focus, and there are nine.
+  for _ in 0..9 { tab.press("shift+tab") }
+  wait(1s)
+  expect tab.is_visible("Ingrid Vance, from Dorking")
+}
