@@ -52,6 +52,29 @@ test "on a phone, every tab fits, and the replies on show have their own" {
   expect tab.count(css(".slip")) == 3 and tab.is_visible("Post reply")
 }
 
+test "on every screen, whatever has a tooltip can take the focus" {
+  tab = open_tab("/")
+  unreachable = css(":is([data-tip], [title]):not(button, a[href], input, select, [tabindex='0'])")
+  open_with_a_tradition(tab)
+  tab.click("Take bookings")
+  expect tab.count(css("[data-tip]")) > 0 and tab.count(unreachable) == 0
+  tab.click("Read the reviews")
+  for press in [
+    "Verified stay: Ingrid Vance",
+    "Call it a tradition: Ingrid Vance",
+    "Cancel",
+    "Repairs",
+    "Progress",
+    "Guests",
+  ] {
+    tab.click(press)
+    expect tab.count(unreachable) == 0
+  }
+
+  while tab.is_visible("Take bookings") { pass_week(tab) }
+  expect tab.count(unreachable) == 0
+}
+
 // This works from the stars on the page's cards, and by long division, so it shares no code with
 // the rating that it checks.
 fn expect_rating_to_match_cards(tab: BrowserTab) {
