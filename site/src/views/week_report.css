@@ -29,7 +29,7 @@ li {
 li p { flex: 1 1 14rem; margin: 0; line-height: 1.3 }
 
 .faces { --portrait: 2.7rem; display: flex; flex-wrap: wrap; gap: 0.2rem }
-.faces span { display: flex; animation: check-in 0.45s backwards }
+.faces span { display: flex; border-radius: 50%; animation: check-in 0.45s backwards }
 
 q { font: italic 700 1.06em var(--font-heading); color: var(--tone); overflow-wrap: anywhere }
 .repelled { color: var(--muted-foreground) }

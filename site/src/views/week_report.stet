@@ -85,8 +85,12 @@ view Drawn(crowd: Crowd, position: Int) {
   <li data-stance={crowd.reason?.answer.stance.name}>
     <div class="faces">
       for place, guest in crowd.guests {
+        who = "{labels.full_name(guest)}, from {labels.home_town(guest)}"
         <span
-          data-tip="{labels.full_name(guest)}, from {labels.home_town(guest)}"
+          role="img"
+          tabindex="0"
+          aria-label={who}
+          data-tip={who}
           style.animation-delay="{250 * position + 70 * place}ms"
         >
           <Portrait guest={guest} mood={4}/>

@@ -25,7 +25,7 @@ test "the report says who booked, why, and what that earned" {
 
   tab.hover(css(".drawn li:first-child .faces > :first-child"))
   wait(1s)
-  expect tab.is_visible("Ingrid Vance, from Dorking")
+  expect text_of(tab, "[role=tooltip]") == "Ingrid Vance, from Dorking"
 }
 
 test "a double click passes one week, and leaves its report open" {
@@ -95,5 +95,5 @@ test "the keyboard can find out who each new guest is, as the mouse can" {
   // The faces come just before the button that has the focus, and there are nine.
   for _ in 0..9 { tab.press("shift+tab") }
   wait(1s)
-  expect tab.is_visible("Ingrid Vance, from Dorking")
+  expect text_of(tab, "[role=tooltip]") == "Ingrid Vance, from Dorking"
 }
