@@ -165,6 +165,19 @@ test "a save that can't be read starts a fresh season" {
   expect text_of(tab, "#date") == "3 July" and tab.count(css(".review")) == 4
 }
 
+test "the owner is told when a save can't be read, and a copy of it outlasts the next move" {
+  damaged =
+    each(`{"past": 7}`, `{"won":["honest","from_a_later_version"]}`, `{"won":["honest"],"pa`)
+  tab = open_tab("/")
+  notice = "Your saved game and its plaques couldn't be read, so this is a new game."
+  expect not tab.is_visible(notice)
+  tab.store(:local, "diary", damaged)
+  tab.reload()
+  expect tab.is_visible(notice)
+  pass_week(tab)
+  expect not tab.is_visible(notice) and tab.stored(:local, "diary.unread") == damaged
+}
+
 test "the game goes on when the browser can't save it" {
   tab = open_tab("/")
   tab.set_storage_full(true)
