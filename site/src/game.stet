@@ -8,6 +8,7 @@ import ./words/posts
 
 live saved = storage.slot("diary", Diary())
 
+pub live is_unreadable = @saved.is_unreadable
 pub live saturday = @saved.value.saturday()
 pub live season = @saved.value.replay()
 pub live known_for = reputation_of(@season)
