@@ -1,3 +1,9 @@
+import codec
+import sha256
+import ../words/labels
+import ./players { play, play_always }
+import ./replies { Stance }
+
 fn denial(diary: Diary, position: Int) -> Move {
   :reply(Answer { review: diary.replay().reviews()[position].id(), quirk: :towels, stance: :deny })
 }
@@ -54,4 +60,42 @@ test "a summer that an earlier version saved still has the same guests and score
     == "1212 3411 1114 52 255 2 111 1 1123"
   expect played.replies.map(reply => reply.day) == [1, 1, 3, 5, 5, 9]
   expect played.mended == [:towels] and played.till() == -2700 and saved.plaques() == [:honest]
+}
+
+// All that a player has seen of a summer, apart from its words.
+fn outline(season: Season) -> Text {
+  var text = "{reputation_of(season).name} {season.till()} {season.replies.size}"
+  for week in season.weeks {
+    text.add("\n{week.readers.size} {week.mended.size}")
+    for stay in week.stays {
+      text.add(" {labels.full_name(stay.guest)} {stay.guest.tribe.name}")
+    }
+
+    for review in week.reviews {
+      text.add(" {review.stars}")
+      for remark in review.remarks { text.add(" {remark.encounter.quirk.name} {remark.points}") }
+    }
+  }
+
+  text
+}
+
+// One save misses most of the rules' numbers, so this plays whole summers with every stance, every
+// tradition and every repair. A new digest means that saved summers will replay differently, with
+// other guests, scores or plaques. Only copy it here if the game's owner has agreed to that.
+test "whole summers come out as they did in the first version" {
+  var summers = List<Season>()
+  for seed in 0..u32(4) {
+    for stance in Stance.all { summers.push(play_always(seed, stance)) }
+    for quirk in Quirk.all {
+      boasts = [(Stance.tradition, quirk), (Stance.tradition, quirk), (Stance.deny, Quirk.towels)]
+      summers.push(play(seed, boasts))
+      summers.push(play(seed, boasts, repairs: [quirk]))
+      summers.push(play_always(seed, :promise, repairs: [quirk, :towels]))
+    }
+  }
+
+  expect Quirk.all.all(quirk => summers.any(summer => summer.mended.has(quirk)))
+  text = summers.map(summer => outline(summer)).join("\n\n")
+  expect codec.hex(sha256.sha256(text)[..6]) == "c9b4aab49302"
 }

@@ -61,6 +61,22 @@ test "a reply changes who books, and not who comes to read" {
   expect proud.weeks[1].stays.any(stay => stay.guest.tribe == :early_risers)
 }
 
+test "however it's played, the same people come by each week, and only their number differs" (
+  seed: u32,
+  steps: List<Step>,
+) {
+  (played, silent) = (play_steps(seed, steps), play(seed, []))
+  for day, week in played.weeks {
+    (these, those) = (week.readers, silent.weeks[day].readers)
+    expect these.common_prefix(those).size == min(these.size, those.size)
+  }
+}
+
+test "each week brings new people" (seed: u32) {
+  openings = play(seed, []).weeks.map(week => week.readers[..4].map(reader => reader.tastes))
+  expect Set.of(openings).size == weeks_to_play + 1
+}
+
 test "however it's played, no two readers share an id" (seed: u32, steps: List<Step>) {
   ids = play_steps(seed, steps).weeks.flat_map(week => week.readers.map(reader => reader.id))
   expect Set.of(ids).size == ids.size

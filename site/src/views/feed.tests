@@ -1,5 +1,5 @@
 import json
-import test_tabs { css, open_tab }
+import test_tabs { BrowserTab, css, open_tab }
 import ../owner { open_with_a_tradition, pass_week, text_of }
 import ../rules/diary { Diary }
 import ../rules/replies { Answer, Stance }
@@ -106,4 +106,26 @@ test "every card has its own review's words and score, and a receipt for its own
 
   // The summer has all six things that a guest can be told, and all three that they can find.
   expect phrases_seen.size == 9
+}
+
+fn icon_in(tab: BrowserTab, selector: Str) -> Text {
+  tab.attribute(css("{selector} svg > path:first-of-type"), "d") else panic("it has no icon")
+}
+
+test "the icon beside a remark is its subject's, and no other subject's" {
+  var diary = varied_summer()
+  for _ in 0..6 { diary.apply(:end_day, diary.saturday()) }
+  tab = open_tab("/")
+  tab.store(:local, "diary", json.encode(diary))
+
+  // The filter has a button for all reviews, and then one that names each quirk.
+  expect tab.count(css(".subjects button")) == 1 + Quirk.all.size
+  drawings = Quirk.all.map(quirk => icon_in(tab, ".subjects button:nth-child({Int(quirk) + 2})"))
+  expect Set.of(drawings).size == Quirk.all.size
+  for review in diary.replay().reviews() {
+    for position, remark in review.remarks {
+      expect icon_in(tab, "#review-{review.id()} .remark:nth-of-type({position + 1})")
+        == drawings[Int(remark.encounter.quirk)]
+    }
+  }
 }
