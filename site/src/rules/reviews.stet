@@ -62,6 +62,8 @@ pub type Review {
     remark.heard == @stay.read.filter(reply => reply.answer.quirk == remark.encounter.quirk).last()
   }
 
+  // Nothing counts twice toward the score, or toward filling the review.
+  claim @remarks.all_distinct(remark => remark.encounter.quirk)
   claim @remarks.size <= max_remarks
 
   // The score comes from those reactions, so nothing that the guest didn't read or meet moves it.
@@ -86,7 +88,9 @@ pub fn Review.new(stay: Stay) -> Review {
   claim result.stay == stay
 
   var remarks = stay.encounters.filter_map(encounter => remark_on(encounter, stay))
+  prove remarks.all_distinct(remark => remark.encounter.quirk)
   remarks.sort_by(remark => -remark.points.abs())
+  prove remarks.all_distinct(remark => remark.encounter.quirk)
   remarks.truncate(max_remarks)
   stars = stars_for(remarks.sum(remark => remark.points))
   Review { stay, remarks, stars }

@@ -16,6 +16,8 @@ pub type Stay {
   pub readonly read: List<Reply>,
   pub readonly encounters: List<Encounter>,
 }
+  claim @encounters.all_distinct(encounter => encounter.quirk)
+
   // A guest meets a fault just if they stumble on it, or are fond of it and have read of it.
   claim every encounter in @encounters {
     encounter.finding == :mended
