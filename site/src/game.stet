@@ -11,6 +11,7 @@ live saved = storage.slot("diary", Diary())
 pub live is_unreadable = @saved.is_unreadable
 pub live saturday = @saved.value.saturday()
 pub live season = @saved.value.replay()
+pub live rating = @season.rating() else panic("every season opens with reviews")
 pub live known_for = reputation_of(@season)
 pub live plaques = @saved.value.plaques()
 pub live all_posts = posts.write_all(@season.reviews())

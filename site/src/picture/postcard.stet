@@ -1,6 +1,7 @@
 // The picture at the top of the listing. It shows last week's guests at their windows, each quirk
 // as it is now, and the management's last word on it.
 import ../rules/quirks { Quirk }
+import ../rules/rating { Tenths }
 import ../rules/season { Season }
 import ./building { Building }
 import ./grounds { Breakfast, Loungers, Pool }
@@ -8,7 +9,7 @@ import ./fittings { Lift, Mast, Pipes }
 import ./signs { Sign }
 import ../rules/replies
 
-pub view Postcard(season: Season) {
+pub view Postcard(season: Season, rating: Tenths) {
   live last_week = season.weeks[season.today() - 1]
   live rooms_taken = @last_week.stays.size.with_noun("room", "rooms")
 
@@ -20,7 +21,7 @@ pub view Postcard(season: Season) {
     aria-label="The hotel last week, with {@rooms_taken} taken"
   >
     <Seaside is_autumn={season.today() >= 11}/>
-    <Building week={@last_week} rating={season.rating() else 10}/>
+    <Building week={@last_week} rating={rating}/>
     for quirk in Quirk.all {
       condition = quirk.condition(@last_week.day, season.mended)
       <g data-quirk={quirk.name} data-condition={condition.name}>

@@ -13,7 +13,7 @@ import ./stars { StarRow }
 action copy_result() {
   skip if running
 
-  score = rating.as_text(game.season.rating() else return)
+  score = rating.as_text(game.rating)
   text = "I answered the reviews of the {labels.hotel}, and by autumn it had {score} stars: “{write_up(game.known_for).headline}”."
   if await Clipboard.write(text) {
     toasts.show("Copied.", kind: :success)
@@ -30,7 +30,7 @@ pub view Autumn() {
       <small>"Guestimate"</small>
       <b>{labels.hotel}</b>
       <h2>{@verdict.headline}</h2>
-      <StarRow tenths={game.season.rating() else 10}/>
+      <StarRow tenths={game.rating}/>
     </div>
     <div class="story">
       <p class="account">{@verdict.account}</p>

@@ -9,7 +9,7 @@ import ./stars { StarRow }
 
 pub view Listing() {
   <section class="listing panel" aria-label="The listing">
-    <div class="photo"><Postcard season={game.season}/></div>
+    <div class="photo"><Postcard season={game.season} rating={game.rating}/></div>
     <div class="summary">
       <hgroup>
         <h2>{labels.hotel}</h2>
@@ -27,12 +27,10 @@ pub view Listing() {
 view Scores() {
   live scores = game.all_posts.map(post => post.review.stars)
 
-  tenths = game.season.rating() else return
-
   <div class="scores">
     <div class="overall">
-      <strong id="rating">{rating.as_text(tenths)}</strong>
-      <StarRow tenths={tenths}/>
+      <strong id="rating">{rating.as_text(game.rating)}</strong>
+      <StarRow tenths={game.rating}/>
       <small id="review-count">{@scores.size.with_noun("review", "reviews")}</small>
     </div>
     <ol class="tally" aria-label="Reviews by score">

@@ -86,7 +86,7 @@ view Ranking() {
     <p>"The higher you rank, the more people read your page."</p>
     <ol class="ranking">
       for rival in Rival.all[..@ahead] { <Place name={rival.label} tenths={rival.rating}/> }
-      <Place name={labels.hotel} tenths={game.season.rating() else 10} is_ours={true}/>
+      <Place name={labels.hotel} tenths={game.rating} is_ours={true}/>
       for rival in Rival.all[@ahead..] { <Place name={rival.label} tenths={rival.rating}/> }
     </ol>
   </section>
