@@ -90,7 +90,6 @@ pub fn Review.new(stay: Stay) -> Review {
   var remarks = stay.encounters.filter_map(encounter => remark_on(encounter, stay))
   prove remarks.all_distinct(remark => remark.encounter.quirk)
   remarks.sort_by(remark => -remark.points.abs())
-  prove remarks.all_distinct(remark => remark.encounter.quirk)
   remarks.truncate(max_remarks)
   stars = stars_for(remarks.sum(remark => remark.points))
   Review { stay, remarks, stars }
