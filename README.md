@@ -16,6 +16,25 @@ review, shows what its author was told and what they found.
 
 It's written in Stet, whose pages are experimental. It has only been tried in Chromium.
 
+## Questions for the owner
+
+The brief doesn't settle these. Changing any of the last three runs into the first.
+
+1. **May a new version rewrite a summer that's under way?** A save is the list of your moves, so
+   retuning the rules changes its past guests and scores, and the plaque of a finished summer that
+   hasn't been followed by another. The alternative is to save each week's outcome, or to keep the
+   old rules for old saves.
+2. **Should a guest be judged by the reply that they fell for?** The newest reply on a subject sets
+   what's expected. So after two promises and then an apology, a guest books for "a free lounger for
+   every guest", finds towels, and forgives them as forewarned. The alternative is to go by the
+   reply that drew them.
+3. **May the rating change how many people read the page?** The brief names only tastes and
+   replies. The hotel's rank brings from 48 to 80 readers, so a better rating can fill more rooms,
+   though it has no say in what any reader decides. The alternative is a fixed number.
+4. **Should "A hotel where things, alarmingly, work" need a repair?** Guests who read a denial and
+   happen to miss the fault vote for it too, so it can be won with no repairs and a rating of 1.9.
+   The alternative is to count only those who found something mended.
+
 ## The rules that it keeps
 
 **Each review comes from a guest who stayed, and mentions only what they read or experienced.**
@@ -25,10 +44,11 @@ It's written in Stet, whose pages are experimental. It has only been tried in Ch
   a fault before it begins or after it's mended, or finds a repair that wasn't made.
 - Proved: each remark's reaction fits what the guest read and met. Only someone who read a denial
   and then met the fault feels lied to, and only someone who read a promise and found a repair is
-  impressed (`is_warranted` has all fourteen). The score comes from those reactions alone. A guest
-  leaves out a fault that they met only if their review is full.
+  impressed (`is_warranted` has all fourteen). The score comes from those reactions alone, and none
+  counts twice. A guest leaves out a fault that they met only if their review is full.
 - Only tested: that the sentences say what the remark does, and no more. Every line is written out
   for every kind of stay, and searched for words that give away a reply, a repair or another fault.
+  A guest who never read of a fault, and came after it was mended, mustn't notice that it's gone.
   A list of words can't catch every hint, so a test also fails whenever a line changes, until
   someone has proofread it. That test is in words/posts.tests, and says how.
 - Only tested: that each card has its own review's words, and that Verified stay is true to it.
@@ -38,7 +58,8 @@ It's written in Stet, whose pages are experimental. It has only been tried in Ch
   are fewer. That decision is made from a reader's tastes and the visible replies alone. Those are
   the six newest that had been posted by that day, whatever is posted later.
 - Only tested: the decision itself, which is how far each reply moves each reader and how much is
-  enough. So are the forecast, and that the page's list of replies on show is those six.
+  enough. So are the forecast, that the page's list of replies on show is those six, and that
+  nothing the owner does changes the readers, apart from how many there are.
 
 **The rating is the correctly rounded average of all posted scores.**
 - Proved: the rating is that average to the nearest tenth, with a tie going up, and its digits are
@@ -50,25 +71,28 @@ It's written in Stet, whose pages are experimental. It has only been tried in Ch
 - Proved: a reply, a repair, a take-back or the end of a day leaves every earlier week's readers,
   guests, reviews and scores as they were, and every earlier day's replies. Any method that's added
   to the diary has to prove the same, and only starting a new summer is let off. A move that's
-  accepted shows in the replay, and ending a day adds one week until autumn. Every save that can be
-  read replays without a crash, even one that was edited by hand.
+  accepted shows in the replay, a take-back leaves the day's other moves in order, and ending a day
+  adds one week until autumn. Every save that can be read replays without a crash, even one that
+  was edited by hand.
 - Proved: a change is refused unless the save is still on the summer and the day that it was asked
-  for, so another tab's progress is safe from it.
-- Only tested: that a review's words stay the same, that the page passes the day that it was
-  showing, and that `apply` in game.stet does no more than call the diary. The compiler checks that
-  nothing else saves.
-- The proof is about one version of the rules. One old save is kept in a test, which fails if a
-  change to the rules gives it other guests or scores.
+  for. Nothing on the page starts a new summer before autumn without a yes to a question.
+- Only tested: that a review's words stay the same, what that question says, that the page asks
+  for the day that it was showing, and that `apply` in game.stet does no more than call the diary.
+  The compiler checks that nothing else saves.
+- The proof is about one version of the rules. Tests keep one old save and a digest of 88 whole
+  summers, and fail if a change to the rules gives those other guests, scores or plaques.
 
 **Nobody is mistaken for anyone else.**
 - Proved: no two of a season's guests share an id or a full name. Each reply answers a review that
   had been posted, about something that it mentions. No review gets two replies, and no day more
-  than three. Until autumn, any reply within those limits is accepted.
+  than three. Until autumn, the diary accepts any reply within those limits, unless another tab has
+  moved on.
 - Only tested: that the page puts each reply under its review, and each score in the register.
 
-It's also proved that nothing is mended twice or with money that isn't in the till, and that
-starting a new summer keeps the plaques that were saved. For a guest who minds a fault and runs
-into it, no reply earns more points than an apology, or fewer than a denial.
+It's also proved that nothing is mended twice or with money that isn't in the till, that
+no change loses a plaque that was saved, and that a new summer keeps the one just won. For a guest
+who minds a fault and runs into it, no reply earns more points than an apology, or fewer than a
+denial.
 
 The claims take their limits, such as the ten rooms, the six replies on show and the three a week,
 from the code's constants, so only tests hold those numbers. The proofs take Stet's own libraries
@@ -78,15 +102,17 @@ star, the browser's storage, who wins which plaque, and all that's drawn.
 ## Choices where the brief is silent
 
 - The game moves a week at a time. Guests book and arrive on Saturday, and the first four review.
-- The rating sets the hotel's rank in its town, and so how many people look at the page. It has no
-  say in what any of them decides. Nor do the reviews, or repairs that no reply mentions.
+- Readers aren't swayed by the reviews, or by repairs that no reply mentions.
 - A review gets one reply, about one thing that it mentions. A reply or a repair can be taken back
   until bookings are taken.
 - Every visible reply counts toward a booking, but the newest on a subject sets what's expected.
 - A hotel that's overdrawn in autumn goes to the bank, however well it's loved.
 - Everyone's first summer has the same readers, and later ones are random.
-- A save is the list of your moves, which are replayed. So a change to the rules would change the
-  course of a summer that's under way.
+- A reply that's being written isn't saved. A name that's been typed lasts until its tradition is
+  posted or canceled, and while the form is open the browser asks before a reload loses it.
+- A press does nothing, and says so, if another tab has passed the week or begun a new summer.
+- If the save can't be read, the page says so and starts a new game. The old text is kept in the
+  browser, under the key "diary.unread".
 
 ## The code
 
