@@ -1,4 +1,4 @@
-import ./players { play, play_always }
+import ./players { play, play_always, say }
 import ./quirks { Quirk }
 import ./replies { Stance }
 
@@ -27,4 +27,18 @@ test "each other way of playing has its own ending" {
 test "a hotel that mends its own tradition is known for nothing" {
   weekly = [(Stance.tradition, Quirk.towels), (Stance.tradition, Quirk.towels)]
   expect reputation_of(play(seed, weekly, repairs: [:towels])) == :shabby
+}
+
+// The owners above never change their ways, so they'd win the same plaque whichever reviews voted.
+test "a hotel that turns from boasting to lying keeps its name for two more weeks" {
+  var season = Season(seed), known_for = List<Reputation>()
+  while not season.is_over() {
+    stance: Stance = if season.today() <= 4 { :tradition } else { :deny }
+    for _ in 0..3 { say(edit season, stance, :towels) }
+    season.run_week()
+    known_for.push(reputation_of(season))
+  }
+
+  expect known_for
+    == List.filled(6, Reputation.for_early_risers) + List.filled(6, Reputation.notorious)
 }
