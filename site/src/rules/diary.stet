@@ -186,6 +186,7 @@ fn Diary.end_day(edit self) {
   if @past.size >= weeks_to_play { return }
   @past.push(replace(edit @today, []))
   proof one_more_day(@seed, old @past, @past)
+  prove @replay() == after_week((old self).replay())
 }
 
 // Every plaque that has been won, including this summer's once it's over.
