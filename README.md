@@ -16,25 +16,6 @@ review, shows what its author was told and what they found.
 
 It's written in Stet, whose pages are experimental. It has only been tried in Chromium.
 
-## Questions for the owner
-
-The brief doesn't settle these. Changing any of the last three runs into the first.
-
-1. **May a new version rewrite a summer that's under way?** A save is the list of your moves, so
-   retuning the rules changes its past guests and scores, and the plaque of a finished summer that
-   hasn't been followed by another. The alternative is to save each week's outcome, or to keep the
-   old rules for old saves.
-2. **Should a guest be judged by the reply that they fell for?** The newest reply on a subject sets
-   what's expected. So after two promises and then an apology, a guest books for "a free lounger for
-   every guest", finds towels, and forgives them as forewarned. The alternative is to go by the
-   reply that drew them.
-3. **May the rating change how many people read the page?** The brief names only tastes and
-   replies. The hotel's rank brings from 48 to 80 readers, so a better rating can fill more rooms,
-   though it has no say in what any reader decides. The alternative is a fixed number.
-4. **Should "A hotel where things, alarmingly, work" need a repair?** Guests who read a denial and
-   happen to miss the fault vote for it too, so it can be won with no repairs and a rating of 1.9.
-   The alternative is to count only those who found something mended.
-
 ## The rules that it keeps
 
 **Each review comes from a guest who stayed, and mentions only what they read or experienced.**
@@ -82,6 +63,16 @@ The brief doesn't settle these. Changing any of the last three runs into the fir
 - The proof is about one version of the rules. Tests keep one old save and a digest of 88 whole
   summers, and fail if a change to the rules gives those other guests, scores or plaques.
 
+**An update never changes a saved summer's guests, scores, till or plaque, and never takes a plaque
+off the shelf.** A summer is played to its end under the edition of the rules that it began with.
+A first visit and every new summer get the newest. Only a correction to wording may reach an old
+summer.
+
+**The hotel is known as one where things work only by the votes of guests who found something
+mended.** A remark counts toward that plaque, and that "Guestimate says" line, only if its guest
+found the thing mended after reading a promise or a denial about it. A summer that began under the
+first edition also counts guests who read a denial and merely missed the fault.
+
 **Nobody is mistaken for anyone else.**
 - Proved: no two of a season's guests share an id or a full name. Each reply answers a review that
   had been posted, about something that it mentions. No review gets two replies, and no day more
@@ -102,10 +93,12 @@ star, the browser's storage, who wins which plaque, and all that's drawn.
 ## Choices where the brief is silent
 
 - The game moves a week at a time. Guests book and arrive on Saturday, and the first four review.
-- Readers aren't swayed by the reviews, or by repairs that no reply mentions.
+- The hotel's rank sets how many people read the page, from 48 to 80. It has no say in what any one
+  of them decides, and nor have the reviews, or repairs that no reply mentions.
 - A review gets one reply, about one thing that it mentions. A reply or a repair can be taken back
   until bookings are taken.
-- Every visible reply counts toward a booking, but the newest on a subject sets what's expected.
+- Every visible reply counts toward a booking. But a guest goes by the newest that they read on a
+  subject, even if an older one persuaded them to book.
 - A hotel that's overdrawn in autumn goes to the bank, however well it's loved.
 - Everyone's first summer has the same readers, and later ones are random.
 - A reply that's being written isn't saved. A name that's been typed lasts until its tradition is
