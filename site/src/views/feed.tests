@@ -1,6 +1,6 @@
 import json
 import test_tabs { BrowserTab, css, open_tab }
-import ../owner { open_with_a_tradition, pass_week, text_of }
+import ../owner { open_with_a_tradition, pass_week, reply, text_of }
 import ../rules/diary { Diary }
 import ../rules/replies { Answer, Stance }
 import ../rules/reviews { Remark }
@@ -19,6 +19,20 @@ test "a review's receipt has what its author read and found" {
   expect tab.texts(css(".receipt li span"))[0]
     == "Towels: expected a tradition, and ran into the trouble. This guest loves that sort of thing."
   expect tab.texts(css(".receipt .points")) == ["+8", "+2", "−1"]
+}
+
+test "a guest goes by the newest reply that they read, though an older one made them book" {
+  tab = open_tab("/")
+  for name in ["Len Okafor", "Rosalind Pickering"] { reply(tab, "Promise a fix: {name}") }
+  reply(tab, "Apologize: Gareth Zielinski")
+  tab.click("Take bookings")
+  expect tab.count(css(".report .faces > span")) == 10
+  tab.click("Read the reviews")
+  tab.click("Verified stay: Yvonne Nuttall")
+  expect tab.attribute(css("[aria-label='Review by Yvonne Nuttall'] .stars"), "aria-label")
+    == "3 out of 5 stars"
+  expect text_of(tab, ".receipt p").ends_with("Fell for “a free lounger for every guest”.")
+  expect tab.texts(css(".receipt li span")).any(line => line.starts_with("Towels: was warned,"))
 }
 
 test "a filter leaves the reviews that mention its subject, until the next week" {
