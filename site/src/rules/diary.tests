@@ -99,3 +99,37 @@ test "whole summers come out as they did in the first version" {
   text = summers.map(summer => outline(summer)).join("\n\n")
   expect codec.hex(sha256.sha256(text)[..6]) == "c9b4aab49302"
 }
+
+// An owner denies one fault all summer, perhaps mends it, and reloads every week. This gives each
+// week's "Guestimate says" line, and then the outline.
+fn summer_of_denials(save: Str, quirk: Quirk, should_mend: Bool) -> Text {
+  var diary = json.decode<Diary>(save), text = ""
+  for _ in 0..weeks_to_play {
+    if should_mend {
+      _ = diary.record(:repair(quirk)) catch _ {}
+    }
+
+    if diary.replay().reviews().last_where(review => review.mentions(quirk)) is some(review) {
+      _ = diary.record(:reply(Answer { review: review.id(), quirk, stance: :deny })) catch _ {}
+    }
+
+    diary.end_day()
+    diary = json.decode<Diary>(json.encode(diary))
+    text.add("{reputation_of(diary.replay()).name} ")
+  }
+
+  text + outline(diary.replay())
+}
+
+// The digest above has only each summer's last reputation, and its owners never open a save.
+test "a saved summer goes on, week by week, as it did in the first version" {
+  var text = ""
+  for seed in 0..2 {
+    save = `{"seed":?,"past":[],"today":[],"won":[]}`.replace("?", "{seed}")
+    for quirk in Quirk.all {
+      for should_mend in [false, true] { text.add(summer_of_denials(save, quirk, should_mend)) }
+    }
+  }
+
+  expect codec.hex(sha256.sha256(text)[..6]) == "e92305441529"
+}
