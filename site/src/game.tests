@@ -1,10 +1,13 @@
 import json
 import test_tabs { BrowserTab, css, open_tab }
 import ./owner { pass_week, reply }
+import ./rules/editions { Edition, newest_edition }
 
 with test_tabs
 
 fn save_of(tab: BrowserTab) -> Text { tab.stored(:local, "diary") else panic("nothing is saved") }
+
+fn edition_of(tab: BrowserTab) -> Edition { json.decode<Diary>(save_of(tab)).edition }
 
 // The second Saturday, with a reply to take back and enough in the till for a porter.
 fn open_in_week_two() -> BrowserTab {
@@ -67,6 +70,28 @@ test "in a later summer, every press is saved, and none loses a plaque or an ear
   expect after != before and after.won == [:honest]
   expect presses.has("Start again")
     or (after.seed == before.seed and after.past[0] == before.past[0])
+}
+
+test "a first visit begins under the newest rules, and so does one with an unreadable save" {
+  tab = open_tab("/")
+  if each(false, true) { tab.store(:local, "diary", `{"past": 7}`) }
+  tab.reload()
+  pass_week(tab)
+  expect edition_of(tab) == newest_edition
+}
+
+test "an old summer keeps its rules through every press, until a new summer begins" {
+  presses = each(changes)
+  tab = open_in_week_two()
+  tab.store(
+    :local,
+    "diary",
+    save_of(tab).replace(`"edition":` + json.encode(newest_edition) + ",", ""),
+  )
+  expect not save_of(tab).contains("edition")
+  tab.reload()
+  for press in presses { tab.click(press) }
+  expect edition_of(tab) == if presses.has("Start again") { newest_edition } else { :first }
 }
 
 test "a tab that still shows autumn doesn't erase the summer that has begun since" {

@@ -1,6 +1,7 @@
 // The saved game. It holds only what the owner did, and the season is replayed from that, so no
 // save can hold a review without a guest, or a rating that doesn't match its scores.
 import json { Json }
+import ./editions { Edition, newest_edition }
 import ./quirks { Quirk }
 import ./replies { Answer, Reply }
 import ./reputation { Reputation, reputation_of }
@@ -18,8 +19,10 @@ pub data Saturday { seed: u32, day: Int }
 const first_seed: u32 = 1959
 
 // `past` has the moves of each Saturday that has gone by, and `won` has earlier summers' plaques.
+// The first edition's saves don't name one, so `edition` has to default to that.
 pub type Diary {
   pub readonly seed: u32 = first_seed,
+  pub readonly edition: Edition = :first,
   pub readonly past: List<List<Move>> = [],
   pub readonly today: List<Move> = [],
   pub readonly won: List<Reputation> = [],
@@ -31,10 +34,11 @@ pub type Diary {
 pub Move is Json
 pub Diary is Json
 
-// Whether every week that had gone by still has the same readers, guests, reviews and scores, and
-// every earlier day has the same replies.
+// Whether the summer has the same rules, every week that had gone by still has the same readers,
+// guests, reviews and scores, and every earlier day has the same replies.
 spec fn keeps_history(before: Season, after: Season) -> Bool {
-  before.weeks.is_prefix_of(after.weeks)
+  after.edition == before.edition
+    and before.weeks.is_prefix_of(after.weeks)
     and posted_before(before.today(), after) == posted_before(before.today(), before)
 }
 
@@ -42,7 +46,11 @@ spec fn posted_before(day: Int, season: Season) -> [Reply] {
   season.replies.filter(reply => reply.day < day)
 }
 
-pub fn Diary.new() -> Diary { Diary {} }
+pub fn Diary.new() -> Diary {
+  claim result.edition == newest_edition
+
+  Diary { edition: newest_edition }
+}
 
 pub fn Diary.saturday(self) -> Saturday { Saturday { seed: @seed, day: @past.size + 1 } }
 
@@ -62,7 +70,8 @@ pub fn Diary.apply(edit self, change: Change, seen: Saturday) {
       :make(move) => has_just_made(move, (old self).replay(), @replay())
       :take_back(move) => @today == (old @today).filter(other => other != move)
       :end_day => has_ended_day((old self).replay(), @replay())
-      :start_over(seed) => self == Diary { seed, won: (old self).plaques() }
+      :start_over(seed) => self
+        == Diary { seed, edition: newest_edition, won: (old self).plaques() }
     }
   }
 
@@ -83,12 +92,14 @@ pub fn Diary.replay(self) -> Season {
   claim never panics
   claim terminates
 
-  after_moves(morning(@seed, @past), @today)
+  claim result.edition == @edition
+
+  after_moves(morning(@seed, @edition, @past), @today)
 }
 
 // The season as the owner finds it once these days have gone by, and before any move.
-fn morning(seed: u32, past: [List<Move>]) -> Season {
-  var season = Season(seed)
+fn morning(seed: u32, edition: Edition, past: [List<Move>]) -> Season {
+  var season = Season(seed, edition: edition)
   for moves in past { season = after_week(after_moves(season, moves)) }
   season
 }
@@ -161,7 +172,7 @@ fn Diary.record(edit self, move: Move) {
   var season = @replay()
   make(edit season, move)
   @today.push(move)
-  proof one_more_move(morning(@seed, @past), old @today, @today)
+  proof one_more_move(morning(@seed, @edition, @past), old @today, @today)
 }
 
 // No guest has seen today's moves yet, so those can be taken back. Earlier ones can't.
@@ -174,18 +185,18 @@ fn Diary.take_back(edit self, move: Move) {
   @today.retain(other => other != move)
 
   // Both replays start from the same morning, and neither list of moves reaches behind it.
-  proof moves_only_change_today(morning(@seed, @past), old @today)
-  proof moves_only_change_today(morning(@seed, @past), @today)
+  proof moves_only_change_today(morning(@seed, @edition, @past), old @today)
+  proof moves_only_change_today(morning(@seed, @edition, @past), @today)
 }
 
 fn Diary.end_day(edit self) {
   claim has_ended_day((old self).replay(), @replay())
 
-  proof moves_only_change_today(morning(@seed, @past), @today)
-  proof each_day_is_a_week(@seed, @past)
+  proof moves_only_change_today(morning(@seed, @edition, @past), @today)
+  proof each_day_is_a_week(@seed, @edition, @past)
   if @past.size >= weeks_to_play { return }
   @past.push(replace(edit @today, []))
-  proof one_more_day(@seed, old @past, @past)
+  proof one_more_day(@seed, @edition, old @past, @past)
   prove @replay() == after_week((old self).replay())
 }
 
@@ -203,14 +214,15 @@ fn Diary.start_over(edit self, seed: u32) {
   claim every plaque in old @won { @won.has(plaque) }
   claim @won == (old self).plaques() and @past.is_empty() and @today.is_empty()
 
-  self = Diary { seed, won: @plaques() }
+  self = Diary { seed, edition: newest_edition, won: @plaques() }
 }
 
 // The lemmas below follow the replay's two loops, for the claims above.
 
-proof fn one_more_day(seed: u32, past: [List<Move>], longer: [List<Move>]) {
+proof fn one_more_day(seed: u32, edition: Edition, past: [List<Move>], longer: [List<Move>]) {
   require longer.size == past.size + 1 and past.is_prefix_of(longer)
-  claim morning(seed, longer) == after_week(after_moves(morning(seed, past), longer[past.size]))
+  claim morning(seed, edition, longer)
+    == after_week(after_moves(morning(seed, edition, past), longer[past.size]))
 }
 
 proof fn one_more_move(season: Season, moves: [Move], longer: [Move]) {
@@ -233,22 +245,22 @@ proof fn moves_only_change_today(season: Season, moves: [Move]) {
   }
 }
 
-proof fn each_day_is_a_week(seed: u32, past: [List<Move>]) {
-  claim if morning(seed, past) returns season {
+proof fn each_day_is_a_week(seed: u32, edition: Edition, past: [List<Move>]) {
+  claim if morning(seed, edition, past) returns season {
     season.today() == min(past.size, weeks_to_play) + 1
   }
 
   prove every n in 0..=past.size {
-    if morning.given(seed, past).reaches(n) {
-      morning.given(seed, past).after(n).season.today() == min(n, weeks_to_play) + 1
+    if morning.given(seed, edition, past).reaches(n) {
+      morning.given(seed, edition, past).after(n).season.today() == min(n, weeks_to_play) + 1
     }
   } by {
-    if n > 0 and morning.given(seed, past).reaches(n - 1) {
-      moves_only_change_today(morning.given(seed, past).after(n - 1).season, past[n - 1])
+    if n > 0 and morning.given(seed, edition, past).reaches(n - 1) {
+      moves_only_change_today(morning.given(seed, edition, past).after(n - 1).season, past[n - 1])
     }
   }
 
-  prove if morning(seed, past) returns last {
-    last == morning.given(seed, past).after(past.size).season
+  prove if morning(seed, edition, past) returns last {
+    last == morning.given(seed, edition, past).after(past.size).season
   }
 }

@@ -9,7 +9,7 @@ fn denial(diary: Diary, position: Int) -> Move {
 }
 
 test "a replay has each reply on the day that it was posted" {
-  var diary = Diary {}
+  var diary = Diary()
   diary.record(denial(diary, 0))
   diary.end_day()
   diary.end_day()
@@ -20,13 +20,13 @@ test "a replay has each reply on the day that it was posted" {
 }
 
 test "a refused move isn't recorded" {
-  var diary = Diary {}
+  var diary = Diary()
   expect diary.record(:repair(:lift)) fails :not_faulty
-  expect diary == Diary {}
+  expect diary == Diary()
 }
 
 test "today's reply can be taken back, and last week's can't" {
-  var diary = Diary {}
+  var diary = Diary()
   (first, second) = (denial(diary, 0), denial(diary, 1))
   diary.record(first)
   diary.end_day()
@@ -39,6 +39,13 @@ test "today's reply can be taken back, and last week's can't" {
 test "any save at all replays to a season within the rules" (diary: Diary) {
   played = diary.replay()
   expect played.today() == min(diary.past.size, 12) + 1 and played.replies_left() >= 0
+}
+
+test "any save reads back with its edition, and its next summer has the newest" (diary: Diary) {
+  var reloaded = json.decode<Diary>(json.encode(diary))
+  expect reloaded == diary and reloaded.replay().edition == diary.edition
+  reloaded.start_over(7)
+  expect reloaded.replay().edition == newest_edition
 }
 
 // The claims compare replays within one version of the rules. This save and its figures came from
@@ -86,12 +93,12 @@ fn outline(season: Season) -> Text {
 test "whole summers come out as they did in the first version" {
   var summers = List<Season>()
   for seed in 0..u32(4) {
-    for stance in Stance.all { summers.push(play_always(seed, stance)) }
+    for stance in Stance.all { summers.push(play_always(seed, stance, edition: :first)) }
     for quirk in Quirk.all {
       boasts = [(Stance.tradition, quirk), (Stance.tradition, quirk), (Stance.deny, Quirk.towels)]
-      summers.push(play(seed, boasts))
-      summers.push(play(seed, boasts, repairs: [quirk]))
-      summers.push(play_always(seed, :promise, repairs: [quirk, :towels]))
+      summers.push(play(seed, boasts, edition: :first))
+      summers.push(play(seed, boasts, repairs: [quirk], edition: :first))
+      summers.push(play_always(seed, :promise, repairs: [quirk, :towels], edition: :first))
     }
   }
 

@@ -1,4 +1,5 @@
 // Owners who play a whole season by a plan, for tests of the rules and of the game's balance.
+import ./editions { Edition, newest_edition }
 import ./quirks { Quirk }
 import ./replies { Answer, Stance }
 import ./season { Season }
@@ -12,8 +13,13 @@ pub fn say(edit season: Season, stance: Stance, quirk: Quirk, wording: Size = 0)
 }
 
 // Each week this owner makes whichever of the repairs they can afford, and then the same replies.
-pub fn play(seed: u32, weekly: [(Stance, Quirk)], repairs: [Quirk] = []) -> Season {
-  var season = Season(seed)
+pub fn play(
+  seed: u32,
+  weekly: [(Stance, Quirk)],
+  repairs: [Quirk] = [],
+  edition: Edition = newest_edition,
+) -> Season {
+  var season = Season(seed, edition: edition)
   while not season.is_over() {
     for quirk in repairs {
       _ = season.repair(quirk) catch _ {}
@@ -27,8 +33,13 @@ pub fn play(seed: u32, weekly: [(Stance, Quirk)], repairs: [Quirk] = []) -> Seas
 }
 
 // This owner takes one stance on the main subject of each new review.
-pub fn play_always(seed: u32, stance: Stance, repairs: [Quirk] = []) -> Season {
-  var season = Season(seed)
+pub fn play_always(
+  seed: u32,
+  stance: Stance,
+  repairs: [Quirk] = [],
+  edition: Edition = newest_edition,
+) -> Season {
+  var season = Season(seed, edition: edition)
   while not season.is_over() {
     for quirk in repairs {
       _ = season.repair(quirk) catch _ {}

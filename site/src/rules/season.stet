@@ -1,5 +1,6 @@
 // A whole summer at the hotel, and the three things that its owner can do.
 import random
+import ./editions { Edition, newest_edition }
 import ./guests { Guest, Tastes, Tribe, random_guest, random_tribe }
 import ./quirks { Quirk }
 import ./rating { Stars, Tenths, is_rounded_average }
@@ -27,6 +28,7 @@ pub type Refusal =
 // Week 0 is over before the owner logs in, so there are reviews to answer on day 1.
 pub type Season {
   pub readonly seed: u32,
+  pub readonly edition: Edition,
   pub readonly weeks: List<Week>,
   pub readonly replies: List<Reply>,
   pub readonly mended: List<Quirk>,
@@ -37,6 +39,9 @@ pub type Season {
   }
 
   claim 1 <= @weeks.size <= weeks_to_play + 1
+
+  // A summer is played to its end under the rules that it began with.
+  claim every method { @edition == old @edition }
 
   // Each week's readers are numbered in order, and fit in that week's block of ids.
   claim every day, week in @weeks {
@@ -69,8 +74,8 @@ pub type Season {
       and every earlier in @weeks[..later] { earlier.mended.size <= week.mended.size }
   }
 
-pub fn Season.new(seed: u32) -> Season {
-  Season { seed, weeks: [Week(0, [], [], first_guests(seed))], replies: [], mended: [] }
+pub fn Season.new(seed: u32, edition: Edition = newest_edition) -> Season {
+  Season { seed, edition, weeks: [Week(0, [], [], first_guests(seed))], replies: [], mended: [] }
 }
 
 pub fn Season.today(self) -> Int { @weeks.size }

@@ -61,3 +61,67 @@ test "agreeing to abandon one summer doesn't erase the next, which another tab h
   tab.click("Start again")
   expect text_of(other, "#date") == "10 July" and other.count(css(".reply")) == 1
 }
+
+const things_work = "A hotel where things, alarmingly, work"
+
+// Plays on in the first summer, in which the owner does nothing but tell four guests that the lift
+// never sticks.
+fn deny_the_lift_until(tab: BrowserTab, date: Str, should_reload: Bool = false) {
+  while text_of(tab, "#date") != date {
+    names: List<Text> = match text_of(tab, "#date") {
+      "14 August" => ["Trevor Tibbs"]
+      "21 August" => ["Fatima Pickering", "Len Zielinski", "Alastair Osei"]
+      else => []
+    }
+
+    for name in names {
+      tab.click("Deny it: {name}")
+      if tab.count(css("[aria-label='Subject']")) > 0 { tab.click("the lift") }
+      tab.click("Post reply")
+    }
+
+    pass_week(tab)
+    if should_reload { tab.reload() }
+  }
+}
+
+fn expect_ending(tab: BrowserTab, plaque: Str, rating: Str, till: Str) {
+  expect tab.texts(css(".plaque h2, #known-for")) == [plaque, plaque]
+  expect text_of(tab, "#rating") == rating and text_of(tab, "#till") == till
+}
+
+// The first edition's page wrote these two saves, during that summer and at its end.
+const old_save_in_august = `{"seed":1959,"past":[[],[],[],[],[],[]],"today":[],"won":[]}`
+
+const old_save_in_autumn = `{"seed":1959,"past":[[],[],[],[],[],[],`
+  + `[{"reply":{"review":2602,"quirk":"lift","stance":"deny","wording":0}}],`
+  + `[{"reply":{"review":2701,"quirk":"lift","stance":"deny","wording":1}},`
+  + `{"reply":{"review":2700,"quirk":"lift","stance":"deny","wording":2}},`
+  + `{"reply":{"review":2690,"quirk":"lift","stance":"deny","wording":3}}],`
+  + `[],[],[],[]],"today":[],"won":[]}`
+
+fn open_save(save: Str) -> BrowserTab {
+  tab = open_tab("/")
+  tab.store(:local, "diary", save)
+  tab.reload()
+  tab
+}
+
+test "a summer from the first edition is played to its end under that edition's rules" {
+  set_time_limit(120s)
+  tab = open_save(old_save_in_august)
+  deny_the_lift_until(tab, "11 September", should_reload: true)
+  expect text_of(tab, "#known-for") == things_work
+  deny_the_lift_until(tab, "25 September", should_reload: true)
+  expect_ending(tab, things_work, "1.9", "£1,100")
+}
+
+test "a plaque from the first edition stays on the shelf through the next summer" {
+  set_time_limit(120s)
+  tab = open_save(old_save_in_autumn)
+  expect_ending(tab, things_work, "1.9", "£1,100")
+  tab.click("Play another summer")
+  tab.reload()
+  wait_for_autumn(tab)
+  expect tab.texts(css(".won")).has(things_work)
+}
