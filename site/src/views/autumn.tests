@@ -63,6 +63,7 @@ test "agreeing to abandon one summer doesn't erase the next, which another tab h
 }
 
 const things_work = "A hotel where things, alarmingly, work"
+const near_the_sea = "A hotel, with rooms, near the sea"
 
 // Plays on in the first summer, in which the owner does nothing but tell four guests that the lift
 // never sticks.
@@ -88,6 +89,43 @@ fn deny_the_lift_until(tab: BrowserTab, date: Str, should_reload: Bool = false) 
 fn expect_ending(tab: BrowserTab, plaque: Str, rating: Str, till: Str) {
   expect tab.texts(css(".plaque h2, #known-for")) == [plaque, plaque]
   expect text_of(tab, "#rating") == rating and text_of(tab, "#till") == till
+}
+
+test "a hotel isn't known for things working because its guests missed a fault that it denied" {
+  set_time_limit(120s)
+  should_reload = each(false, true)
+  tab = open_tab("/")
+  deny_the_lift_until(tab, "11 September", should_reload: should_reload)
+  expect text_of(tab, "#known-for") == "Flawless, according to the management"
+  deny_the_lift_until(tab, "25 September", should_reload: should_reload)
+  expect_ending(tab, near_the_sea, "1.9", "£1,100")
+}
+
+fn mend_the_towels(tab: BrowserTab) {
+  for press in ["Repairs", "Pay £800: Hire a night porter", "Reviews"] { tab.click(press) }
+}
+
+test "nor is it if something else was mended" {
+  set_time_limit(120s)
+  tab = open_tab("/")
+  deny_the_lift_until(tab, "17 July")
+  mend_the_towels(tab)
+  deny_the_lift_until(tab, "25 September")
+  expect_ending(tab, near_the_sea, "2.5", "£600")
+}
+
+test "a hotel that mends what it denied, or what it promised to, is known for things working" {
+  set_time_limit(120s)
+  (verb, rating) = each(("Deny it", "2.9"), ("Promise a fix", "3.6"))
+  tab = open_tab("/")
+  for name in ["Len Okafor", "Rosalind Pickering", "Gareth Zielinski"] {
+    reply(tab, "{verb}: {name}")
+  }
+
+  pass_week(tab)
+  mend_the_towels(tab)
+  wait_for_autumn(tab)
+  expect_ending(tab, things_work, rating, "£3,400")
 }
 
 // The first edition's page wrote these two saves, during that summer and at its end.
