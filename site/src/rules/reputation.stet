@@ -23,7 +23,26 @@ pub Reputation is Json
 const reviews_that_count = 16
 const support_needed = 5
 
+// Whether the guest says that they found something mended, which a reply had promised or denied.
+spec fn found_word_kept(review: Review) -> Bool {
+  any remark in review.remarks {
+    remark.encounter.finding == :mended
+      and remark.heard.map(reply => reply.answer.stance) is some(:promise | :deny)
+  }
+}
+
 pub fn reputation_of(season: Season) -> Reputation {
+  spec latest = season.reviews()[max(0, season.reviews().size - reviews_that_count)..]
+  spec is_said_to_work = result == :reformed and season.edition != :first
+
+  // Guests who found something mended have to win that vote with no help from anyone else.
+  claim if is_said_to_work {
+    latest.count(review => found_word_kept(review)) >= support_needed
+  }
+
+  // Things are never said to work in a hotel where nothing has been mended.
+  claim if is_said_to_work { not season.mended.is_empty() }
+
   if season.is_over() and season.till() < 0 { return :repossessed }
   reviews = season.reviews()
   votes = reviews[max(0, reviews.size - reviews_that_count)..].filter_map(review => vote(review))
