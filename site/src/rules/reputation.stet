@@ -1,5 +1,6 @@
 // What the hotel has become known for. The latest reviews decide it, by a vote.
 import json { Json }
+import ./editions { Edition }
 import ./guests { Tribe }
 import ./reviews { Remark, Review }
 import ./season { Season }
@@ -23,12 +24,14 @@ pub Reputation is Json
 const reviews_that_count = 16
 const support_needed = 5
 
-// Whether the guest says that they found something mended, which a reply had promised or denied.
+// Whether the guest found the thing mended, after reading a promise or a denial about it.
+spec fn is_word_kept(remark: Remark) -> Bool {
+  remark.encounter.finding == :mended
+    and remark.heard.map(reply => reply.answer.stance) is some(:promise | :deny)
+}
+
 spec fn found_word_kept(review: Review) -> Bool {
-  any remark in review.remarks {
-    remark.encounter.finding == :mended
-      and remark.heard.map(reply => reply.answer.stance) is some(:promise | :deny)
-  }
+  any remark in review.remarks { is_word_kept(remark) }
 }
 
 pub fn reputation_of(season: Season) -> Reputation {
@@ -45,7 +48,10 @@ pub fn reputation_of(season: Season) -> Reputation {
 
   if season.is_over() and season.till() < 0 { return :repossessed }
   reviews = season.reviews()
-  votes = reviews[max(0, reviews.size - reviews_that_count)..].filter_map(review => vote(review))
+  voters = reviews[max(0, reviews.size - reviews_that_count)..]
+  votes = voters.filter_map(review => vote(review, season.edition))
+  proof votes_are_earned(voters, season.edition)
+  proof repairs_are_real(season)
   winner = votes.max_by(choice => support(choice, votes)) else return :shabby
   if support(winner, votes) >= support_needed { winner } else { :shabby }
 }
@@ -57,18 +63,26 @@ fn support(choice: Reputation, votes: [Reputation]) -> Int {
 }
 
 // A review votes by the strongest of its remarks that suggests a reputation.
-fn vote(review: Review) -> Reputation? {
-  review.remarks.filter_map(remark => suggested_by(remark, review)).first()
+fn vote(review: Review, edition: Edition) -> Reputation? {
+  claim if result == :reformed and edition != :first { found_word_kept(review) }
+
+  review.remarks.filter_map(remark => suggested_by(remark, review, edition)).first()
 }
 
-fn suggested_by(remark: Remark, review: Review) -> Reputation? {
+fn suggested_by(remark: Remark, review: Review, edition: Edition) -> Reputation? {
+  claim if result == :reformed and edition != :first and review.remarks.has(remark) {
+    is_word_kept(remark)
+  }
+
   tribe = review.stay.guest.tribe
   match remark.reaction {
     :fulfilled if review.stars >= 4 and tribe.passion == remark.encounter.quirk => following(tribe)
     :forewarned => Reputation.honest
     :lied_to => Reputation.notorious
     :patient | :strung_along => Reputation.imminent
-    :impressed | :reassured => Reputation.reformed
+    :impressed => Reputation.reformed
+    // The first edition also counts a guest who read a denial and merely missed the fault.
+    :reassured if remark.encounter.finding == :mended or edition == :first => Reputation.reformed
     else => none
   }
 }
@@ -81,4 +95,26 @@ table following(tribe: Tribe) -> Reputation? {
   :wild_swimmers => :for_wild_swimmers
   :romantics     => :for_romantics
   else           => none
+}
+
+// The lemmas below are for the claims of `reputation_of`.
+
+proof fn votes_are_earned(voters: [Review], edition: Edition) {
+  claim edition == :first
+    or voters.filter_map(review => vote(review, edition)).count(other => other == :reformed)
+      <= voters.count(review => found_word_kept(review))
+
+  if not voters.is_empty() { votes_are_earned(voters[..voters.size - 1], edition) }
+}
+
+proof fn repairs_are_real(season: Season) {
+  claim every review in season.reviews() {
+    not found_word_kept(review) or not season.mended.is_empty()
+  }
+
+  prove every week in season.weeks {
+    every review in week.reviews { not found_word_kept(review) or not week.mended.is_empty() }
+  }
+
+  prove every week in season.weeks { week.mended.size <= season.mended.size }
 }

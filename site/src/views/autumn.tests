@@ -1,3 +1,4 @@
+import json
 import test_tabs { BrowserTab, css, open_tab }
 import ../owner {
   open_with_a_tradition, pass_week, reply, reply_to_newest, start_new_summer, text_of,
@@ -154,12 +155,18 @@ test "a summer from the first edition is played to its end under that edition's 
   expect_ending(tab, things_work, "1.9", "£1,100")
 }
 
-test "a plaque from the first edition stays on the shelf through the next summer" {
+test "a plaque from the first edition stays on the shelf, and the next summer has the new rule" {
   set_time_limit(120s)
   tab = open_save(old_save_in_autumn)
   expect_ending(tab, things_work, "1.9", "£1,100")
   tab.click("Play another summer")
   tab.reload()
-  wait_for_autumn(tab)
-  expect tab.texts(css(".won")).has(things_work)
+
+  // The new summer's readers are random, so this brings back the first summer's.
+  save = tab.stored(:local, "diary") else panic("nothing is saved")
+  seed = json.parse(save).at("seed").int()
+  tab.store(:local, "diary", save.replace("{seed}", "1959"))
+  deny_the_lift_until(tab, "25 September")
+  expect_ending(tab, near_the_sea, "1.9", "£1,100")
+  expect tab.texts(css(".won")) == [things_work, near_the_sea]
 }
