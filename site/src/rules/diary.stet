@@ -197,6 +197,7 @@ fn Diary.end_day(edit self) {
   if @past.size >= weeks_to_play { return }
   @past.push(replace(edit @today, []))
   proof one_more_day(@seed, @edition, old @past, @past)
+  prove @replay().edition == (old self).replay().edition
   prove @replay() == after_week((old self).replay())
 }
 
