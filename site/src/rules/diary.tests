@@ -87,24 +87,33 @@ fn outline(season: Season) -> Text {
   text
 }
 
+// What each edition gave in the next two tests when it was new. Never change a row. Another digest
+// means that saved summers would replay differently, so that change belongs in a new edition.
+data Digests { whole: Text, weekly: Text }
+
+table digests(edition: Edition) -> Digests {
+  :first  => Digests { whole: "c9b4aab49302", weekly: "e92305441529" }
+  :second => Digests { whole: "c9b4aab49302", weekly: "413b152bf83f" }
+}
+
 // One save misses most of the rules' numbers, so this plays whole summers with every stance, every
-// tradition and every repair. A new digest means that saved summers will replay differently, with
-// other guests, scores or plaques. Only copy it here if the game's owner has agreed to that.
-test "whole summers come out as they did in the first version" {
+// tradition and every repair.
+test "whole summers come out as they did when their edition was new" {
+  edition = each(Edition.all)
   var summers = List<Season>()
   for seed in 0..u32(4) {
-    for stance in Stance.all { summers.push(play_always(seed, stance, edition: :first)) }
+    for stance in Stance.all { summers.push(play_always(seed, stance, edition: edition)) }
     for quirk in Quirk.all {
       boasts = [(Stance.tradition, quirk), (Stance.tradition, quirk), (Stance.deny, Quirk.towels)]
-      summers.push(play(seed, boasts, edition: :first))
-      summers.push(play(seed, boasts, repairs: [quirk], edition: :first))
-      summers.push(play_always(seed, :promise, repairs: [quirk, :towels], edition: :first))
+      summers.push(play(seed, boasts, edition: edition))
+      summers.push(play(seed, boasts, repairs: [quirk], edition: edition))
+      summers.push(play_always(seed, :promise, repairs: [quirk, :towels], edition: edition))
     }
   }
 
   expect Quirk.all.all(quirk => summers.any(summer => summer.mended.has(quirk)))
   text = summers.map(summer => outline(summer)).join("\n\n")
-  expect codec.hex(sha256.sha256(text)[..6]) == "c9b4aab49302"
+  expect codec.hex(sha256.sha256(text)[..6]) == digests(edition).whole
 }
 
 // An owner denies one fault all summer, perhaps mends it, and reloads every week. This gives each
@@ -128,15 +137,17 @@ fn summer_of_denials(save: Str, quirk: Quirk, should_mend: Bool) -> Text {
   text + outline(diary.replay())
 }
 
-// The digest above has only each summer's last reputation, and its owners never open a save.
-test "a saved summer goes on, week by week, as it did in the first version" {
+// The test above has only each summer's last reputation, and its owners never open a save.
+test "a saved summer goes on, week by week, as it did when its edition was new" {
+  edition = each(Edition.all)
   var text = ""
-  for seed in 0..2 {
-    save = `{"seed":?,"past":[],"today":[],"won":[]}`.replace("?", "{seed}")
+  for seed in 0..u32(2) {
+    // The first edition's saves don't name it.
+    save = json.encode(Diary { seed, edition }).replace(`"edition":"first",`, "")
     for quirk in Quirk.all {
       for should_mend in [false, true] { text.add(summer_of_denials(save, quirk, should_mend)) }
     }
   }
 
-  expect codec.hex(sha256.sha256(text)[..6]) == "e92305441529"
+  expect codec.hex(sha256.sha256(text)[..6]) == digests(edition).weekly
 }

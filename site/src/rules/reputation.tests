@@ -60,7 +60,7 @@ test "however it's played, every other remark suggests what it did in the first 
 
 // The owners above never change their ways, so they'd win the same plaque whichever reviews voted.
 test "a hotel that turns from boasting to lying keeps its name for two more weeks" {
-  var season = Season(seed), known_for = List<Reputation>()
+  var season = Season(seed, edition: each(Edition.all)), known_for = List<Reputation>()
   while not season.is_over() {
     stance: Stance = if season.today() <= 4 { :tradition } else { :deny }
     for _ in 0..3 { say(edit season, stance, :towels) }
