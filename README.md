@@ -60,18 +60,30 @@ It's written in Stet, whose pages are experimental. It has only been tried in Ch
 - Only tested: that a review's words stay the same, what that question says, that the page asks
   for the day that it was showing, and that `apply` in game.stet does no more than call the diary.
   The compiler checks that nothing else saves.
-- The proof is about one version of the rules. Tests keep one old save and a digest of 88 whole
-  summers, and fail if a change to the rules gives those other guests, scores or plaques.
 
 **An update never changes a saved summer's guests, scores, till or plaque, and never takes a plaque
 off the shelf.** A summer is played to its end under the edition of the rules that it began with.
 A first visit and every new summer get the newest. Only a correction to wording may reach an old
-summer.
+summer. To change a rule, add an edition, as rules/editions.stet says.
+- Proved: a save is replayed under its own edition, and nothing but a new summer changes that. A new
+  game or a new summer has the newest. No change loses a plaque that was saved, and a new summer
+  keeps the one just won.
+- Only tested: that a reload keeps the edition, that a save which names none gets the first, and
+  that each edition still plays as it did. Tests keep three old saves, and for each edition, digests
+  of 88 whole summers and of 24 more with every week's "Guestimate says" line.
+- A tab that's still running an earlier version can't follow a newer summer until it's reloaded. If
+  the first edition's page saves a move in one, that summer has the first edition from then on. A
+  later page treats an edition that it doesn't know as a save that can't be read.
 
 **The hotel is known as one where things work only by the votes of guests who found something
 mended.** A remark counts toward that plaque, and that "Guestimate says" line, only if its guest
-found the thing mended after reading a promise or a denial about it. A summer that began under the
-first edition also counts guests who read a denial and merely missed the fault.
+found the thing mended after reading a promise or a denial about it. If they read a denial and merely
+missed the fault, their review votes by its next strongest remark that suggests a reputation. Only a
+summer that began under the first edition counts those guests toward this plaque.
+- Proved, after the first edition: no other remark counts toward it. The hotel is known for it only
+  if at least five of the sixteen latest reviews have such a remark, and never if nothing has been
+  mended.
+- Only tested: that it can be won, the rest of the vote, and that the page shows the winner.
 
 **Nobody is mistaken for anyone else.**
 - Proved: no two of a season's guests share an id or a full name. Each reply answers a review that
@@ -80,15 +92,14 @@ first edition also counts guests who read a denial and merely missed the fault.
   moved on.
 - Only tested: that the page puts each reply under its review, and each score in the register.
 
-It's also proved that nothing is mended twice or with money that isn't in the till, that
-no change loses a plaque that was saved, and that a new summer keeps the one just won. For a guest
+It's also proved that nothing is mended twice or with money that isn't in the till. For a guest
 who minds a fault and runs into it, no reply earns more points than an apology, or fewer than a
 denial.
 
-The claims take their limits, such as the ten rooms, the six replies on show and the three a week,
-from the code's constants, so only tests hold those numbers. The proofs take Stet's own libraries
-as given. Everything else is only tested, including the till's sums, how many points make each
-star, the browser's storage, who wins which plaque, and all that's drawn.
+The claims take their limits, such as the ten rooms, the six replies on show, the three a week and
+the five votes of sixteen, from the code's constants, so only tests hold those numbers. The proofs
+take Stet's own libraries as given. Everything else is only tested, including the till's sums, how
+many points make each star, the browser's storage, who wins the other plaques, and all that's drawn.
 
 ## Choices where the brief is silent
 
