@@ -27,18 +27,18 @@ pub type Diary {
   pub readonly today: List<Move> = [],
   pub readonly won: List<Reputation> = [],
 }
-  // Only a new summer rewrites what the page has shown. `apply` can start one, so it has its own
-  // claim for every other change.
+  // Only a new summer rewrites what the page has shown, or has other rules. `apply` can start one,
+  // so it has its own claims for every other change.
   claim every method except [apply, start_over] { keeps_history((old self).replay(), @replay()) }
+  claim every method except [apply, start_over] { @edition == old @edition }
 
 pub Move is Json
 pub Diary is Json
 
-// Whether the summer has the same rules, every week that had gone by still has the same readers,
-// guests, reviews and scores, and every earlier day has the same replies.
+// Whether every week that had gone by still has the same readers, guests, reviews and scores, and
+// every earlier day has the same replies.
 spec fn keeps_history(before: Season, after: Season) -> Bool {
-  after.edition == before.edition
-    and before.weeks.is_prefix_of(after.weeks)
+  before.weeks.is_prefix_of(after.weeks)
     and posted_before(before.today(), after) == posted_before(before.today(), before)
 }
 
@@ -63,6 +63,7 @@ pub fn Diary.apply(edit self, change: Change, seen: Saturday) {
   claim succeeds == (is_current and is_allowed)
   claim if fails { identical(self, old self) }
   claim change is :start_over(_) or keeps_history((old self).replay(), @replay())
+  claim change is :start_over(_) or @edition == old @edition
 
   // A change that's accepted is made.
   claim if succeeds {
@@ -197,7 +198,6 @@ fn Diary.end_day(edit self) {
   if @past.size >= weeks_to_play { return }
   @past.push(replace(edit @today, []))
   proof one_more_day(@seed, @edition, old @past, @past)
-  prove @replay().edition == (old self).replay().edition
   prove @replay() == after_week((old self).replay())
 }
 
