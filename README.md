@@ -77,9 +77,9 @@ summer. To change a rule, add an edition, as rules/editions.stet says.
 
 **The hotel is known as one where things work only by the votes of guests who found something
 mended.** A remark counts toward that plaque, and that "Guestimate says" line, only if its guest
-found the thing mended after reading a promise or a denial about it. If they read a denial and merely
-missed the fault, their review votes by its next strongest remark that suggests a reputation. Only a
-summer that began under the first edition counts those guests toward this plaque.
+found the thing mended after reading a promise or a denial about it. If they read a denial and
+merely missed the fault, their review votes by its next strongest remark that suggests a reputation.
+Only a summer that began under the first edition counts those guests toward this plaque.
 - Proved, after the first edition: no other remark counts toward it. The hotel is known for it only
   if at least five of the sixteen latest reviews have such a remark, and never if nothing has been
   mended.
