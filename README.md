@@ -80,9 +80,9 @@ mended.** A remark counts toward that plaque, and that "Guestimate says" line, o
 found the thing mended after reading a promise or a denial about it. If they read a denial and
 merely missed the fault, their review votes by its next strongest remark that suggests a reputation.
 Only a summer that began under the first edition counts those guests toward this plaque.
-- Proved, after the first edition: no other remark counts toward it. The hotel is known for it only
-  if at least five of the sixteen latest reviews have such a remark, and never if nothing has been
-  mended.
+- Proved, after the first edition: a remark counts toward it only if its guest found the thing
+  mended after a promise or a denial. The hotel is known for it only if at least five of the sixteen
+  latest reviews have such a remark, and never if nothing has been mended.
 - Only tested: that it can be won, the rest of the vote, and that the page shows the winner.
 
 **Nobody is mistaken for anyone else.**
