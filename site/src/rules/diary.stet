@@ -199,6 +199,7 @@ fn Diary.end_day(edit self) {
   @past.push(replace(edit @today, []))
   proof one_more_day(@seed, @edition, old @past, @past)
   prove @replay() == after_week((old self).replay())
+  prove (old self).replay().weeks.is_prefix_of(after_week((old self).replay()).weeks)
 }
 
 // Every plaque that has been won, including this summer's once it's over.
