@@ -166,8 +166,12 @@ test "a save that can't be read starts a fresh season" {
 }
 
 test "the owner is told when a save can't be read, and a copy of it outlasts the next move" {
-  damaged =
-    each(`{"past": 7}`, `{"won":["honest","from_a_later_version"]}`, `{"won":["honest"],"pa`)
+  damaged = each(
+    `{"past": 7}`,
+    `{"won":["honest","from_a_later_version"]}`,
+    `{"won":["honest"],"pa`,
+    `{"edition":"from_a_later_version"}`,
+  )
   tab = open_tab("/")
   notice = "Your saved game and its plaques couldn't be read, so this is a new game."
   expect not tab.is_visible(notice)
