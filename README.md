@@ -16,6 +16,23 @@ review, shows what its author was told and what they found.
 
 It's written in Stet, whose pages are experimental. It has only been tried in Chromium.
 
+## Replies wear out, and guests come back
+
+These rules came with the third edition. A summer that began earlier has none of them.
+
+- A reply is on show for three Saturdays at most, counting the one when it's posted.
+- A guest whose first review you answer reads the page once more, two Saturdays after your reply,
+  if bookings are still being taken. They're extra to that day's readers, and first in the queue, in
+  the order of your replies. They book or stay away by the usual rule.
+- If they come back, they go looking for the subject of your reply, and run into it unless it's
+  mended. They remember that reply even if it's off show, though a newer one on the subject wins.
+- They write a second review, on top of the four by new guests. It opens by comparing the two stays,
+  and a remark on that subject counts as its strongest. Both reviews count, and each can be answered.
+- They get their £100 back if they run into that subject, aren't fond of it, and were told that all
+  was well or read an old promise about it. Nobody else gets a refund.
+
+In every summer, the plaque stays hidden until the last week's report is closed.
+
 ## The rules that it keeps
 
 **Each review comes from a guest who stayed, and mentions only what they read or experienced.**
