@@ -22,7 +22,7 @@ claim before game.apply(change, _) {
 view Page() {
   <TopBar/>
   <main>
-    if game.season.is_over() { <Autumn/> }
+    if game.season.is_over() and not week_report.is_plaque_veiled { <Autumn/> }
     <Listing/>
     <Desk/>
   </main>

@@ -3,6 +3,7 @@ import test_tabs { BrowserTab, css, open_tab }
 import ../owner {
   open_with_a_tradition, pass_week, reply, reply_to_newest, start_new_summer, text_of,
 }
+import ../rules/editions { Edition }
 
 with test_tabs
 
@@ -169,4 +170,24 @@ test "a plaque from the first edition stays on the shelf, and the next summer ha
   deny_the_lift_until(tab, "25 September")
   expect_ending(tab, near_the_sea, "1.9", "£1,100")
   expect tab.texts(css(".won")) == [things_work, near_the_sea]
+}
+
+test "nothing gives the plaque away until the last report is closed, in any edition" {
+  set_time_limit(120s)
+  (edition, by_key) = (each(Edition.all), each(false, true))
+  tab = open_save(`{"edition":"` + edition.name + `","past":[[],[],[],[],[],[],[],[],[],[],[]]}`)
+  flats = "An exciting opportunity for flats"
+  tab.click("Take bookings")
+  expect tab.count(css(".ending")) == 0 and not text_of(tab, "body").contains(flats)
+  expect text_of(tab, "#known-for") == "Our inspector is at the engraver's"
+  if by_key { tab.press("escape") } else { tab.click("Close for the winter") }
+  expect tab.texts(css(".plaque h2, #known-for, .won")) == [flats, flats, flats]
+}
+
+test "a report that was left open in another summer doesn't hide this one's plaque" {
+  tab = open_tab("/")
+  tab.click("Take bookings")
+  expect text_of(tab, "#known-for") == near_the_sea
+  tab.store(:local, "diary", `{"seed":7,"past":[[],[],[],[],[],[],[],[],[],[],[],[]]}`)
+  expect tab.count(css(".plaque")) == 1
 }

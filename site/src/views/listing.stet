@@ -6,8 +6,16 @@ import ../rules/town
 import ../words/labels
 import ../words/write_ups { write_up }
 import ./stars { StarRow }
+import ./week_report
 
 pub view Listing() {
+  // In autumn this line has the plaque's words.
+  live verdict: Text = if week_report.is_plaque_veiled {
+    "Our inspector is at the engraver's"
+  } else {
+    write_up(game.known_for).headline
+  }
+
   <section class="listing panel" aria-label="The listing">
     <div class="photo"><Postcard season={game.season} rating={game.rating}/></div>
     <div class="summary">
@@ -17,7 +25,7 @@ pub view Listing() {
       </hgroup>
       <p class="known-for">
         <small>"Guestimate says"</small>
-        <span id="known-for" key={game.known_for.name}>{write_up(game.known_for).headline}</span>
+        <span id="known-for" key={@verdict}>{@verdict}</span>
       </p>
       <Scores/>
     </div>

@@ -15,6 +15,9 @@ import ./faces { Portrait }
 
 var reported: Saturday? = none
 
+// The page shows through behind a report, so it keeps the plaque back until the last one is closed.
+pub live is_plaque_veiled = game.season.is_over() and @reported?.seed == game.season.seed
+
 pub action take_bookings() {
   skip if running
 
