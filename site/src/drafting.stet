@@ -36,7 +36,7 @@ pub live visible_if_posted: List<Reply> = match @draft {
   some(open) => {
     answer = Answer { review: open.review, quirk: open.quirk, stance: open.stance }
     today = game.season.today()
-    visible_on(today, game.season.replies + [Reply { day: today, answer }])
+    visible_on(today, game.season.replies + [Reply { day: today, answer }], game.season.edition)
   }
   none => game.season.visible()
 }

@@ -62,7 +62,7 @@ test "a reply can't be taken back once guests have booked on it" {
   reply(tab, "Deny it: Pauline Yardley")
   expect tab.is_visible("Take back the reply to Pauline Yardley")
   pass_week(tab)
-  expect text_of(tab, ".reply small") == "3 July · on show"
+  expect text_of(tab, ".reply small") == "3 July · on show, at most until 17 July"
   expect not tab.is_visible("Take back the reply to Pauline Yardley")
 }
 

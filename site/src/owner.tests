@@ -1,10 +1,24 @@
 // What the page's tests do over and over.
-import test_tabs { BrowserTab, css }
+import test_tabs { BrowserTab, css, open_tab }
 import ./rules/replies { Stance }
 import ./words/labels
 
 // The text of all that a selector matches, with bars between.
 pub fn text_of(tab: BrowserTab, selector: Str) -> Text { tab.texts(css(selector)).join(" | ") }
+
+pub fn open_save(save: Str) -> BrowserTab {
+  tab = open_tab("/")
+  tab.store(:local, "diary", save)
+  tab.reload()
+  tab
+}
+
+// The first summer's first day, under rules by which replies last and nobody comes back.
+pub fn open_second_edition() -> BrowserTab { open_save(`{"edition":"second"}`) }
+
+pub fn wait_for_autumn(tab: BrowserTab) {
+  while tab.is_visible("Take bookings") { pass_week(tab) }
+}
 
 pub fn reply(tab: BrowserTab, button: Str) {
   tab.click(button)

@@ -3,11 +3,13 @@
 // the old rule for the editions before it.
 import json { Json }
 
-pub type Edition = first | second
+pub type Edition = first | second | third
 
 pub Edition is Json
 
 // Every new summer begins under this.
-pub const newest_edition = Edition.second
+pub const newest_edition = Edition.third
 
 expect Edition.all.last() == newest_edition
+
+pub fn Edition.wears_out_replies(self) -> Bool { self != :first and self != :second }

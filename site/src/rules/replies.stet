@@ -1,10 +1,14 @@
 // The management's replies, and which of them a reader can see. The game moves from one Saturday
 // to the next, and a `day` counts those Saturdays.
 import json { Json }
+import ./editions { Edition }
 import ./quirks { Quirk }
 
 // The site shows readers only this many replies.
 pub const board_size = 6
+
+// Where replies wear out, each lasts this many Saturdays, counting the one when it's posted.
+pub const saturdays_on_show = 3
 
 pub type Stance = apologize | deny | promise | tradition
 
@@ -22,15 +26,28 @@ pub Answer is Json
 
 pub data Reply { day: Int, answer: Answer }
 
-// The replies that a reader sees on `day`, oldest first. They're the newest of those posted by
-// then.
-pub fn visible_on(day: Int, replies: [Reply]) -> List<Reply> {
-  spec posted = replies.filter(reply => reply.day <= day)
-  claim result.size == min(posted.size, board_size)
-  claim result == posted[posted.size - result.size..]
+// The last Saturday that a reply can stay on show. It's none if replies don't wear out.
+pub fn Reply.last_day(self, edition: Edition) -> Int? {
+  if edition.wears_out_replies() { @day + saturdays_on_show - 1 } else { none }
+}
+
+// The replies that a reader sees on `day`, oldest first. They're the newest of those that have been
+// posted by then, and haven't worn out.
+pub fn visible_on(day: Int, replies: [Reply], edition: Edition) -> List<Reply> {
+  spec current = replies.filter(
+    reply => reply.day <= day
+      and (edition is :first | :second or day - reply.day < saturdays_on_show)
+  )
+  claim result.size == min(current.size, board_size)
+  claim result == current[current.size - result.size..]
   claim every reply in result { reply.day <= day and replies.has(reply) }
 
-  so_far = replies.filter(reply => reply.day <= day)
+  // No reply outstays the last Saturday that the owner was given.
+  claim every reply in result {
+    if reply.last_day(edition) is some(last) { day <= last }
+  }
+
+  so_far = replies.filter(reply => reply.day <= day and day <= (reply.last_day(edition) else day))
   so_far[max(0, so_far.size - board_size)..]
 }
 

@@ -2,9 +2,19 @@ import ./samples { said }
 
 test "a reader sees the six newest replies, and none from a later day" {
   replies = List.filled_by(9, i => said(:deny, :pool, day: i + 1))
-  expect visible_on(0, replies).is_empty()
-  expect visible_on(2, replies).map(reply => reply.day) == [1, 2]
-  expect visible_on(8, replies).map(reply => reply.day) == [3, 4, 5, 6, 7, 8]
+  edition = each(Edition.first, Edition.second)
+  expect visible_on(0, replies, edition).is_empty()
+  expect visible_on(2, replies, edition).map(reply => reply.day) == [1, 2]
+  expect visible_on(8, replies, edition).map(reply => reply.day) == [3, 4, 5, 6, 7, 8]
+}
+
+test "from the third edition, a reply lasts three Saturdays, unless six newer ones push it off" {
+  replies = [1, 2, 2, 2, 3, 3, 3, 6].map(day => said(:deny, :pool, day: day))
+  expect [0, 1, 2, 3, 4, 5, 6, 9].map(day => visible_on(day, replies, :third).size)
+    == [0, 1, 4, 6, 6, 3, 1, 0]
+  expect visible_on(3, replies, :third) == replies[1..7]
+  expect visible_on(3, replies[..6], :third) == replies[..6]
+  expect replies[0].last_day(:third) == 3 and replies[0].last_day(:second) is none
 }
 
 test "the newest reply on a quirk sets what's expected of it" {

@@ -35,7 +35,7 @@ pub type Season {
 }
   // Each week's readers saw just the replies that were visible that day, whatever was posted since.
   claim every day, week in @weeks {
-    week.day == day and week.visible == visible_on(day, @replies)
+    week.day == day and week.visible == visible_on(day, @replies, @edition)
   }
 
   claim 1 <= @weeks.size <= weeks_to_play + 1
@@ -104,7 +104,7 @@ pub fn rating_of(weeks: [Week]) -> Tenths? {
 
 pub fn Season.rank(self) -> Int { town.rank(@rating()) }
 
-pub fn Season.visible(self) -> List<Reply> { visible_on(@today(), @replies) }
+pub fn Season.visible(self) -> List<Reply> { visible_on(@today(), @replies, @edition) }
 
 pub fn Season.reply_to(self, review: Int) -> Reply? {
   @replies.first_where(reply => reply.answer.review == review)

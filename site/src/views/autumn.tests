@@ -1,18 +1,15 @@
 import json
 import test_tabs { BrowserTab, css, open_tab }
 import ../owner {
-  open_with_a_tradition, pass_week, reply, reply_to_newest, start_new_summer, text_of,
+  open_save, open_second_edition, open_with_a_tradition, pass_week, reply, reply_to_newest,
+  start_new_summer, text_of, wait_for_autumn,
 }
 import ../rules/editions { Edition }
 
 with test_tabs
 
-fn wait_for_autumn(tab: BrowserTab) {
-  while tab.is_visible("Take bookings") { pass_week(tab) }
-}
-
 test "a summer of proud towels ends in a plaque, and nothing more can be done" {
-  tab = open_tab("/")
+  tab = open_second_edition()
   open_with_a_tradition(tab)
   wait_for_autumn(tab)
   expect text_of(tab, "#date") == "25 September" and tab.count(css(".stances")) == 0
@@ -31,7 +28,7 @@ test "a summer of proud towels ends in a plaque, and nothing more can be done" {
 
 test "plaques are kept from summer to summer, and each is counted once" {
   set_time_limit(120s)
-  tab = open_tab("/")
+  tab = open_second_edition()
   open_with_a_tradition(tab)
   for expected in [1, 2, 2] {
     wait_for_autumn(tab)
@@ -66,6 +63,7 @@ test "agreeing to abandon one summer doesn't erase the next, which another tab h
 
 const things_work = "A hotel where things, alarmingly, work"
 const near_the_sea = "A hotel, with rooms, near the sea"
+const flats = "An exciting opportunity for flats"
 
 // Plays on in the first summer, in which the owner does nothing but tell four guests that the lift
 // never sticks.
@@ -96,7 +94,7 @@ fn expect_ending(tab: BrowserTab, plaque: Str, rating: Str, till: Str) {
 test "a hotel isn't known for things working because its guests missed a fault that it denied" {
   set_time_limit(120s)
   should_reload = each(false, true)
-  tab = open_tab("/")
+  tab = open_second_edition()
   deny_the_lift_until(tab, "11 September", should_reload: should_reload)
   expect text_of(tab, "#known-for") == "Flawless, according to the management"
   deny_the_lift_until(tab, "25 September", should_reload: should_reload)
@@ -109,7 +107,7 @@ fn mend_the_towels(tab: BrowserTab) {
 
 test "nor is it if something else was mended" {
   set_time_limit(120s)
-  tab = open_tab("/")
+  tab = open_second_edition()
   deny_the_lift_until(tab, "17 July")
   mend_the_towels(tab)
   deny_the_lift_until(tab, "25 September")
@@ -119,7 +117,7 @@ test "nor is it if something else was mended" {
 test "a hotel that mends what it denied, or what it promised to, is known for things working" {
   set_time_limit(120s)
   (verb, rating) = each(("Deny it", "2.9"), ("Promise a fix", "3.6"))
-  tab = open_tab("/")
+  tab = open_second_edition()
   for name in ["Len Okafor", "Rosalind Pickering", "Gareth Zielinski"] {
     reply(tab, "{verb}: {name}")
   }
@@ -139,13 +137,6 @@ const old_save_in_autumn = `{"seed":1959,"past":[[],[],[],[],[],[],`
   + `{"reply":{"review":2700,"quirk":"lift","stance":"deny","wording":2}},`
   + `{"reply":{"review":2690,"quirk":"lift","stance":"deny","wording":3}}],`
   + `[],[],[],[]],"today":[],"won":[]}`
-
-fn open_save(save: Str) -> BrowserTab {
-  tab = open_tab("/")
-  tab.store(:local, "diary", save)
-  tab.reload()
-  tab
-}
 
 test "a summer from the first edition is played to its end under that edition's rules" {
   set_time_limit(120s)
@@ -167,16 +158,17 @@ test "a plaque from the first edition stays on the shelf, and the next summer ha
   save = tab.stored(:local, "diary") else panic("nothing is saved")
   seed = json.parse(save).at("seed").int()
   tab.store(:local, "diary", save.replace("{seed}", "1959"))
+  deny_the_lift_until(tab, "11 September")
+  expect text_of(tab, "#known-for") == "Flawless, according to the management"
   deny_the_lift_until(tab, "25 September")
-  expect_ending(tab, near_the_sea, "1.9", "£1,100")
-  expect tab.texts(css(".won")) == [things_work, near_the_sea]
+  expect_ending(tab, flats, "1.7", "−£300")
+  expect tab.texts(css(".won")) == [things_work, flats]
 }
 
 test "nothing gives the plaque away until the last report is closed, in any edition" {
   set_time_limit(120s)
   (edition, by_key) = (each(Edition.all), each(false, true))
   tab = open_save(`{"edition":"` + edition.name + `","past":[[],[],[],[],[],[],[],[],[],[],[]]}`)
-  flats = "An exciting opportunity for flats"
   tab.click("Take bookings")
   expect tab.count(css(".ending")) == 0 and not text_of(tab, "body").contains(flats)
   expect text_of(tab, "#known-for") == "Our inspector is at the engraver's"

@@ -39,6 +39,16 @@ li { margin: 0 }
 .slip small { font-size: 0.73rem; color: var(--muted-foreground) }
 .slip b { color: var(--destructive) }
 
+.until {
+  flex: none;
+  margin-inline-start: auto;
+  font-size: 0.68rem;
+  text-align: end;
+  color: var(--muted-foreground);
+}
+
+.until time { display: block; font-size: 0.76rem; font-weight: 700 }
+
 ul { gap: 0.12rem }
 
 .tribe {

@@ -2,7 +2,7 @@
 import ../drafting
 import ../game
 import ../rules/guests { Tribe }
-import ../rules/replies { Reply, board_size, is_contradicted }
+import ../rules/replies { Reply, board_size, is_contradicted, saturdays_on_show }
 import ../rules/survey
 import ../words/labels
 import ../words/letters
@@ -13,8 +13,17 @@ pub view Board() {
 
   <section class="panel" id="board">
     <h3>"Replies on show"</h3>
-    <p class="hint">"Readers see only your {board_size} newest, and book by them."</p>
-    if @visible.is_empty() { <p class="blank">"The management has not yet commented."</p> }
+    <p class="hint">
+      "Readers see only your {board_size} newest, and book by them."
+      if game.season.edition.wears_out_replies() {
+        " Each lasts {saturdays_on_show} Saturdays at most."
+      }
+    </p>
+    if game.season.replies.is_empty() {
+      <p class="blank">"The management has not yet commented."</p>
+    } else if @visible.is_empty() {
+      <p class="blank">"The management has gone quiet."</p>
+    }
     <ol>
       for reply in @visible.reversed() key reply.answer.review {
         <Slip reply={reply} visible={@visible}/>
@@ -39,6 +48,9 @@ view Slip(reply: Reply, visible: [Reply]) {
         if warning_for(reply, visible) is some(warning) { " · " <b>{warning}</b> }
       </small>
     </div>
+    if reply.last_day(game.season.edition) is some(day) {
+      <span class="until">"At most until " <time>{labels.date(day)}</time></span>
+    }
   </li>
 }
 

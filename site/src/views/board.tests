@@ -1,5 +1,5 @@
 import test_tabs { css, open_tab }
-import ../owner { newest_button, pass_week, reply, reply_to_newest, text_of }
+import ../owner { newest_button, open_second_edition, pass_week, reply, reply_to_newest, text_of }
 import ../rules/samples { said }
 
 with test_tabs
@@ -58,4 +58,28 @@ test "a repair settles a promise, and makes a tradition untrue" {
     "Promise about the towels",
     "Promise about the towels",
   ]
+}
+
+test "each reply on show gives its last Saturday, and has gone by the next" {
+  tab = open_tab("/")
+  reply(tab, "Deny it: Pauline Yardley")
+  pass_week(tab)
+  reply(tab, "Deny it: Len Okafor")
+  for dates in ["24 July | 17 July", "24 July | 17 July", "24 July"] {
+    expect text_of(tab, ".slip time") == dates
+    pass_week(tab)
+  }
+
+  expect tab.count(css(".slip, .sign")) == 0 and tab.is_visible("The management has gone quiet.")
+  expect tab.texts(css(".reply small"))
+    == ["3 July · no longer on show", "10 July · no longer on show"]
+}
+
+test "in an older summer a reply has no last Saturday, and stays on show" {
+  tab = open_second_edition()
+  reply(tab, "Deny it: Pauline Yardley")
+  for _ in 0..3 { pass_week(tab) }
+  expect tab.count(css(".slip")) == 1 and tab.count(css(".until")) == 0
+  expect text_of(tab, ".reply small") == "3 July · on show"
+  expect text_of(tab, "#board .hint") == "Readers see only your 6 newest, and book by them."
 }

@@ -7,4 +7,5 @@
 }
 
 p { margin: 0 }
+.rule { margin-top: 0.4rem }
 .lead { font: 700 1.2rem/1.4 var(--font-heading) }

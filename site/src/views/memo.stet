@@ -19,6 +19,12 @@ pub view Memo() {
         "Answer up to three reviews, and then " <b>"take bookings"</b>
         ". Your replies decide who comes next, and what they expect to find. You have {weeks_to_play} weeks to be loved by somebody."
       </p>
+      if game.season.edition.wears_out_replies() {
+        <p class="rule">
+          <b>"Replies wear out."</b>
+          " Each is on show for three Saturdays at most, counting the one when you post it."
+        </p>
+      }
     </div>
   } else if not @notes.is_empty() {
     <div class="memo">
@@ -34,6 +40,10 @@ fn notes_for(season: Season) -> List<Text> {
     if is_news(quirk, season) {
       notes.push("Guests have started to mention {labels.topic(quirk)}.")
     }
+  }
+
+  if season.edition.wears_out_replies() and season.visible().is_empty() {
+    notes.push("No reply is on show, so readers have little reason to book.")
   }
 
   if season.till() < 0 {

@@ -1,5 +1,5 @@
 import test_tabs { css, open_tab }
-import ../owner { open_with_a_tradition, pass_week, text_of }
+import ../owner { open_second_edition, open_with_a_tradition, pass_week, reply, text_of }
 
 with test_tabs
 
@@ -21,4 +21,23 @@ test "the memo warns of an overdraft" {
   }
 
   expect text_of(tab, ".memo").contains("overdrawn")
+}
+
+test "the memo explains that replies wear out, and warns whenever none is on show" {
+  tab = open_tab("/")
+  expect text_of(tab, ".memo").contains("three Saturdays at most")
+  pass_week(tab)
+  expect text_of(tab, ".memo").contains("No reply is on show")
+  reply(tab, "Deny it: Len Okafor")
+  for is_warned in [false, false, false, true, true] {
+    expect text_of(tab, ".memo").contains("No reply is on show") == is_warned
+    pass_week(tab)
+  }
+}
+
+test "an older summer's memo has none of the newer rules" {
+  tab = open_second_edition()
+  expect tab.count(css(".memo p")) == 2
+  pass_week(tab)
+  expect not text_of(tab, ".memo").contains("on show")
 }

@@ -46,6 +46,9 @@ view Posted(reply: Reply, review: Review) {
       <b><StanceIcon stance={reply.answer.stance}/> "The management replies"</b>
       <small>
         "{labels.date(reply.day)} · " if @is_visible { "on show" } else { "no longer on show" }
+        if @is_visible and reply.last_day(game.season.edition) is some(day) {
+          ", at most until {labels.date(day)}"
+        }
       </small>
       if game.can_take_back(:reply(reply.answer)) {
         <button
