@@ -2,7 +2,9 @@
 import json { Json }
 import random { Rng }
 import ./quirks { Quirk }
-import ./replies { Stance }
+import ./rating { Stars }
+import ./replies { Reply, Stance }
+import ./stays { Encounter }
 
 // `share` is how common a tribe is among readers. The first three are ordinary holidaymakers, who
 // each fall for one kind of reply. The rest have a passion for one quirk, and a fancy for another.
@@ -35,8 +37,25 @@ pub data Tastes { feelings: List<Feeling>, soft_spot: Stance?, reluctance: Int }
 
 pub fn Tastes.about(self, quirk: Quirk) -> Feeling { @feelings[Int(quirk)] }
 
-// `stumbles_on` has the quirks that the guest would run into without looking for them.
-pub data Guest { key id: Size, tribe: Tribe, tastes: Tastes, stumbles_on: List<Quirk> }
+// A guest's first stay, the score that they gave it, and the reply that they got.
+pub data Memory { day: Int, encounters: List<Encounter>, stars: Stars, reply: Reply }
+
+// `stumbles_on` has the quirks that the guest would run into without looking for them. Only someone
+// who has stayed before has a `memory`.
+pub data Guest {
+  key id: Size,
+  tribe: Tribe,
+  tastes: Tastes,
+  stumbles_on: List<Quirk>,
+  memory: Memory? = none,
+}
+
+pub fn Guest.is_returning(self) -> Bool { @memory is not none }
+
+// Whether this was the subject of the reply to their first review.
+pub fn Guest.was_answered_about(self, quirk: Quirk) -> Bool {
+  @memory is some(memory) and memory.reply.answer.quirk == quirk
+}
 
 pub fn random_tribe(edit rng: Rng) -> Tribe {
   tickets = Tribe.all.flat_map(tribe => List.filled(tribe.share, tribe))

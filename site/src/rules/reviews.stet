@@ -83,13 +83,27 @@ pub type Review {
       or @remarks.any(remark => remark.encounter == encounter)
   }
 
+  // A returning guest leads with what they were answered about, if they mention it. They always do
+  // if they ran into it.
+  claim every position, remark in @remarks {
+    position == 0 or not @stay.guest.was_answered_about(remark.encounter.quirk)
+  }
+  claim every encounter in @stay.encounters {
+    encounter.finding != :found
+      or not @stay.guest.was_answered_about(encounter.quirk)
+      or @remarks.first()?.encounter == encounter
+  }
+
 // A guest mentions the few things that they felt most strongly about, with the strongest first.
+// What they were answered about always counts as the strongest.
 pub fn Review.new(stay: Stay) -> Review {
   claim result.stay == stay
 
   var remarks = stay.encounters.filter_map(encounter => remark_on(encounter, stay))
   prove remarks.all_distinct(remark => remark.encounter.quirk)
-  remarks.sort_by(remark => -remark.points.abs())
+  remarks.sort_by(
+    remark => (not stay.guest.was_answered_about(remark.encounter.quirk), -remark.points.abs())
+  )
   remarks.truncate(max_remarks)
   stars = stars_for(remarks.sum(remark => remark.points))
   Review { stay, remarks, stars }
@@ -106,8 +120,10 @@ fn remark_on(encounter: Encounter, stay: Stay) -> Remark? {
   }
 }
 
-// A review goes by its author's id.
-pub fn Review.id(self) -> Int { @stay.guest.id }
+// A first review goes by its author's id. A second's is negative, so that each has its own reply.
+pub fn Review.id(self) -> Int {
+  if @stay.guest.is_returning() { -1 - @stay.guest.id } else { @stay.guest.id }
+}
 
 pub fn Review.mentions(self, quirk: Quirk) -> Bool {
   @remarks.any(remark => remark.encounter.quirk == quirk)

@@ -27,7 +27,7 @@ pub type Week {
   claim every room, stay in @stays { stay.guest == willing(@readers, @visible)[room] }
 
   // Each guest read those replies, and found the hotel as it was that week.
-  claim every stay in @stays { stay.day == @day and stay.read == @visible }
+  claim every stay in @stays { stay.day == @day and stay.visible == @visible }
   claim every stay in @stays {
     every encounter in stay.encounters { is_possible(encounter, @day, @mended) }
   }
