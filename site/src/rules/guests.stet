@@ -4,7 +4,7 @@ import random { Rng }
 import ./quirks { Quirk }
 import ./rating { Stars }
 import ./replies { Reply, Stance }
-import ./stays { Encounter }
+import ./stays { Encounter, Finding }
 
 // `share` is how common a tribe is among readers. The first three are ordinary holidaymakers, who
 // each fall for one kind of reply. The rest have a passion for one quirk, and a fancy for another.
@@ -39,6 +39,11 @@ pub fn Tastes.about(self, quirk: Quirk) -> Feeling { @feelings[Int(quirk)] }
 
 // A guest's first stay, the score that they gave it, and the reply that they got.
 pub data Memory { day: Int, encounters: List<Encounter>, stars: Stars, reply: Reply }
+
+// This is none if the trouble hadn't begun.
+pub fn Memory.finding(self, quirk: Quirk) -> Finding? {
+  @encounters.first_where(encounter => encounter.quirk == quirk)?.finding
+}
 
 // `stumbles_on` has the quirks that the guest would run into without looking for them. Only someone
 // who has stayed before has a `memory`.

@@ -166,8 +166,8 @@ pub fn escapes(quirk: Quirk) -> List<Text> {
   }
 }
 
-// The thing had been mended, and the guest had read of it. These are deadpan, since some guests are
-// sorry about it.
+// The thing had been mended, and the guest had read of it, or met it on their first stay. These are
+// deadpan, since some guests are sorry about it.
 pub fn absences(quirk: Quirk) -> List<Text> {
   match quirk {
     :towels => [

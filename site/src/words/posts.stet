@@ -1,13 +1,16 @@
 // Puts reviews into words. A paragraph is written from one remark, and is told nothing else about
-// the hotel, so it can only mention what that remark does.
+// the hotel but what its guest remembers, so it can only mention what that remark does.
+import ../rules/guests { Guest, Memory }
 import ../rules/reviews { Remark, Review }
 import ./incidents
 import ./labels
 import ./letters
 import ./opinions
+import ./second_stays
 
-// There's a paragraph for each of the review's remarks, in the same order.
-pub data Post { review: Review, title: Text, paragraphs: List<Text> }
+// There's a paragraph for each of the review's remarks, in the same order. Only a second review has
+// an `opening`, which goes before them.
+pub data Post { review: Review, opening: Text?, title: Text, paragraphs: List<Text> }
 
 // A review's words depend only on the reviews before it, so they never change once it's posted.
 pub fn write_all(reviews: [Review]) -> List<Post> {
@@ -29,18 +32,43 @@ fn Pen.pick(edit self, lines: [Text]) -> Text {
   lines[(@start + used).floor_mod(lines.size)]
 }
 
+fn Pen.pick_for(edit self, guest: Guest, lines: [Text]) -> Text {
+  line = @pick(lines)
+  if guest.is_returning() { second_stays.reworded(line) } else { line }
+}
+
 fn Pen.write(edit self, review: Review) -> Post {
+  guest = review.stay.guest
   var paragraphs = List<Text>()
   for position, remark in review.remarks {
-    paragraphs.push(@paragraph(remark, is_first: position == 0))
+    paragraphs.push(@paragraph(remark, guest, is_first: position == 0))
   }
 
-  Post { review, title: @pick(titles_for(review)), paragraphs }
+  opening: Text? = if guest.memory is some(memory) { @opening(review, memory) } else { none }
+  Post { review, opening, title: @pick_for(guest, titles_for(review)), paragraphs }
+}
+
+// Recalls how the guest found the subject of their reply, and compares the two stays.
+fn Pen.opening(edit self, review: Review, memory: Memory) -> Text {
+  quirk = memory.reply.answer.quirk
+  is_fond = review.stay.guest.tastes.about(quirk).is_fond
+  recollections = match memory.finding(quirk) {
+    some(:found) if is_fond => second_stays.old_joys(quirk)
+    some(:found) => second_stays.old_ordeals(quirk)
+    some(:spared) => second_stays.old_escapes
+    some(:mended) | none => second_stays.old_scores
+  }
+
+  recollection = @pick(recollections)
+    .replace("TOPIC", labels.topic(quirk))
+    .replace("DATE", labels.date(memory.day))
+    .replace("STARS", memory.stars.with_noun("star", "stars"))
+  "{recollection} {@pick(second_stays.comparisons(memory.stars, review.stars))}"
 }
 
 // Only the first paragraph quotes a reply. A later one gives a verdict only if it had a reply to go
 // by.
-fn Pen.paragraph(edit self, remark: Remark, is_first: Bool = false) -> Text {
+fn Pen.paragraph(edit self, remark: Remark, guest: Guest, is_first: Bool = false) -> Text {
   var sentences = List<Text>()
   if is_first and remark.heard is some(reply) {
     citation = @pick(opinions.citations(reply.answer.stance))
@@ -48,21 +76,24 @@ fn Pen.paragraph(edit self, remark: Remark, is_first: Bool = false) -> Text {
     sentences.push(citation.replace("PHRASE", letters.phrase(reply.answer)))
   }
 
-  sentences.push(@pick(incidents_for(remark)))
+  sentences.push(@pick_for(guest, incidents_for(remark, guest)))
   if is_first or remark.heard is not none {
-    sentences.push(@pick(opinions.verdicts(remark.reaction)))
+    sentences.push(@pick_for(guest, opinions.verdicts(remark.reaction)))
   }
 
   sentences.join(" ")
 }
 
-fn incidents_for(remark: Remark) -> List<Text> {
+fn incidents_for(remark: Remark, guest: Guest) -> List<Text> {
   quirk = remark.encounter.quirk
+  has_met_before = guest.memory?.finding(quirk) == :found
   match remark.encounter.finding {
+    :found if has_met_before and remark.reaction.is_enjoyment() => second_stays.fresh_joys(quirk)
+    :found if has_met_before => second_stays.fresh_ordeals(quirk)
     :found if remark.reaction.is_enjoyment() => incidents.joys(quirk)
     :found => incidents.ordeals(quirk)
     :spared => incidents.escapes(quirk)
-    :mended if remark.heard is none => incidents.comforts(quirk)
+    :mended if remark.heard is none and not has_met_before => incidents.comforts(quirk)
     :mended => incidents.absences(quirk)
   }
 }

@@ -1,12 +1,12 @@
 import codec
 import sha256
-import ../rules/guests { Feeling, Guest, Tastes }
+import ../rules/guests { Feeling, Guest, Memory, Tastes }
 import ../rules/players { Step, play, play_steps }
 import ../rules/quirks { Quirk }
 import ../rules/reactions { Reaction }
 import ../rules/replies { Reply, Stance }
 import ../rules/samples { guest_who, said }
-import ../rules/stays { Stay, stay }
+import ../rules/stays { Encounter, Finding, Stay, stay }
 import ./allusions { allusions, knows_of_trouble }
 
 // The words that give away which quirk a sentence is about.
@@ -32,6 +32,10 @@ test "each incident is about its own quirk and no other" {
       + incidents.escapes(quirk)
       + incidents.absences(quirk)
       + incidents.comforts(quirk)
+      + second_stays.old_ordeals(quirk)
+      + second_stays.old_joys(quirk)
+      + second_stays.fresh_ordeals(quirk)
+      + second_stays.fresh_joys(quirk)
     for line in lines {
       expect (line, Quirk.all.filter(other => is_about(line, other))) == (line, [quirk])
     }
@@ -102,17 +106,28 @@ test "each paragraph tells of the kind of encounter that its guest had" (
       (quirk, finding) = (remark.encounter.quirk, remark.encounter.finding)
       is_fond = post.review.stay.guest.tastes.about(quirk).is_fond
       text = post.paragraphs[position]
-      expect tells_of(text, incidents.joys(quirk)) == (finding == :found and is_fond)
-      expect tells_of(text, incidents.ordeals(quirk)) == (finding == :found and not is_fond)
+      is_old = had_met(post.review.stay.guest, quirk)
+      (is_new, is_again) = (finding == :found and not is_old, finding == :found and is_old)
+      expect tells_of(text, incidents.joys(quirk)) == (is_new and is_fond)
+      expect tells_of(text, incidents.ordeals(quirk)) == (is_new and not is_fond)
+      expect tells_of(text, second_stays.fresh_joys(quirk)) == (is_again and is_fond)
+      expect tells_of(text, second_stays.fresh_ordeals(quirk)) == (is_again and not is_fond)
       expect tells_of(text, incidents.escapes(quirk)) == (finding == :spared)
-      has_read = post.review.stay.read.any(reply => reply.answer.quirk == quirk)
-      expect tells_of(text, incidents.absences(quirk)) == (finding == :mended and has_read)
-      expect tells_of(text, incidents.comforts(quirk)) == (finding == :mended and not has_read)
+      knows = is_old or post.review.stay.read.any(reply => reply.answer.quirk == quirk)
+      expect tells_of(text, incidents.absences(quirk)) == (finding == :mended and knows)
+      expect tells_of(text, incidents.comforts(quirk)) == (finding == :mended and not knows)
     }
   }
 }
 
-fn tells_of(text: Str, lines: [Text]) -> Bool { lines.any(line => text.contains(line)) }
+fn tells_of(text: Str, lines: [Text]) -> Bool {
+  lines.any(line => text.contains(line) or text.contains(second_stays.reworded(line)))
+}
+
+// Whether the guest ran into the fault on an earlier stay.
+fn had_met(guest: Guest, quirk: Quirk) -> Bool {
+  guest.memory is some(memory) and memory.encounters.has(Encounter { quirk, finding: :found })
+}
 
 // Expects that a title or a paragraph about this quirk takes nothing for granted that the guest
 // didn't read or meet.
@@ -127,7 +142,7 @@ fn expect_first_hand(text: Str, quirk: Quirk, visit: Stay) {
   unfounded = allusions(own_words).filter(allusion => match allusion {
     :any_reply => newest is none
     :reply(stance) => newest?.stance != stance
-    :silence => newest is not none
+    :silence => newest is not none or visit.guest.is_returning()
     :repair => not is_mended
     :hearsay => true
   })
@@ -135,7 +150,8 @@ fn expect_first_hand(text: Str, quirk: Quirk, visit: Stay) {
   expect (text, unfounded) == (text, [])
 
   // To a guest who neither read of a fault nor ran into it, there never was one.
-  has_met = visit.encounters.any(it => it.quirk == quirk and it.finding == :found)
+  has_met = had_met(visit.guest, quirk)
+    or visit.encounters.any(it => it.quirk == quirk and it.finding == :found)
   if newest is none and not has_met and not lines_for_anyone.has(text) {
     expect not knows_of_trouble(text)
   }
@@ -150,6 +166,35 @@ fn expect_all_first_hand(post: Post) {
   for position, quirk in subjects {
     expect_first_hand(post.paragraphs[position], quirk, post.review.stay)
   }
+
+  expect_true_to_first_stay(post)
+}
+
+// A second review opens with how its guest first found the thing that they were answered about, and
+// with how the stars compare. A first review has no earlier stay to speak of.
+fn expect_true_to_first_stay(post: Post) {
+  guest = post.review.stay.guest
+  expect (post.opening is none) == (guest.memory is none)
+  (some(opening), some(memory)) = (post.opening, guest.memory) else return
+  quirk = memory.reply.answer.quirk
+  expect (opening, allusions(opening)) == (opening, [])
+  expect ["first stay", "last time", "last visit"].any(it => opening.lower_ascii().contains(it))
+  expect ["TOPIC", "DATE", "STARS"].all(blank => not opening.contains(blank))
+
+  (was, now) = (memory.stars, post.review.stars)
+  expect ["better", "worse", "no different"].map(word => opening.lower_ascii().contains(word))
+    == [now > was, now < was, now == was]
+
+  is_fond = guest.tastes.about(quirk).is_fond
+  was_spared = memory.encounters.has(Encounter { quirk, finding: :spared })
+  escapes = second_stays.old_escapes.map(line => line.replace("TOPIC", labels.topic(quirk)))
+  expect tells_of(opening, second_stays.old_joys(quirk)) == (had_met(guest, quirk) and is_fond)
+  expect tells_of(opening, second_stays.old_ordeals(quirk))
+    == (had_met(guest, quirk) and not is_fond)
+  expect tells_of(opening, escapes) == was_spared
+  expect Quirk.all.filter(other => is_about(opening, other))
+    == Quirk.all.filter(other => other == quirk and (had_met(guest, quirk) or was_spared))
+  if not is_about(opening, quirk) { expect opening.contains("{was} star") }
 }
 
 // Every way in which a guest can have read about one quirk and met it. The distracted ones were
@@ -204,6 +249,57 @@ test "no line is given to a guest who didn't read or meet what it alludes to" {
   expect lines_about(quirk).filter(line => not written.contains(line)) == []
 }
 
+// The same stays, by guests who had found the quirk in every way before, and were answered about it
+// or about another.
+fn every_kind_of_second_stay(quirk: Quirk, finding: Finding) -> List<Stay> {
+  other = Quirk.all[(Int(quirk) + 1) % Quirk.all.size]
+  encounters = [Encounter { quirk, finding }, Encounter { quirk: other, finding: :found }]
+  var found = List<Stay>()
+  for visit in every_kind_of_stay(quirk) {
+    mended = visit.encounters.filter(it => it.finding == :mended).map(it => it.quirk)
+    for reply in [said(:promise, quirk, day: 7), said(:apologize, other, day: 7)] {
+      memory = Memory { day: 6, encounters, stars: 3, reply }
+      found.push(stay(Guest { ..visit.guest, memory }, 9, visit.visible, mended))
+    }
+  }
+
+  found
+}
+
+// All that a returning guest can say of a quirk that others can't.
+fn second_lines_about(quirk: Quirk) -> List<Text> {
+  second_stays.old_ordeals(quirk)
+    + [""]
+    + second_stays.old_joys(quirk)
+    + [""]
+    + second_stays.fresh_ordeals(quirk)
+    + [""]
+    + second_stays.fresh_joys(quirk)
+    + [""]
+}
+
+const comparisons = [4, 2, 3].flat_map(stars => second_stays.comparisons(3, stars) + [""])
+
+test "no line is given to a returning guest unless it's true of both their stays" {
+  set_time_limit(120s)
+  quirk = each(Quirk.all)
+  var written = ""
+  for finding in Finding.all {
+    for visit in every_kind_of_second_stay(quirk, finding) {
+      for post in write_all(List.filled(10, Review(visit))) {
+        expect_all_first_hand(post)
+        written.add("{post.title} {post.opening else ""} {post.paragraphs.join(" ")} ")
+      }
+    }
+  }
+
+  expect (second_lines_about(quirk) + comparisons).filter(line => not written.contains(line)) == []
+  expect not written.contains("surprise") and not written.contains("at last")
+  for line in lines_about(quirk) {
+    if second_stays.reworded(line) != line { expect not written.contains(line) }
+  }
+}
+
 const lines_for_anyone =
   opinions.mixed_titles + opinions.uneventful_titles + [opinions.uneventful_line]
 
@@ -231,4 +327,13 @@ test "the reviews' lines haven't changed since they were last proofread" {
     + Stance.all.flat_map(stance => opinions.citations(stance) + [""])
     + lines_for_anyone
   expect codec.hex(sha256.sha256(lines.join("\n"))[..6]) == "c587bbe290ae"
+
+  // Any of those can also be given to a returning guest. If it treats the stay as their first, or
+  // could contradict that one, add it to `rewordings` in second_stays.stet.
+  second_lines = lines.map(line => second_stays.reworded(line))
+    + Quirk.all.flat_map(quirk => second_lines_about(quirk))
+    + second_stays.old_escapes
+    + second_stays.old_scores
+    + comparisons
+  expect codec.hex(sha256.sha256(second_lines.join("\n"))[..6]) == "0ddf0ba95ae4"
 }
