@@ -94,7 +94,7 @@ data Digests { whole: Text, weekly: Text }
 table digests(edition: Edition) -> Digests {
   :first  => Digests { whole: "c9b4aab49302", weekly: "e92305441529" }
   :second => Digests { whole: "c9b4aab49302", weekly: "413b152bf83f" }
-  :third  => Digests { whole: "868977b71bfd", weekly: "53f510f28b04" }
+  :third  => Digests { whole: "d3193c7670da", weekly: "1d3e8c5dfd92" }
 }
 
 // One save misses most of the rules' numbers, so this plays whole summers with every stance, every

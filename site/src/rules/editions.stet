@@ -13,3 +13,5 @@ pub const newest_edition = Edition.third
 expect Edition.all.last() == newest_edition
 
 pub fn Edition.wears_out_replies(self) -> Bool { self != :first and self != :second }
+
+pub fn Edition.brings_guests_back(self) -> Bool { self != :first and self != :second }

@@ -5,6 +5,7 @@ import ./guests { Guest, Tastes, Tribe, random_guest, random_tribe }
 import ./quirks { Quirk }
 import ./rating { Stars, Tenths, is_rounded_average }
 import ./replies { Answer, Reply, visible_on }
+import ./returns { looking_again }
 import ./reviews { Review }
 import ./town
 import ./week { Week }
@@ -106,6 +107,11 @@ pub fn Season.rank(self) -> Int { town.rank(@rating()) }
 
 pub fn Season.visible(self) -> List<Reply> { visible_on(@today(), @replies, @edition) }
 
+// Those who look again on `day`, going by the replies so far.
+pub fn Season.due_on(self, day: Int) -> List<Guest> {
+  looking_again(day, @replies, @reviews(), @edition)
+}
+
 pub fn Season.reply_to(self, review: Int) -> Reply? {
   @replies.first_where(reply => reply.answer.review == review)
 }
@@ -187,7 +193,7 @@ pub fn Season.run_week(edit self) {
 
   if @is_over() { fail Refusal.season_over }
   readers = readers_on(@seed, @today(), town.readers_at(@rank()))
-  @weeks.push(Week(@today(), @visible(), @mended, readers))
+  @weeks.push(Week(@today(), @visible(), @mended, readers, returning: @due_on(@today())))
 }
 
 // The same people come by on the same day, in the same order, whatever the owner has done.

@@ -161,7 +161,7 @@ test "a plaque from the first edition stays on the shelf, and the next summer ha
   deny_the_lift_until(tab, "11 September")
   expect text_of(tab, "#known-for") == "Flawless, according to the management"
   deny_the_lift_until(tab, "25 September")
-  expect_ending(tab, flats, "1.7", "−£300")
+  expect_ending(tab, flats, "1.7", "−£700")
   expect tab.texts(css(".won")) == [things_work, flats]
 }
 

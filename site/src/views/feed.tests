@@ -106,7 +106,7 @@ test "every card has its own review's words and score, and a receipt for its own
     expect tab.texts(css("{card} .remark")) == post.paragraphs
     expect tab.attribute(css("{card} .stars"), "aria-label") == "{review.stars} out of 5 stars"
 
-    tab.click("Verified stay: {name}")
+    tab.click("Verified stay: {labels.reviewer(review.stay.guest)}")
     lines = tab.texts(css("{card} .receipt li span"))
     expect lines.size == review.remarks.size
     for position, remark in review.remarks {

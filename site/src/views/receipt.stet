@@ -13,7 +13,7 @@ pub view Receipt(review: Review) {
   <button
     class="link"
     aria-expanded={@is_open}
-    aria-label="Verified stay: {labels.full_name(@stay.guest)}"
+    aria-label="Verified stay: {labels.reviewer(@stay.guest)}"
     on.click={@is_open = not @is_open}
   >
     <Icon name={icons.badge_check}/>
@@ -23,8 +23,8 @@ pub view Receipt(review: Review) {
   if @is_open {
     <div class="receipt">
       <p>
-        "Booked on {labels.date(@stay.day)}, with {@stay.read.size.with_noun("reply", "replies")} on show."
-        if best_reason(@stay.guest.tastes, @stay.read) is some(reply) {
+        "Booked on {labels.date(@stay.day)}, with {@stay.visible.size.with_noun("reply", "replies")} on show."
+        if best_reason(@stay.guest.tastes, @stay.visible) is some(reply) {
           " Fell for “{letters.phrase(reply.answer)}”."
         }
       </p>

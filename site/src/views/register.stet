@@ -16,8 +16,8 @@ Entry is fields.Fields
 
 fn entry_for(stay: Stay, week: Week) -> Entry {
   reason =
-    best_reason(stay.guest.tastes, stay.read).map(reply => "“{letters.phrase(reply.answer)}”")
-  review: read Review? = week.reviews.first_where(it => it.id() == stay.guest.id)
+    best_reason(stay.guest.tastes, stay.visible).map(reply => "“{letters.phrase(reply.answer)}”")
+  review: read Review? = week.reviews.first_where(it => it.stay == stay)
   Entry {
     guest: labels.full_name(stay.guest),
     kind: labels.person(stay.guest.tribe),
@@ -37,7 +37,7 @@ pub view Register() {
     data_table.column("reason", "Fell for"),
     data_table.column("stars", "Stars", numeric: true, searchable: false),
   ]
-  live table = data_table.table(@entries, entry => entry.guest, @columns)
+  live table = data_table.table(@entries, entry => "{entry.guest} {entry.day}", @columns)
 
   <div class="register panel">
     <DataTable table={@table} label="Guest register">

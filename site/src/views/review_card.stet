@@ -15,7 +15,7 @@ pub view ReviewCard(post: Post) {
     id="review-{post.review.id()}"
     tabindex="-1"
     class="review panel"
-    aria-label="Review by {labels.full_name(@guest)}"
+    aria-label="Review by {labels.reviewer(@guest)}"
   >
     <div class="author">
       <Portrait guest={@guest} mood={post.review.stars}/>

@@ -55,7 +55,7 @@ pub view WeekReport() {
   <dialog.Dialog class="report" aria-label="The week of {labels.date(week.day)}" on.close={close()}>
     <hgroup>
       <p>"The week of {labels.date(week.day)}"</p>
-      <h2>"{week.readers.size} people read your page, and {how_many_booked(week)}"</h2>
+      <h2>"{week.queue().size} people read your page, and {how_many_booked(week)}"</h2>
     </hgroup>
     <ul class="drawn">
       for position, crowd in crowds.drawn(week) key position {

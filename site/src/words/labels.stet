@@ -102,6 +102,11 @@ pub fn first_name(guest: Guest) -> Text { word_for(guest.id, first_names) }
 
 pub fn full_name(guest: Guest) -> Text { "{first_name(guest)} {word_for(guest.id, surnames)}" }
 
+// Tells a guest's two reviews apart, for those who can't see which card a control is on.
+pub fn reviewer(guest: Guest) -> Text {
+  if guest.is_returning() { "{full_name(guest)}, second stay" } else { full_name(guest) }
+}
+
 pub fn home_town(guest: Guest) -> Text { word_for(guest.id, home_towns) }
 
 // The lengths of the two lists share no factor, so this many ids go by before a name comes again.

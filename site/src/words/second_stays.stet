@@ -231,7 +231,10 @@ const rewordings: List<(Text, Text)> = [
   ("Worthy opponents at last", "The return fixture"),
   ("Better than I feared", "All that dread for nothing"),
   ("Could have been worse", "Let off lightly"),
-  ("I never found the pool, and came to no harm.", "I stayed clear of the pool, and came to no harm."),
+  (
+    "I never found the pool, and came to no harm.",
+    "I stayed clear of the pool, and came to no harm.",
+  ),
   (
     "I dampen my towel for extra distance. Here, at last, nobody asked me why.",
     "I dampen my towel for extra distance. Nobody here asks me why.",
