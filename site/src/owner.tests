@@ -34,6 +34,13 @@ pub fn open_with_a_tradition(tab: BrowserTab) {
   tab.click("Post reply")
 }
 
+// One stance on the towels, to three of the first four guests.
+pub fn answer_the_three(tab: BrowserTab, stance: Stance) {
+  for name in ["Len Okafor", "Rosalind Pickering", "Gareth Zielinski"] {
+    reply(tab, "{labels.verb(stance)}: {name}")
+  }
+}
+
 pub fn pass_week(tab: BrowserTab) {
   tab.click("Take bookings")
   tab.click(css(".report > .primary"))

@@ -49,9 +49,11 @@ pub view Autumn() {
 }
 
 view Totals() {
+  live guests = game.season.weeks.sum(week => week.stays.count(stay => not stay.guest.is_returning()))
+
   <dl class="totals">
     <div><dt>"In the town"</dt><dd>"No. {game.season.rank()} of {town.places}"</dd></div>
-    <div><dt>"Guests"</dt><dd>{game.season.weeks.sum(week => week.stays.size)}</dd></div>
+    <div><dt>"Guests"</dt><dd>{@guests}</dd></div>
     <div><dt>"Replies"</dt><dd>{game.season.replies.size}</dd></div>
     <div><dt>"Repairs"</dt><dd>{game.season.mended.size}</dd></div>
   </dl>

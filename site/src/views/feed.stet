@@ -11,6 +11,16 @@ pub view Feed() {
   var subject: Quirk? = none
   live shown = game.all_posts.filter(post => is_shown(post.review, @subject))
 
+  // The filter may be hiding it.
+  action show_review(id: Int) {
+    restart if running
+
+    if not @shown.any(post => post.review.id() == id) { @subject = none }
+    await next_draw()
+    Window.focus("review-{id}")
+    Window.scroll_into_view("review-{id}")
+  }
+
   <div class="feed">
     // The first day has only four reviews, which need no filter.
     if game.season.today() > 1 { <Subjects chosen={edit @subject}/> }
@@ -20,7 +30,9 @@ pub view Feed() {
       <section>
         <h3>"Posted {labels.date(day + 1)}"</h3>
         if posts.is_empty() { <p class="muted">"Nobody stayed, so nobody complained."</p> }
-        for post in posts key post.review.id() { <ReviewCard post={post}/> }
+        for post in posts key post.review.id() {
+          <ReviewCard post={post} on.show_first={show_review(post.review.stay.guest.id)}/>
+        }
       </section>
     }
   </div>

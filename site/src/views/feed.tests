@@ -1,6 +1,6 @@
 import json
 import test_tabs { BrowserTab, css, open_tab }
-import ../owner { open_with_a_tradition, pass_week, reply, text_of }
+import ../owner { answer_the_three, open_with_a_tradition, pass_week, reply, text_of }
 import ../rules/diary { Diary }
 import ../rules/replies { Answer, Stance }
 import ../rules/reviews { Remark }
@@ -91,6 +91,19 @@ fn found(remark: Remark) -> Str {
   }
 }
 
+// This goes by the receipt's own words, as the rule does.
+fn is_owed_refund(stay: Stay, lines: [Text]) -> Bool {
+  quirk = stay.guest.memory?.reply.answer.quirk else return false
+  ["was told that all was well", "read an old promise"].any(briefing => {
+    grievance = "{labels.heading(quirk)}: {briefing}, and ran into the trouble."
+    lines.any(
+      line => line.starts_with(grievance)
+        and not line.contains(" likes ")
+        and not line.contains(" loves ")
+    )
+  })
+}
+
 test "every card has its own review's words and score, and a receipt for its own stay" {
   set_time_limit(120s)
   diary = varied_summer()
@@ -104,11 +117,17 @@ test "every card has its own review's words and score, and a receipt for its own
     name = labels.full_name(review.stay.guest)
     expect text_of(tab, "{card} .author b") == name and text_of(tab, "{card} h4") == post.title
     expect tab.texts(css("{card} .remark")) == post.paragraphs
+    expect text_of(tab, "{card} .opening") == (post.opening else "")
+    expect tab.count(css("{card} .second-stay"))
+      == (if review.stay.guest.memory is none { 0 } else { 1 })
     expect tab.attribute(css("{card} .stars"), "aria-label") == "{review.stars} out of 5 stars"
 
     tab.click("Verified stay: {labels.reviewer(review.stay.guest)}")
     lines = tab.texts(css("{card} .receipt li span"))
     expect lines.size == review.remarks.size
+    expect tab.count(css("{card} .remembered")) == tab.count(css("{card} .second-stay"))
+    expect tab.count(css("{card} .refund"))
+      == (if is_owed_refund(review.stay, lines) { 1 } else { 0 })
     for position, remark in review.remarks {
       subject = labels.heading(remark.encounter.quirk)
       expect lines[position].cut('.').0
@@ -137,9 +156,41 @@ test "the icon beside a remark is its subject's, and no other subject's" {
   drawings = Quirk.all.map(quirk => icon_in(tab, ".subjects button:nth-child({Int(quirk) + 2})"))
   expect Set.of(drawings).size == Quirk.all.size
   for review in diary.replay().reviews() {
+    // A second review has two paragraphs before its remarks.
+    first = if review.stay.guest.is_returning() { 3 } else { 1 }
     for position, remark in review.remarks {
-      expect icon_in(tab, "#review-{review.id()} .remark:nth-of-type({position + 1})")
+      expect icon_in(tab, "#review-{review.id()} .remark:nth-of-type({first + position})")
         == drawings[Int(remark.encounter.quirk)]
     }
   }
+}
+
+test "a second review leads to the first, even if a filter was hiding that" {
+  tab = open_tab("/")
+  reply(tab, "Deny it: Len Okafor")
+  for press in ["Deny it: Rosalind Pickering", "the pipes", "Post reply"] { tab.click(press) }
+  for _ in 0..3 { pass_week(tab) }
+  expect text_of(tab, "[aria-label='Review by Len Okafor, second stay'] .badge") == "Second stay"
+
+  // Len mentions the pipes only the second time, having read about them.
+  first = css("[aria-label='Review by Len Okafor']")
+  if each(false, true) {
+    tab.click(css(".subjects button:nth-child(3)"))
+    expect tab.count(first) == 0
+  }
+
+  tab.click("Read the first review by Len Okafor")
+  expect tab.is_focused(first)
+}
+
+test "a second stay's receipt has the reply that brought its guest back, and their refund" {
+  tab = open_tab("/")
+  answer_the_three(tab, :deny)
+  for _ in 0..3 { pass_week(tab) }
+  tab.click("Verified stay: Len Okafor")
+  expect tab.count(css(".receipt p")) == 1
+  tab.click("Verified stay: Len Okafor, second stay")
+  expect text_of(tab, ".remembered")
+    == "Remembered your reply of 3 July, about the towels: “Dear Len, there are no towels on our loungers. You may have seen a low, striped mist.”"
+  expect text_of(tab, ".refund") == "Refunded £100."
 }

@@ -27,3 +27,4 @@ button > :global(svg) { width: 0.9rem; height: 0.9rem }
 p { margin: 0 0 0.2rem; color: var(--muted-foreground); overflow-wrap: anywhere }
 ul { margin: 0; padding: 0; list-style: none }
 li { display: flex; justify-content: space-between; gap: 1rem; margin: 0.15rem 0 0 }
+.refund { margin: 0.3rem 0 0; font-weight: 700; color: var(--destructive) }

@@ -3,6 +3,7 @@ import icons { Icon }
 import ../rules/booking { best_reason }
 import ../rules/replies { Expectation, expectation }
 import ../rules/reviews { Remark, Review }
+import ../rules/week { room_rate }
 import ../words/labels
 import ../words/letters
 
@@ -28,6 +29,13 @@ pub view Receipt(review: Review) {
           " Fell for “{letters.phrase(reply.answer)}”."
         }
       </p>
+      if @stay.guest.memory is some(memory) {
+        letter = letters.letter(memory.reply.answer)
+        <p class="remembered">
+          "Remembered your reply of {labels.date(memory.reply.day)}, about {labels.topic(memory.reply.answer.quirk)}: "
+          "“Dear {labels.first_name(@stay.guest)}, {letter.before}{letter.phrase}{letter.after}”"
+        </p>
+      }
       <ul>
         for position, remark in review.remarks key position {
           expected = expectation(remark.encounter.quirk, @stay.day, @stay.read)
@@ -43,6 +51,9 @@ pub view Receipt(review: Review) {
           </li>
         }
       </ul>
+      if @stay.is_refunded() {
+        <p class="refund">"Refunded {labels.pounds(room_rate)}."</p>
+      }
     </div>
   }
 }

@@ -10,7 +10,7 @@ import ../rules/week { Week }
 import ../words/labels
 import ../words/letters
 
-data Entry { guest: Text, kind: Text, day: Int, reason: Text, stars: Stars? }
+data Entry { guest: Text, kind: Text, day: Int, is_second: Bool, reason: Text, stars: Stars? }
 
 Entry is fields.Fields
 
@@ -22,6 +22,7 @@ fn entry_for(stay: Stay, week: Week) -> Entry {
     guest: labels.full_name(stay.guest),
     kind: labels.person(stay.guest.tribe),
     day: stay.day,
+    is_second: stay.guest.is_returning(),
     reason: reason else "",
     stars: review?.stars,
   }
@@ -43,6 +44,7 @@ pub view Register() {
     <DataTable table={@table} label="Guest register">
       view cell(entry, field) {
         match field {
+          "day" if entry.is_second => "{labels.date(entry.day)} (second stay)"
           "day" => "{labels.date(entry.day)}"
           else => "{@table.cell_text(entry, field)}"
         }

@@ -30,6 +30,9 @@ header {
 h4 { margin: 0; font: 700 1.18rem var(--font-heading) }
 p { margin: 0; overflow-wrap: anywhere }
 
+.second-stay { display: flex; flex-wrap: wrap; align-items: center; gap: 0.2rem 0.6rem }
+.second-stay button { font-size: 0.8rem }
+
 .remark { display: flex; gap: 0.6rem }
 
 .remark > :global(svg) {

@@ -8,7 +8,7 @@ import ./receipt { Receipt }
 import ./response { Response }
 import ./stars { StarRow }
 
-pub view ReviewCard(post: Post) {
+pub view ReviewCard(post: Post, on.show_first) {
   live guest = post.review.stay.guest
 
   <article
@@ -28,6 +28,19 @@ pub view ReviewCard(post: Post) {
         <StarRow tenths={10 * post.review.stars}/>
         <h4>{post.title}</h4>
       </header>
+      if @guest.memory is some(memory) {
+        <p class="second-stay">
+          <span class="badge primary">"Second stay"</span>
+          <button
+            class="link"
+            aria-label="Read the first review by {labels.full_name(@guest)}"
+            on.click={on.show_first()}
+          >
+            "Read the first review, posted {labels.date(memory.day + 1)}"
+          </button>
+        </p>
+      }
+      if post.opening is some(opening) { <p class="opening">{opening}</p> }
       for position, remark in post.review.remarks key position {
         <p class="remark" class.glad={remark.points > 0}>
           <QuirkIcon quirk={remark.encounter.quirk}/>
