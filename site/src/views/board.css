@@ -49,6 +49,22 @@ li { margin: 0 }
 
 .until time { display: block; font-size: 0.76rem; font-weight: 700 }
 
+.caller {
+  --portrait: 2rem;
+  display: grid;
+  grid-template-columns: auto minmax(0, 1fr) auto;
+  align-items: center;
+  gap: 0.6rem;
+  margin-top: 0.2rem;
+  line-height: 1.2;
+  animation: appear 0.35s;
+}
+
+.caller b { font-size: 0.84rem }
+.caller small { display: block; font-size: 0.73rem; color: var(--muted-foreground) }
+.caller q { font-style: italic; color: var(--tone); overflow-wrap: anywhere }
+.caller time { font-size: 0.76rem; font-weight: 700; color: var(--muted-foreground) }
+
 ul { gap: 0.12rem }
 
 .tribe {

@@ -3,9 +3,11 @@ import ../drafting
 import ../game
 import ../rules/guests { Tribe }
 import ../rules/replies { Reply, board_size, is_contradicted, saturdays_on_show }
+import ../rules/returns { saturdays_to_return }
 import ../rules/survey
 import ../words/labels
 import ../words/letters
+import ./faces { Portrait }
 import ./marks { QuirkIcon }
 
 pub view Board() {
@@ -62,6 +64,35 @@ fn warning_for(reply: Reply, visible: [Reply]) -> Text? {
     :tradition | :apologize if is_mended => "no longer true"
     else => none
   }
+}
+
+// Who is still to look again, soonest first.
+pub view SecondLooks() {
+  live today = game.season.today()
+  live due = List
+    .filled_by(saturdays_to_return + 1, ahead => @today + ahead)
+    .flat_map(day => game.season.due_on(day).map(guest => (day, guest)))
+
+  <section class="panel" id="second-looks">
+    <h3>"Who will look again"</h3>
+    if @due.is_empty() { <p class="hint">"Nobody is due to."</p> }
+    <ol>
+      for (day, guest) in @due key guest.id {
+        answer = guest.memory?.reply.answer else continue
+        <li class="caller" data-stance={answer.stance.name}>
+          <Portrait guest={guest}/>
+          <div>
+            <b>{labels.full_name(guest)}</b>
+            <small>
+              "{labels.noun(answer.stance)} about {labels.topic(answer.quirk)}: "
+              <q>{letters.phrase(answer)}</q>
+            </small>
+          </div>
+          <time>{labels.date(day)}</time>
+        </li>
+      }
+    </ol>
+  </section>
 }
 
 // While a reply is being written, this shows how things would stand once it was posted.

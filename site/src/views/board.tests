@@ -83,3 +83,30 @@ test "in an older summer a reply has no last Saturday, and stays on show" {
   expect text_of(tab, ".reply small") == "3 July · on show"
   expect text_of(tab, "#board .hint") == "Readers see only your 6 newest, and book by them."
 }
+
+test "the list has who will look again, when, and what they were told, until they have" {
+  tab = open_tab("/")
+  expect text_of(tab, "#second-looks p") == "Nobody is due to."
+  tab.click("Deny it: Len Okafor")
+  expect text_of(tab, ".second-look")
+    == "Len will look again on 17 July, and remember what you said."
+  tab.click("Post reply")
+  pass_week(tab)
+  for name in ["Gareth Zielinski", "Pauline Yardley"] { reply(tab, "Call it a tradition: {name}") }
+  expect tab.texts(css(".caller :is(b, time)"))
+    == ["Len Okafor", "17 July", "Gareth Zielinski", "24 July", "Pauline Yardley", "24 July"]
+  expect tab.texts(css(".caller small"))[..2] == [
+    "Denial about the towels: there are no towels on our loungers",
+    "Tradition about the towels: The Dawn Towel Dash",
+  ]
+  for count in [3, 2, 0] {
+    pass_week(tab)
+    expect tab.count(css(".caller")) == count
+  }
+}
+
+test "an older summer has no list, and its form doesn't speak of looking again" {
+  tab = open_second_edition()
+  tab.click("Deny it: Len Okafor")
+  expect not text_of(tab, "body").contains("look again")
+}

@@ -52,7 +52,8 @@ form {
 .paper button { flex: none }
 .paper p { margin: 0 }
 
-.outlook { margin: 0; font-size: 0.86rem }
+.outlook, .second-look { margin: 0; font-size: 0.86rem }
+.second-look { font-weight: 700 }
 
 .shifts {
   display: flex;

@@ -4,6 +4,7 @@ import ../drafting { Draft }
 import ../game
 import ../rules/survey
 import ../rules/replies { Expectation, Stance, expectation, max_name_length }
+import ../rules/returns { second_look }
 import ../rules/reviews { Review }
 import ../words/labels
 import ./marks { QuirkIcon, StanceIcon }
@@ -50,6 +51,7 @@ pub view Composer(draft: Draft, review: Review) {
       }
     </div>
     <Consequences draft={draft}/>
+    if game.season.edition.brings_guests_back() { <p class="second-look">{prospect(review)}</p> }
     <div class="buttons">
       <button class="primary" disabled={@answer is none}>"Post reply"</button>
       <button type="button" class="ghost" on.click={finish(false)}>"Cancel"</button>
@@ -91,6 +93,15 @@ view Choices(draft: Draft, review: Review) {
         </button>
       }
     </div>
+  }
+}
+
+fn prospect(review: Review) -> Text {
+  name = labels.first_name(review.stay.guest)
+  match second_look(review, game.season.today(), game.season.edition) {
+    some(day) => "{name} will look again on {labels.date(day)}, and remember what you said."
+    none if review.stay.guest.is_returning() => "{name} won't look again. Twice was plenty."
+    none => "{name} won't look again, as it's too late in the season."
   }
 }
 

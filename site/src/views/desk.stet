@@ -1,7 +1,7 @@
 // The part of the page under the listing, where the owner works.
 import widgets/tabs
 import ../game
-import ./board { Board, Forecast }
+import ./board { Board, Forecast, SecondLooks }
 import ./feed { Feed }
 import ./memo { Memo }
 import ./register { Register }
@@ -84,5 +84,6 @@ view Readers() {
   <aside aria-label="What readers see">
     <Board/>
     <Forecast/>
+    if game.season.edition.brings_guests_back() { <SecondLooks/> }
   </aside>
 }

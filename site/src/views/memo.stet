@@ -2,6 +2,7 @@
 import ../game
 import ../rules/quirks { Quirk }
 import ../rules/season { Season, weeks_to_play }
+import ../rules/week { room_rate }
 import ../words/labels
 
 pub view Memo() {
@@ -23,6 +24,12 @@ pub view Memo() {
         <p class="rule">
           <b>"Replies wear out."</b>
           " Each is on show for three Saturdays at most, counting the one when you post it."
+        </p>
+      }
+      if game.season.edition.brings_guests_back() {
+        <p class="rule">
+          <b>"Whoever you answer looks again,"</b>
+          " two Saturdays later. If they book, they go looking for what you wrote about, and review you a second time. A lie or a broken promise can cost you their {labels.pounds(room_rate)}."
         </p>
       }
     </div>

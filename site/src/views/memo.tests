@@ -23,9 +23,10 @@ test "the memo warns of an overdraft" {
   expect text_of(tab, ".memo").contains("overdrawn")
 }
 
-test "the memo explains that replies wear out, and warns whenever none is on show" {
+test "the memo explains both newer rules, and warns whenever no reply is on show" {
   tab = open_tab("/")
   expect text_of(tab, ".memo").contains("three Saturdays at most")
+  expect text_of(tab, ".memo").contains("Whoever you answer looks again, two Saturdays later.")
   pass_week(tab)
   expect text_of(tab, ".memo").contains("No reply is on show")
   reply(tab, "Deny it: Len Okafor")
