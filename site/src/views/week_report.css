@@ -34,14 +34,18 @@ li p { flex: 1 1 14rem; margin: 0; line-height: 1.3 }
 q { font: italic 700 1.06em var(--font-heading); color: var(--tone); overflow-wrap: anywhere }
 .repelled { color: var(--muted-foreground) }
 
+.returns { gap: 0.1rem }
+.returns li { display: block; padding: 0; background: none }
+
 dl {
-  display: grid;
-  grid-template-columns: repeat(4, auto);
+  display: flex;
+  flex-wrap: wrap;
   gap: 0.5rem;
   padding-top: 0.9rem;
   border-top: 1px solid var(--edge);
 }
 
+dl > div { flex: auto }
 dt { font-size: 0.78rem; font-weight: 400; color: var(--muted-foreground) }
 dd { margin: 0; font-size: clamp(1rem, 4vw, 1.2rem); font-weight: 700; white-space: nowrap }
 

@@ -7,7 +7,8 @@ import ../rules/crowds { Crowd }
 import ../rules/diary { Saturday }
 import ../rules/rating
 import ../rules/season { rating_of }
-import ../rules/week { Week, running_costs }
+import ../rules/stays { Stay }
+import ../rules/week { Week, room_rate, running_costs }
 import ../words/labels
 import ../words/letters
 import ./desk
@@ -68,6 +69,7 @@ pub view WeekReport() {
         <q>{letters.phrase(reply.answer)}</q> "."
       </p>
     }
+    if not week.returning.is_empty() { <Returns week={week}/> }
     <Figures week={week}/>
     <button class="primary" autofocus on.click={close()}>
       if game.season.is_over() { "Close for the winter" } else { "Read the reviews" }
@@ -111,12 +113,31 @@ view Drawn(crowd: Crowd, position: Int) {
   </li>
 }
 
+view Returns(week: Week) {
+  <ul class="returns" aria-label="Who looked again">
+    for guest in week.returning {
+      stay: read Stay? = week.stays.first_where(it => it.guest == guest)
+      <li>
+        <b>{labels.full_name(guest)}</b>
+        match stay {
+          some(it) if it.is_refunded() => " came back, and was refunded {labels.pounds(room_rate)}."
+          some(_) => " came back."
+          none => " looked again, and stayed away."
+        }
+      </li>
+    }
+  </ul>
+}
+
 view Figures(week: Week) {
   before = rating_of(game.season.weeks[..week.day]) else return
   after = rating_of(game.season.weeks[..week.day + 1]) else return
 
   <dl>
     <div><dt>"Takings"</dt><dd>{labels.pounds(week.takings())}</dd></div>
+    if week.refunds() > 0 {
+      <div><dt>"Refunds"</dt><dd>{labels.pounds(week.refunds())}</dd></div>
+    }
     <div><dt>"Bills"</dt><dd>{labels.pounds(running_costs)}</dd></div>
     <div>
       <dt>

@@ -1,5 +1,7 @@
 import test_tabs { css, open_tab, wait }
-import ../owner { open_with_a_tradition, pass_week, reply_to_newest, start_new_summer, text_of }
+import ../owner {
+  open_with_a_tradition, pass_week, reply, reply_to_newest, start_new_summer, text_of,
+}
 import ../rules/booking { would_book }
 import ../rules/diary { Diary }
 import ../rules/samples { said }
@@ -96,4 +98,27 @@ test "the keyboard can find out who each new guest is, as the mouse can" {
   for _ in 0..9 { tab.press("shift+tab") }
   wait(1s)
   expect text_of(tab, "[role=tooltip]") == "Ingrid Vance, from Dorking"
+}
+
+test "the report names who came back, and its figures add up to the till's change" {
+  tab = open_tab("/")
+  for name in ["Len Okafor", "Rosalind Pickering"] { reply(tab, "Deny it: {name}") }
+  for _ in 0..2 {
+    tab.click("Take bookings")
+    expect tab.count(css(".returns")) == 0 and not tab.is_visible("Refunds")
+    tab.click("Read the reviews")
+  }
+
+  before = text_of(tab, "#till")
+  tab.click("Take bookings")
+  expect tab.texts(css(".returns li")) == [
+    "Len Okafor came back, and was refunded £100.",
+    "Rosalind Pickering came back, and was refunded £100.",
+  ]
+  expect text_of(tab, ".report dt") == "Takings | Refunds | Bills | Profit | Rating"
+  expect tab.texts(css(".report dd"))[..4] == ["£1,000", "£200", "£700", "£100"]
+  expect (before, text_of(tab, "#till")) == ("£1,200", "£1,300")
+
+  // The rank brings 48 readers, and these two are extra.
+  expect text_of(tab, ".report h2").starts_with("50 people read your page")
 }
