@@ -1,0 +1,222 @@
+// Whole games, played on the page, in which replies wear out and guests come back.
+import test_tabs { BrowserTab, css, open_tab }
+import ./owner { answer_the_three, open_save, pass_week, reply, text_of, wait_for_autumn }
+
+with test_tabs
+
+const the_three: List<Text> = ["Len Okafor", "Rosalind Pickering", "Gareth Zielinski"]
+
+fn pass_until(tab: BrowserTab, date: Str) {
+  while text_of(tab, "#date") != date { pass_week(tab) }
+}
+
+fn reply_about(tab: BrowserTab, button: Str, topic: Str) {
+  tab.click(button)
+  if tab.count(css("[aria-label='Subject']")) > 0 { tab.click(topic) }
+  tab.click("Post reply")
+}
+
+// Takes a Saturday's bookings, and leaves its report open.
+fn take_bookings_on(tab: BrowserTab, date: Str) {
+  pass_until(tab, date)
+  tab.click("Take bookings")
+}
+
+fn guests_reported(tab: BrowserTab) -> Int { tab.count(css(".drawn .portrait")) }
+
+fn card(reviewer: Str) -> Text { "[aria-label='Review by {reviewer}']" }
+
+fn second_card(name: Str) -> Text { card("{name}, second stay") }
+
+fn stars_on(tab: BrowserTab, review: Str) -> Int {
+  label = tab.attribute(css("{review} .stars"), "aria-label") else panic("it has no stars")
+  label.cut(' ').0.to_int() else panic("not a number")
+}
+
+fn newest_authors(tab: BrowserTab) -> List<Text> {
+  tab.texts(css(".feed section:first-of-type .author b"))
+}
+
+fn standing(tab: BrowserTab) -> List<Text> {
+  [text_of(tab, "#review-count"), text_of(tab, "#rating"), text_of(tab, "#till")]
+}
+
+test "three traditions on the first day no longer win the summer" {
+  set_time_limit(120s)
+  tab = open_tab("/")
+  answer_the_three(tab, :tradition)
+  expect text_of(tab, ".slip time") == "17 July | 17 July | 17 July"
+  take_bookings_on(tab, "17 July")
+  expect tab.texts(css(".returns li"))
+    == the_three.map(name => "{name} looked again, and stayed away.")
+  tab.click("Read the reviews")
+  expect tab.count(css(".slip, .second-stay")) == 0
+  tab.click("Take bookings")
+  expect guests_reported(tab) == 5
+  tab.click("Read the reviews")
+  wait_for_autumn(tab)
+  expect text_of(tab, ".plaque h2") == "An exciting opportunity for flats"
+  expect standing(tab)[1..] == ["2.0", "−£900"]
+}
+
+test "three guests who were lied to come back first, give one star and are refunded" {
+  tab = open_tab("/")
+  answer_the_three(tab, :deny)
+  pass_until(tab, "17 July")
+  expect text_of(tab, "#till") == "£1,200"
+  tab.click("Take bookings")
+  expect guests_reported(tab) == 10
+  expect tab.texts(css(".report dd"))[..4] == ["£1,000", "£300", "£700", "£0"]
+  tab.click("Read the reviews")
+  expect newest_authors(tab)
+    == the_three + ["Nigel Kowalski", "Siobhan Mudge", "Clive Haddad", "Mei Spratt"]
+  for position, verdict in ["worse", "no different", "worse"] {
+    review = second_card(the_three[position])
+    expect stars_on(tab, review) == 1 and text_of(tab, "{review} .opening").contains(verdict)
+  }
+
+  expect standing(tab) == ["19 reviews", "1.5", "£1,200"]
+}
+
+test "three guests whose promise was kept come back, pay, and give five stars" {
+  tab = open_tab("/")
+  answer_the_three(tab, :promise)
+  pass_week(tab)
+  for press in ["Repairs", "Pay £800: Hire a night porter", "Reviews"] { tab.click(press) }
+  take_bookings_on(tab, "17 July")
+  expect tab.texts(css(".returns li")) == the_three.map(name => "{name} came back.")
+  expect not tab.is_visible("Refunds")
+  tab.click("Read the reviews")
+  expect the_three.map(name => stars_on(tab, second_card(name))) == [5, 5, 5]
+  expect the_three.all(name => text_of(tab, "{second_card(name)} .opening").contains("better"))
+  expect the_three.map(name => stars_on(tab, card(name))) == [2, 1, 2]
+  expect standing(tab) == ["19 reviews", "3.4", "£700"]
+}
+
+test "a guest remembers a promise that's no longer on show, which nobody else has read" {
+  tab = open_tab("/")
+  reply(tab, "Promise a fix: Gareth Zielinski")
+  for names in [
+    ["Mei Prosser", "Philippa Rahman", "Comfort Yardley"],
+    ["Len Jellicoe", "Fatima Kettle", "Hamish Lumb"],
+  ] {
+    pass_week(tab)
+    for name in names { reply_about(tab, "Promise a fix: {name}", "the pipes") }
+  }
+
+  expect text_of(tab, "{card("Gareth Zielinski")} .reply small") == "3 July · no longer on show"
+  pass_week(tab)
+  (gareth, siobhan) = (second_card("Gareth Zielinski"), card("Siobhan Mudge"))
+  for reviewer in ["Gareth Zielinski, second stay", "Siobhan Mudge"] {
+    tab.click("Verified stay: {reviewer}")
+  }
+
+  expect text_of(tab, "{gareth} .receipt li").starts_with("Towels: read an old promise,")
+  expect text_of(tab, "{siobhan} .receipt li").contains("Towels: was told nothing,")
+  expect stars_on(tab, gareth) == 2 and text_of(tab, "{gareth} .refund") == "Refunded £100."
+  expect text_of(tab, "#till") == "£1,400"
+
+  // He booked by the six promises about the pipes, and not by his own.
+  booked = tab.texts(css("{gareth} .receipt p"))[0]
+  expect booked.starts_with("Booked on 17 July, with 6 replies on show.")
+  expect not booked.contains("lounger")
+}
+
+test "a newer apology beats a remembered promise, and its subject still comes first" {
+  tab = open_tab("/")
+  reply(tab, "Promise a fix: Pauline Yardley")
+  pass_week(tab)
+  reply_about(tab, "Apologize: Comfort Yardley", "the towels")
+  take_bookings_on(tab, "17 July")
+  expect guests_reported(tab) == 9 and text_of(tab, ".returns") == "Pauline Yardley came back."
+  tab.click("Read the reviews")
+  pauline = second_card("Pauline Yardley")
+  expect newest_authors(tab)[0] == "Pauline Yardley" and stars_on(tab, pauline) == 4
+  tab.click("Verified stay: Pauline Yardley, second stay")
+  lines = tab.texts(css(".receipt li span"))
+  expect lines[0].starts_with("Towels: was warned,") and lines[1].starts_with("Pipes:")
+  expect text_of(tab, ".receipt .points") == "−1 | +2" and tab.count(css(".refund")) == 0
+  expect standing(tab)[1..] == ["2.5", "£1,400"]
+}
+
+test "a lucky guest goes looking, and a reply to a second review brings nobody back" {
+  set_time_limit(120s)
+  tab = open_tab("/")
+  reply(tab, "Deny it: Len Okafor")
+  pass_week(tab)
+  expect stars_on(tab, card("Trevor Whelk")) == 4
+  reply_about(tab, "Deny it: Trevor Whelk", "the towels")
+  pass_until(tab, "24 July")
+  tab.click("Deny it: Len Okafor")
+  expect text_of(tab, ".second-look").starts_with("Len won't look again.")
+  tab.click("Post reply")
+  expect text_of(tab, "{card("Len Okafor")} .reply small") == "3 July · no longer on show"
+  expect text_of(tab, "{second_card("Len Okafor")} .reply small").starts_with("24 July")
+  expect text_of(tab, ".caller b") == "Trevor Whelk"
+
+  tab.reload()
+  tab.click("Take bookings")
+  expect text_of(tab, ".returns") == "Trevor Whelk came back, and was refunded £100."
+  tab.click("Read the reviews")
+  expect stars_on(tab, second_card("Trevor Whelk")) == 1
+  take_bookings_on(tab, "7 August")
+  expect tab.count(css(".returns")) == 0 and guests_reported(tab) == 4
+  tab.click("Read the reviews")
+  expect standing(tab) == ["30 reviews", "1.6", "£1,300"]
+}
+
+test "nobody looks again for a reply that was taken back, or that came too late" {
+  set_time_limit(120s)
+  tab = open_tab("/")
+  reply(tab, "Deny it: Len Okafor")
+  expect text_of(tab, ".caller :is(b, time)") == "Len Okafor | 17 July"
+  tab.click("Take back the reply to Len Okafor")
+  expect tab.count(css(".caller")) == 0
+  take_bookings_on(tab, "17 July")
+  expect tab.count(css(".returns")) == 0
+  tab.click("Read the reviews")
+
+  pass_until(tab, "4 September")
+  reply(tab, "Deny it: Len Okafor")
+  pass_week(tab)
+  tab.click("Deny it: Gareth Zielinski")
+  expect text_of(tab, ".second-look").starts_with("Gareth won't look again")
+  tab.click("Post reply")
+  expect text_of(tab, ".caller :is(b, time)") == "Len Okafor | 18 September"
+
+  // Autumn counts Len once, though the register has him twice.
+  pass_week(tab)
+  reply(tab, "Deny it: Rosalind Pickering")
+  expect text_of(tab, ".slip time") == "2 October | 25 September | 18 September"
+  pass_week(tab)
+  expect tab.count(css(".caller")) == 0 and tab.count(css(".second-stay")) == 1
+  tab.click("Progress")
+  expect tab.texts(css(".totals dd"))[1] == "{tab.count(css(".room[data-tribe]")) - 1}"
+}
+
+// The second edition's page wrote this on 10 July.
+const save_of_three_traditions = `{"seed":1959,"edition":"second","past":[[`
+  + `{"reply":{"review":1962,"quirk":"towels","stance":"tradition","wording":0,"name":"The Dawn Towel Dash"}},`
+  + `{"reply":{"review":1961,"quirk":"towels","stance":"tradition","wording":1,"name":"The Dawn Towel Dash"}},`
+  + `{"reply":{"review":1960,"quirk":"towels","stance":"tradition","wording":2,"name":"The Dawn Towel Dash"}}`
+  + `]],"today":[],"won":[]}`
+
+test "an older summer's replies last until autumn, and the next summer has the new rules" {
+  set_time_limit(120s)
+  tab = open_save(save_of_three_traditions)
+  beloved = "A beloved destination for competitive early risers"
+  while tab.is_visible("Take bookings") {
+    if tab.is_visible("Read the reviews") { tab.click("Read the reviews") }
+    tab.click("Take bookings")
+    expect tab.count(css(".slip")) == 3
+    expect tab.count(css(".until, #second-looks, .returns, .second-stay, .ending")) == 0
+  }
+
+  expect not text_of(tab, "body").contains(beloved)
+  tab.click("Close for the winter")
+  expect text_of(tab, ".plaque h2") == beloved and standing(tab)[1..] == ["3.2", "£3,100"]
+
+  tab.click("Play another summer")
+  owner.reply_to_newest(tab, :deny)
+  expect text_of(tab, ".slip time") == "17 July" and text_of(tab, ".caller time") == "17 July"
+}
