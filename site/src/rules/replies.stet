@@ -33,7 +33,7 @@ pub fn Reply.last_day(self, edition: Edition) -> Int? {
 
 // The replies that a reader sees on `day`, oldest first. They're the newest of those that have been
 // posted by then, and haven't worn out.
-pub fn visible_on(day: Int, replies: [Reply], edition: Edition) -> List<Reply> {
+pub fn visible_on(day: Size, replies: [Reply], edition: Edition) -> List<Reply> {
   spec current = replies.filter(
     reply => reply.day <= day
       and (edition is :first | :second or day - reply.day < saturdays_on_show)
@@ -47,7 +47,10 @@ pub fn visible_on(day: Int, replies: [Reply], edition: Edition) -> List<Reply> {
     if reply.last_day(edition) is some(last) { day <= last }
   }
 
-  so_far = replies.filter(reply => reply.day <= day and day <= (reply.last_day(edition) else day))
+  so_far = replies.filter(
+    reply => reply.day <= day
+      and not (edition.wears_out_replies() and reply.day <= day - saturdays_on_show)
+  )
   so_far[max(0, so_far.size - board_size)..]
 }
 

@@ -18,6 +18,27 @@ pub fn second_look(review: Review, day: Int, edition: Edition) -> Int? {
   }
 }
 
+// Whether this is the author of that first review, unchanged but for a true memory of the stay, and
+// of a reply to that very review.
+pub spec fn is_back_from(guest: Guest, review: Review) -> Bool {
+  first = review.stay.guest
+  guest.memory is some(memory)
+    and first.memory is none
+    and guest.id == first.id
+    and guest.tribe == first.tribe
+    and guest.tastes == first.tastes
+    and guest.stumbles_on == first.stumbles_on
+    and memory.day == review.stay.day
+    and memory.encounters == review.stay.encounters
+    and memory.stars == review.stars
+    and memory.reply.answer.review == first.id
+}
+
+// Whether the reply that the guest remembers is one of these, and was posted two Saturdays before.
+pub spec fn was_answered_for(day: Int, guest: Guest, replies: [Reply]) -> Bool {
+  guest.memory is some(memory) and replies.has(memory.reply) and memory.reply.day + 2 == day
+}
+
 // Everyone who looks again on `day`, in the order of their replies.
 pub fn looking_again(
   day: Int,
@@ -25,6 +46,28 @@ pub fn looking_again(
   reviews: [Review],
   edition: Edition,
 ) -> List<Guest> {
+  claim every guest in result {
+    was_answered_for(day, guest, replies) and any review in reviews { is_back_from(guest, review) }
+  }
+
+  claim if replies.all_distinct(reply => reply.answer.review) {
+    result.all_distinct(guest => guest.id)
+  }
+
+  claim if edition is :first | :second { result.is_empty() }
+
+  // Nobody is forgotten.
+  claim every reply in replies {
+    every review in reviews {
+      if edition is not :first | :second
+          and reply.day + 2 == day <= weeks_to_play
+          and review.stay.guest.memory is none
+          and review.stay.guest.id == reply.answer.review {
+        any guest in result { guest.id == review.stay.guest.id }
+      }
+    }
+  }
+
   replies.filter_map(reply => {
     review = try reviews.first_where(it => it.id() == reply.answer.review)
     if second_look(review, reply.day, edition) == day { remembering(review, reply) } else { none }

@@ -104,6 +104,16 @@ pub fn Review.new(stay: Stay) -> Review {
   remarks.sort_by(
     remark => (not stay.guest.was_answered_about(remark.encounter.quirk), -remark.points.abs())
   )
+  prove remarks.all_distinct(remark => remark.encounter.quirk)
+  prove every remark in remarks {
+    not stay.guest.was_answered_about(remark.encounter.quirk)
+      or stay.guest.was_answered_about(remarks[0].encounter.quirk)
+  }
+
+  prove every position, remark in remarks {
+    position == 0 or not stay.guest.was_answered_about(remark.encounter.quirk)
+  }
+
   remarks.truncate(max_remarks)
   stars = stars_for(remarks.sum(remark => remark.points))
   Review { stay, remarks, stars }
@@ -127,6 +137,15 @@ pub fn Review.id(self) -> Int {
 
 pub fn Review.mentions(self, quirk: Quirk) -> Bool {
   @remarks.any(remark => remark.encounter.quirk == quirk)
+}
+
+// A guest is refunded just when their own review says that they were lied to or strung along, about
+// the thing that they were answered about.
+pub proof fn refunds_match_reviews(stay: Stay) {
+  claim stay.is_refunded() == Review(stay).remarks.any(
+    remark => stay.guest.was_answered_about(remark.encounter.quirk)
+      and remark.reaction is :lied_to | :strung_along
+  )
 }
 
 fn stars_for(points: Int) -> Stars { ((points + 15).floor_div(4)).clamp(1, 5) }

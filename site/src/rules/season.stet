@@ -5,7 +5,7 @@ import ./guests { Guest, Tastes, Tribe, random_guest, random_tribe }
 import ./quirks { Quirk }
 import ./rating { Stars, Tenths, is_rounded_average }
 import ./replies { Answer, Reply, visible_on }
-import ./returns { looking_again }
+import ./returns { is_back_from, looking_again, was_answered_for }
 import ./reviews { Review }
 import ./town
 import ./week { Week }
@@ -48,6 +48,26 @@ pub type Season {
   claim every day, week in @weeks {
     week.readers.size <= ids_a_week
       and every place, reader in week.readers { reader.id == first_id(@seed, day) + place }
+  }
+
+  // Whoever looks again had their first review answered two Saturdays before. Nobody else has a
+  // memory of the hotel, and nobody is in one week's queue twice.
+  claim every day, week in @weeks {
+    every guest in week.returning { was_answered_for(day, guest, @replies) }
+  }
+  claim every day, week in @weeks {
+    every guest in week.returning {
+      guest.memory is some(memory)
+        and 0 <= memory.day < day
+        and any review in @weeks[memory.day].reviews { is_back_from(guest, review) }
+    }
+  }
+  claim every week in @weeks { week.returning.all_distinct(guest => guest.id) }
+  claim every week in @weeks {
+    every reader in week.readers { reader.memory is none }
+  }
+  claim every week in @weeks {
+    @edition is not :first | :second or week.returning.is_empty()
   }
 
   // The replies are in the order of their days, so the last ones are the newest.
@@ -188,16 +208,33 @@ pub fn Season.run_week(edit self) {
   }
 
   claim if succeeds { @weeks[old @today()].mended == @mended }
+  claim if succeeds { @weeks[old @today()].returning == old @due_on(@today()) }
   claim @replies == old @replies and @mended == old @mended and @seed == old @seed
   claim if fails { identical(self, old self) }
 
   if @is_over() { fail Refusal.season_over }
   readers = readers_on(@seed, @today(), town.readers_at(@rank()))
-  @weeks.push(Week(@today(), @visible(), @mended, readers, returning: @due_on(@today())))
+  returning = @due_on(@today())
+  prove every review in @reviews() {
+    0 <= review.stay.day < @weeks.size and @weeks[review.stay.day].reviews.has(review)
+  }
+
+  prove every guest in returning {
+    guest.memory is some(memory)
+      and 0 <= memory.day < @weeks.size
+      and any review in @weeks[memory.day].reviews { is_back_from(guest, review) }
+  }
+
+  @weeks.push(Week(@today(), @visible(), @mended, readers, returning: returning))
 }
 
 // The same people come by on the same day, in the same order, whatever the owner has done.
 fn readers_on(seed: u32, day: Size, count: Int) -> List<Guest> {
+  claim result.size == max(0, count)
+  claim every place, reader in result {
+    reader.id == first_id(seed, day) + place and reader.memory is none
+  }
+
   var rng = random.stream(seed, day), readers = List<Guest>()
   for position in 0..count {
     tribe = random_tribe(edit rng)
@@ -229,16 +266,59 @@ fn first_guests(seed: u32) -> List<Guest> {
 // Guests are named after their ids, so each season starts them from a different number.
 fn first_id(seed: u32, day: Size) -> Int { Int(seed) % 10_000 + day * ids_a_week }
 
-// Replies and the register find a guest by id, so no two of a season's stays can share one. Nor can
-// two reviews, since each is of its own stay.
+// Replies and the register find a guest by id, so no two of a season's first stays can share one,
+// and nor can two second stays. So nobody stays three times.
 pub proof fn guests_have_their_own_ids(season: Season) {
   claim every day, week in season.weeks {
     every other_day, other_week in season.weeks {
       every room, stay in week.stays {
         every other_room, other in other_week.stays {
-          (stay.guest.id == other.guest.id) == (day == other_day and room == other_room)
+          (stay.guest.id == other.guest.id
+              and stay.guest.is_returning() == other.guest.is_returning())
+            == (day == other_day and room == other_room)
         }
       }
+    }
+  }
+}
+
+// Nobody stays twice unless their review was answered two Saturdays before.
+pub proof fn second_stays_follow_replies(season: Season) {
+  claim every day, week in season.weeks {
+    every earlier_week in season.weeks[..day] {
+      every stay in week.stays {
+        every earlier in earlier_week.stays {
+          stay.guest.id != earlier.guest.id or any reply in season.replies {
+            reply.answer.review == stay.guest.id and reply.day + 2 == day
+          }
+        }
+      }
+    }
+  }
+
+  ids_date_from_first_stays(season)
+}
+
+// A guest's id is from the block of the week in which they first stayed.
+pub proof fn ids_date_from_first_stays(season: Season) {
+  claim every day, week in season.weeks {
+    every stay in week.stays {
+      first_day = stay.guest.memory?.day else day
+      0 <= first_day <= day
+        and 0 <= stay.guest.id - Int(season.seed) % 10_000 - first_day * ids_a_week < ids_a_week
+    }
+  }
+
+  claim every week in season.weeks {
+    every stay in week.stays {
+      not stay.guest.is_returning() or week.returning.has(stay.guest)
+    }
+  }
+
+  prove every day, week in season.weeks {
+    every stay in week.stays {
+      stay.guest.is_returning()
+        or 0 <= stay.guest.id - Int(season.seed) % 10_000 - day * ids_a_week < ids_a_week
     }
   }
 }

@@ -85,6 +85,15 @@ fn runs_into(guest: Guest, quirk: Quirk, read: [Reply]) -> Bool {
 
 // Whether a returning guest gets their money back, because the management misled them.
 pub fn Stay.is_refunded(self) -> Bool {
+  // Nobody is refunded for a first stay, or for one in which they ran into nothing that they
+  // minded.
+  claim if result { @guest.is_returning() }
+  claim if result {
+    any encounter in @encounters {
+      encounter.finding == :found and not @guest.tastes.about(encounter.quirk).is_fond
+    }
+  }
+
   quirk = @guest.memory?.reply.answer.quirk else return false
   @encounters.has(Encounter { quirk, finding: :found })
     and not @guest.tastes.about(quirk).is_fond

@@ -49,7 +49,8 @@ pub view Autumn() {
 }
 
 view Totals() {
-  live guests = game.season.weeks.sum(week => week.stays.count(stay => not stay.guest.is_returning()))
+  live guests =
+    game.season.weeks.sum(week => week.stays.count(stay => not stay.guest.is_returning()))
 
   <dl class="totals">
     <div><dt>"In the town"</dt><dd>"No. {game.season.rank()} of {town.places}"</dd></div>

@@ -2,7 +2,7 @@
 import ../rules/guests { Guest, Tribe }
 import ../rules/quirks { Quirk }
 import ../rules/replies { Stance }
-import ../rules/season { Season, guests_have_their_own_ids }
+import ../rules/season { Season, ids_date_from_first_stays }
 
 pub const hotel = "Hotel Splendide"
 pub const town = "Sandling-on-Sea"
@@ -129,12 +129,11 @@ proof fn near_ids_have_different_names(one: Guest, other: Guest) {
 
 // The register and the reply buttons go by name, so no two of a season's guests can share one.
 pub proof fn guests_have_their_own_names(season: Season) {
-  claim every day, week in season.weeks {
-    every other_day, other_week in season.weeks {
-      every room, stay in week.stays {
-        every other_room, other in other_week.stays {
-          (full_name(stay.guest) == full_name(other.guest))
-            == (day == other_day and room == other_room)
+  claim every week in season.weeks {
+    every other_week in season.weeks {
+      every stay in week.stays {
+        every other in other_week.stays {
+          (full_name(stay.guest) == full_name(other.guest)) == (stay.guest.id == other.guest.id)
         }
       }
     }
@@ -142,7 +141,7 @@ pub proof fn guests_have_their_own_names(season: Season) {
     near_ids_have_different_names(stay.guest, other.guest)
   }
 
-  guests_have_their_own_ids(season)
+  ids_date_from_first_stays(season)
 }
 
 // Day 1 is Saturday 3 July, so the season ends on 25 September. Its last replies wear out a week
