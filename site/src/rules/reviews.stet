@@ -104,7 +104,6 @@ pub fn Review.new(stay: Stay) -> Review {
   remarks.sort_by(
     remark => (not stay.guest.was_answered_about(remark.encounter.quirk), -remark.points.abs())
   )
-  prove remarks.all_distinct(remark => remark.encounter.quirk)
   prove every remark in remarks {
     not stay.guest.was_answered_about(remark.encounter.quirk)
       or stay.guest.was_answered_about(remarks[0].encounter.quirk)

@@ -208,7 +208,10 @@ pub fn Season.run_week(edit self) {
   }
 
   claim if succeeds { @weeks[old @today()].mended == @mended }
-  claim if succeeds { @weeks[old @today()].returning == old @due_on(@today()) }
+  claim if succeeds {
+    @weeks[old @today()].returning == old looking_again(@today(), @replies, @reviews(), @edition)
+  }
+
   claim @replies == old @replies and @mended == old @mended and @seed == old @seed
   claim if fails { identical(self, old self) }
 
