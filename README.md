@@ -5,9 +5,10 @@ can barely afford repairs, but you can answer your reviews.
 
 Each week, reply to up to three of them. You can apologize, deny it, promise a fix, or call it a
 tradition and give it a name. Then press **Take bookings**. Readers see your six newest replies and
-book by them, and the guests review their stay against what they were led to expect. After twelve
-weeks the hotel gets one of twelve plaques, for whatever it has become. **Verified stay**, on any
-review, shows what its author was told and what they found.
+book by them, and the guests review their stay against what they were led to expect. Replies wear
+out, and the people that you answer may come back to hold you to it. After twelve weeks the hotel
+gets one of twelve plaques, for whatever it has become. **Verified stay**, on any review, shows what
+its author was told and what they found.
 
     stet run --watch    # serves the page at http://127.0.0.1:8080
     stet test           # runs the tests, some of them in Chromium
@@ -51,13 +52,33 @@ In every summer, the plaque stays hidden until the last week's report is closed.
   someone has proofread it. That test is in words/posts.tests, and says how.
 - Only tested: that each card has its own review's words, and that Verified stay is true to it.
 
+**Nobody stays twice unless you answered their review two Saturdays before, and nobody stays three
+times.**
+- Proved: both of those. Everyone whose first review was answered two Saturdays before does look
+  again, with the same id, kind, tastes and luck. Nobody does under an earlier edition.
+- Only tested: that they queue in the order of your replies, and what the form, the list and the
+  week's report say about them.
+
+**A second review mentions only what its guest read or experienced, and is true to their first.**
+- Proved: all that's proved of a first review's remarks and score. A returning guest has read what
+  was on show and the reply to their own review, and nothing else. They remember the date, the
+  findings and the stars of their own first stay. They run into the subject of their reply unless
+  it's mended, and a remark on it comes first.
+- Proved: a stay is refunded just when it's a second one, and its review has the guest lied to or
+  strung along about that subject.
+- Only tested: that the opening recalls that memory and compares the stars rightly, that no line
+  treats the stay as a first visit, and that each refund comes out of the till. The lines are
+  searched and proofread as a first review's are.
+
 **Guests book according to their own tastes and the replies visible that day.**
-- Proved: a week's guests are just the first ten readers who would book, or all of them if there
-  are fewer. That decision is made from a reader's tastes and the visible replies alone. Those are
-  the six newest that had been posted by that day, whatever is posted later.
+- Proved: a week's guests are just the first ten in the queue who would book, or all of them if
+  there are fewer. The queue is those who look again, and then the new readers. For both, that
+  decision is made from their tastes and the visible replies alone, and never from one that's only
+  remembered. The visible ones are the six newest that had been posted by that day and hadn't worn
+  out, whatever is posted later. Everyone who comes back reviews, and so do the next four guests.
 - Only tested: the decision itself, which is how far each reply moves each reader and how much is
   enough. So are the forecast, that the page's list of replies on show is those six, and that
-  nothing the owner does changes the readers, apart from how many there are.
+  nothing the owner does changes the new readers, apart from how many there are.
 
 **The rating is the correctly rounded average of all posted scores.**
 - Proved: the rating is that average to the nearest tenth, with a tie going up, and its digits are
@@ -86,7 +107,7 @@ summer. To change a rule, add an edition, as rules/editions.stet says.
   game or a new summer has the newest. No change loses a plaque that was saved, and a new summer
   keeps the one just won.
 - Only tested: that a reload keeps the edition, that a save which names none gets the first, and
-  that each edition still plays as it did. Tests keep three old saves, and for each edition, digests
+  that each edition still plays as it did. Tests keep four old saves, and for each edition, digests
   of 88 whole summers and of 24 more with every week's "Guestimate says" line.
 - A tab that's still running an earlier version can't follow a newer summer until it's reloaded. If
   the first edition's page saves a move in one, that summer has the first edition from then on. A
@@ -103,30 +124,40 @@ Only a summer that began under the first edition counts those guests toward this
 - Only tested: that it can be won, the rest of the vote, and that the page shows the winner.
 
 **Nobody is mistaken for anyone else.**
-- Proved: no two of a season's guests share an id or a full name. Each reply answers a review that
-  had been posted, about something that it mentions. No review gets two replies, and no day more
-  than three. Until autumn, the diary accepts any reply within those limits, unless another tab has
-  moved on.
-- Only tested: that the page puts each reply under its review, and each score in the register.
+- Proved: two of a season's stays share an id or a full name only if they're one guest's first and
+  second. Each reply answers a review that had been posted, about something that it mentions. No
+  review gets two replies, and no day more than three. Until autumn, the diary accepts any reply
+  within those limits, unless another tab has moved on.
+- Only tested: that a guest's two reviews can each have a reply, and that the page puts each reply
+  under its review, and each score in the register.
 
 It's also proved that nothing is mended twice or with money that isn't in the till. For a guest
 who minds a fault and runs into it, no reply earns more points than an apology, or fewer than a
 denial.
 
-The claims take their limits, such as the ten rooms, the six replies on show, the three a week and
-the five votes of sixteen, from the code's constants, so only tests hold those numbers. The proofs
-take Stet's own libraries as given. Everything else is only tested, including the till's sums, how
-many points make each star, the browser's storage, who wins the other plaques, and all that's drawn.
+The claims take their limits, such as the ten rooms, the six replies on show, their three Saturdays,
+the three a week and the five votes of sixteen, from the code's constants, so only tests hold those
+numbers. The proofs take Stet's own libraries as given. Everything else is only tested, including
+the till's sums, how many points make each star, the browser's storage, who wins the other plaques,
+and all that's drawn.
 
 ## Choices where the brief is silent
 
-- The game moves a week at a time. Guests book and arrive on Saturday, and the first four review.
-- The hotel's rank sets how many people read the page, from 48 to 80. It has no say in what any one
-  of them decides, and nor have the reviews, or repairs that no reply mentions.
+- The game moves a week at a time. Guests book and arrive on Saturday, and the first four new ones
+  review.
+- The hotel's rank sets how many new people read the page, from 48 to 80. It has no say in what any
+  one of them decides, and nor have the reviews, or repairs that no reply mentions.
 - A review gets one reply, about one thing that it mentions. A reply or a repair can be taken back
   until bookings are taken.
 - Every visible reply counts toward a booking. But a guest goes by the newest that they read on a
   subject, even if an older one persuaded them to book.
+- A reply's last Saturday is always two weeks after it's posted, so one from 18 September gives
+  2 October, though the season has ended by then.
+- A returning guest who remembers a promise counts it as an old one, even if you've promised again.
+- The week's report counts those who looked again among its readers. Autumn's count of guests has
+  each person once, while the register and the chart have every stay.
+- While the last report is open, the "Guestimate says" line is held back too, since it has the
+  plaque's words. A reload closes the report, and so shows the plaque.
 - A hotel that's overdrawn in autumn goes to the bank, however well it's loved.
 - Everyone's first summer has the same readers, and later ones are random.
 - A reply that's being written isn't saved. A name that's been typed lasts until its tradition is
@@ -149,3 +180,4 @@ It's all in site/src.
 The page uses Stet's look, icons, tabs, dialogs, toasts, tooltips and data table. It leaves out
 `avatar`, since a drawn face can show a guest's kind and mood where initials can't. The town's
 ranking is a plain numbered list and not a data table, since its order is all that it has to say.
+So is the list of who will look again, which has nine rows at most and sits in the narrow column.
