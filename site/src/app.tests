@@ -90,14 +90,26 @@ fn expect_rating_to_match_cards(tab: BrowserTab) {
   expect tab.texts(css(".tally .count")) == counts.map(count => "{count}")
 }
 
+fn pounds_in(text: Str) -> Int {
+  text.replace("−", "-").replace("£", "").replace(",", "").to_int() else panic("not a sum of money")
+}
+
 test "all season, the rating is the rounded average of the cards, and reviewers are guests" {
   set_time_limit(120s)
   tab = open_tab("/")
   var ratings: List<Text> = [text_of(tab, "#rating")]
   for week in 0..12 {
     for _ in 0..2 { reply_to_newest(tab, Stance.all[week / 3]) }
+    till_before = pounds_in(text_of(tab, "#till"))
     tab.click("Take bookings")
-    reported = tab.texts(css(".report dd"))[3]
+    reported = text_of(tab, ".report dl > :last-child dd")
+
+    // The takings come first, and then the outgoings, the profit or loss, and the rating.
+    figures = tab.texts(css(".report dd"))
+    change = pounds_in(figures[0]) - figures[1..figures.size - 2].sum(text => pounds_in(text))
+    expect pounds_in(text_of(tab, "#till")) == till_before + change
+    expect pounds_in(figures[figures.size - 2]) == change.abs()
+
     tab.click(css(".report > .primary"))
     expect_rating_to_match_cards(tab)
     ratings.push(text_of(tab, "#rating"))
