@@ -34,6 +34,21 @@ These rules came with the third edition. A summer that began earlier has none of
 
 In every summer, the plaque stays hidden until the last week's report is closed.
 
+## Renaming a tradition
+
+This works in every summer, whichever edition it began with, until the hotel closes for the winter.
+
+- Each tradition on show has a **Rename** button. The new name follows the usual rules: spaces at
+  its ends are dropped, it can't be blank, and it has 32 letters at most.
+- Saving renames all of this summer's traditions on that subject, on show or not. It's free, spends
+  no reply, and can't be taken back except by renaming again.
+- A renamed reply keeps its date, its place and its last Saturday, and today's can be taken back.
+- The next tradition on that subject starts with the new name. Giving it another renames nothing.
+- Guests take up the new name from the next bookings on. Those who have already stayed never read
+  it, so their reviews, their Verified stay and the register keep the name that they did read.
+- A guest who comes back reads the new name if their reply is still on show. If it isn't, they
+  remember it as it stood when bookings were taken on the day that it was posted.
+
 ## The rules that it keeps
 
 **Each review comes from a guest who stayed, and mentions only what they read or experienced.**
