@@ -3,11 +3,11 @@
 import json { Json }
 import ./editions { Edition, newest_edition }
 import ./quirks { Quirk }
-import ./replies { Answer, Reply }
+import ./replies { Answer, Name, Reply }
 import ./reputation { Reputation, reputation_of }
 import ./season { Refusal, Season, weeks_to_play }
 
-pub type Move = reply(Answer) | repair(Quirk)
+pub type Move = reply(Answer) | repair(Quirk) | rename(quirk: Quirk, name: Name)
 
 // All that can be done to a diary.
 pub type Change = make(Move) | take_back(Move) | end_day | start_over(seed: u32)
@@ -131,6 +131,7 @@ fn make(edit season: Season, move: Move) {
   match move {
     :reply(answer) => season.reply(answer)
     :repair(quirk) => season.repair(quirk)
+    :rename(quirk, name) => season.rename(quirk, name)
   }
 }
 
@@ -138,6 +139,7 @@ spec fn allows(season: Season, move: Move) -> Bool {
   match move {
     :reply(answer) => season.allows_reply(answer)
     :repair(quirk) => season.allows_repair(quirk)
+    :rename(_, _) => not season.is_over()
   }
 }
 
@@ -146,6 +148,8 @@ spec fn has_just_made(move: Move, before: Season, after: Season) -> Bool {
     :reply(answer) => after.replies == before.replies + [Reply { day: before.today(), answer }]
       and after.mended == before.mended
     :repair(quirk) => after.mended == before.mended + [quirk] and after.replies == before.replies
+    :rename(quirk, name) => after.replies == before.replies.map(it => it.renamed(quirk, name))
+      and after.mended == before.mended
   }
 }
 

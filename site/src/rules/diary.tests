@@ -36,6 +36,20 @@ test "today's reply can be taken back, and last week's can't" {
   expect diary.replay().replies.map(reply => Move.reply(reply.answer)) == [first]
 }
 
+test "a renaming is saved, and each week keeps the name that its guests read" {
+  var diary = Diary { edition: each(Edition.all) }
+  diary.record(:reply(Answer { review: 1962, quirk: :towels, stance: :tradition, name: "Dash" }))
+  diary.record(:rename(:towels, "Derby"))
+  diary.end_day()
+  diary.record(:rename(:towels, "Scramble"))
+  diary.end_day()
+  diary.record(:rename(:towels, "Towelgate"))
+  played = json.decode<Diary>(json.encode(diary)).replay()
+  expect played.weeks[1].visible[0].answer.name == "Derby"
+  expect played.weeks[2].visible[0].answer.name == "Scramble"
+  expect played.visible()[0].answer.name == "Towelgate"
+}
+
 test "any save at all replays to a season within the rules" (diary: Diary) {
   played = diary.replay()
   expect played.today() == min(diary.past.size, 12) + 1 and played.replies_left() >= 0

@@ -26,6 +26,12 @@ pub Answer is Json
 
 pub data Reply { day: Int, answer: Answer }
 
+// This is the same reply, unless it calls that quirk a tradition.
+pub fn Reply.renamed(self, quirk: Quirk, name: Name) -> Reply {
+  if @answer.quirk != quirk or @answer.stance != :tradition { return self }
+  Reply { ..self, answer: Answer { ..@answer, name } }
+}
+
 // The last Saturday that a reply can stay on show. It's none if replies don't wear out.
 pub fn Reply.last_day(self, edition: Edition) -> Int? {
   if edition.wears_out_replies() { @day + saturdays_on_show - 1 } else { none }

@@ -1,10 +1,10 @@
-// A whole summer at the hotel, and the three things that its owner can do.
+// A whole summer at the hotel, and the four things that its owner can do.
 import random
 import ./editions { Edition, newest_edition }
 import ./guests { Guest, Tastes, Tribe, random_guest, random_tribe }
 import ./quirks { Quirk }
 import ./rating { Stars, Tenths, is_rounded_average }
-import ./replies { Answer, Reply, visible_on }
+import ./replies { Answer, Name, Reply, visible_on }
 import ./returns { is_back_from, looking_again, was_answered_for }
 import ./reviews { Review }
 import ./town
@@ -198,6 +198,12 @@ pub fn Season.repair(edit self, quirk: Quirk) {
   if @mended.has(quirk) or not @knows_of(quirk) { fail Refusal.not_faulty }
   if @till() < quirk.repair_cost { fail Refusal.cannot_afford }
   @mended.push(quirk)
+}
+
+// Each week that has gone by has its own copy of the replies, with the names that its guests read.
+pub fn Season.rename(edit self, quirk: Quirk, name: Name) {
+  if @is_over() { fail Refusal.season_over }
+  @replies = @replies.map(reply => reply.renamed(quirk, name))
 }
 
 // The rating sets how many people look at the page. It has no say in what any of them decides.

@@ -110,3 +110,26 @@ test "even a hotel that's full all summer can't afford every repair" {
   most = opening_till + weeks_to_play * (booking.rooms * week.room_rate - week.running_costs)
   expect Quirk.all.sum(quirk => quirk.repair_cost) > most
 }
+
+test "a renaming reaches every tradition on its subject, and nothing else" {
+  var season = Season(1959)
+  say(edit season, :tradition, :towels)
+  say(edit season, :tradition, :pipes)
+  say(edit season, :apologize, :towels)
+  for _ in 0..3 { season.run_week() }
+  say(edit season, :tradition, :towels)
+  expect season.visible().size == 1
+
+  before = copy season
+  season.rename(:towels, "Towelgate")
+  expect season.replies.map(reply => reply.answer.name else "none")
+    == ["Towelgate", "none", "none", "Towelgate"]
+  expect season.replies.map(reply => reply.day) == [1, 1, 1, 4]
+  expect season.replies[1..3] == before.replies[1..3] and season.weeks == before.weeks
+  expect season.replies_left() == 2 and season.till() == before.till()
+}
+
+test "nothing is renamed once the hotel has closed" {
+  var season = play_always(1, :tradition)
+  expect season.rename(:towels, "Towelgate") fails :season_over
+}
