@@ -131,6 +131,41 @@ test "whole summers come out as they did when their edition was new" {
   expect codec.hex(sha256.sha256(text)[..6]) == digests(edition).whole
 }
 
+// What an owner might do on one Saturday.
+data Plan { replies: [(Stance, u8); 3], repair: Quirk?, renamed: [Quirk?; 2], name: Name }
+
+// The renamings go before and after the day's replies, which are to the newest reviews.
+fn follow(seed: u32, edition: Edition, plans: [Plan], should_rename: Bool) -> Season {
+  var season = Season(seed, edition: edition)
+  for plan in plans {
+    renamings = plan.renamed.filter_map(quirk => Move.rename(try quirk, plan.name))
+    var moves = List<Move>()
+    for position, (stance, pick) in plan.replies {
+      review = season.reviews().reversed()[position]
+      remark = review.remarks.get(pick % max(1, review.remarks.size)) else continue
+      moves.push(:reply(Answer { review: review.id(), quirk: remark.encounter.quirk, stance }))
+    }
+
+    if plan.repair is some(quirk) { moves.push(:repair(quirk)) }
+    if should_rename {
+      moves = renamings[..renamings.size / 2] + moves + renamings[renamings.size / 2..]
+    }
+
+    season = after_week(after_moves(season, moves))
+  }
+
+  season
+}
+
+test "a summer has the same guests, scores, till and plaque, however it's renamed" (
+  seed: u32,
+  edition: Edition,
+  plans: [Plan; 12],
+) {
+  renamed = follow(seed, edition, plans, true)
+  expect renamed.is_over() and outline(renamed) == outline(follow(seed, edition, plans, false))
+}
+
 // An owner denies one fault all summer, perhaps mends it, and reloads every week. This gives each
 // week's "Guestimate says" line, and then the outline.
 fn summer_of_denials(save: Str, quirk: Quirk, should_mend: Bool) -> Text {

@@ -132,6 +132,14 @@ pub fn Season.due_on(self, day: Int) -> List<Guest> {
   looking_again(day, @replies, @reviews(), @edition)
 }
 
+// A reply as its own guest knows it today. They can read a new name only if it's still on show, and
+// otherwise they remember it from the day that it was posted.
+fn Season.as_last_read(self, reply: Reply) -> Reply {
+  if @visible().has(reply) { return reply }
+  @weeks[reply.day].visible.first_where(it => it.answer.review == reply.answer.review)
+    else panic("a reply is on show on the day that it's posted")
+}
+
 pub fn Season.reply_to(self, review: Int) -> Reply? {
   @replies.first_where(reply => reply.answer.review == review)
 }
@@ -215,7 +223,8 @@ pub fn Season.run_week(edit self) {
 
   claim if succeeds { @weeks[old @today()].mended == @mended }
   claim if succeeds {
-    @weeks[old @today()].returning == old looking_again(@today(), @replies, @reviews(), @edition)
+    @weeks[old @today()].returning
+      == old looking_again(@today(), @replies.map(it => @as_last_read(it)), @reviews(), @edition)
   }
 
   claim @replies == old @replies and @mended == old @mended and @seed == old @seed
@@ -223,7 +232,7 @@ pub fn Season.run_week(edit self) {
 
   if @is_over() { fail Refusal.season_over }
   readers = readers_on(@seed, @today(), town.readers_at(@rank()))
-  returning = @due_on(@today())
+  returning = looking_again(@today(), @replies.map(it => @as_last_read(it)), @reviews(), @edition)
   prove every review in @reviews() {
     0 <= review.stay.day < @weeks.size and @weeks[review.stay.day].reviews.has(review)
   }

@@ -133,3 +133,19 @@ test "nothing is renamed once the hotel has closed" {
   var season = play_always(1, :tradition)
   expect season.rename(:towels, "Towelgate") fails :season_over
 }
+
+test "a returning guest knows a new name only if their reply is on show when they look again" {
+  (newer_replies, known_name) = each((2, "Third"), (3, "First"))
+  var season = Season(1959)
+  season.reply(Answer { review: 1959, quirk: :pipes, stance: :tradition, name: "Typo" })
+  season.rename(:pipes, "First")
+  season.run_week()
+  season.rename(:pipes, "Second")
+  for _ in 0..3 { say(edit season, :apologize, :towels) }
+  season.run_week()
+  season.rename(:pipes, "Third")
+  for _ in 0..newer_replies { say(edit season, :apologize, :towels) }
+  season.run_week()
+  expect season.weeks[3].returning.map(guest => guest.memory?.reply.answer.name else "none")
+    == [known_name]
+}
