@@ -6,6 +6,7 @@ import ./rules/season { Season }
 import ./views/autumn { Autumn }
 import ./views/desk { Desk }
 import ./views/listing { Listing }
+import ./views/rename { RenameDialog }
 import ./views/restart { Footer }
 import ./views/top_bar { TopBar }
 import ./views/week_report { WeekReport }
@@ -28,6 +29,7 @@ view Page() {
   </main>
   <Footer/>
   <WeekReport/>
+  <RenameDialog/>
   <dialog.ConfirmDialog/>
   <toasts.ToastList/>
   <tooltips.Tooltips/>

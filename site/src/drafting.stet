@@ -2,7 +2,7 @@
 import router
 import ./game
 import ./rules/quirks { Quirk }
-import ./rules/replies { Answer, Name, Reply, Stance, visible_on }
+import ./rules/replies { Answer, Name, Reply, Stance, name_from, visible_on }
 import ./rules/reviews { Review }
 import ./words/reply_lines { usual_name }
 
@@ -49,7 +49,7 @@ pub fn can_answer(review: Int) -> Bool {
 
 // This is none while a tradition has no usable name.
 pub fn Draft.answer(self) -> Answer? {
-  name: Name? = if @stance == :tradition { try Name.of(@name.trim()) } else { none }
+  name: Name? = if @stance == :tradition { try name_from(@name) } else { none }
   Answer { review: @review, quirk: @quirk, stance: @stance, wording: @wording, name }
 }
 

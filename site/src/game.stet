@@ -41,4 +41,9 @@ pub fn make(move: Move) -> Bool { apply(:make(move), @saturday) }
 
 pub fn can_take_back(move: Move) -> Bool { @saved.value.today.has(move) }
 
+// The move that posted today's reply to a review. It has the name that the reply had then.
+pub fn todays_reply_to(review: Int) -> Move? {
+  @saved.value.today.first_where(move => move is :reply(answer) and answer.review == review)
+}
+
 pub fn take_back(move: Move) { _ = apply(:take_back(move), @saturday) }

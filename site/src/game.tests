@@ -9,12 +9,12 @@ fn save_of(tab: BrowserTab) -> Text { tab.stored(:local, "diary") else panic("no
 
 fn edition_of(tab: BrowserTab) -> Edition { json.decode<Diary>(save_of(tab)).edition }
 
-// The second Saturday, with a reply to take back and enough in the till for a porter.
+// The second Saturday, with a reply to take back or rename, and enough in the till for a porter.
 fn open_in_week_two() -> BrowserTab {
   tab = open_tab("/")
   for name in ["Pauline Yardley", "Gareth Zielinski"] { reply(tab, "Promise a fix: {name}") }
   pass_week(tab)
-  reply(tab, "Deny it: Len Okafor")
+  reply(tab, "Call it a tradition: Len Okafor")
   tab
 }
 
@@ -34,6 +34,7 @@ fn moved_on(save: Str, elsewhere: Elsewhere) -> Text {
 const changes: List<List<Text>> = [
   ["Apologize: Rosalind Pickering", "Post reply"],
   ["Take back the reply to Len Okafor"],
+  ["Rename the tradition in the reply to Len Okafor", "Save"],
   ["Repairs", "Pay £800: Hire a night porter"],
   ["Take bookings"],
   ["Apologize: Rosalind Pickering", "Take bookings", "Throw it away"],

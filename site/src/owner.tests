@@ -41,6 +41,14 @@ pub fn answer_the_three(tab: BrowserTab, stance: Stance) {
   }
 }
 
+pub fn rename_button(reviewer: Str) -> Text { "Rename the tradition in the reply to {reviewer}" }
+
+pub fn rename(tab: BrowserTab, reviewer: Str, name: Str) {
+  tab.click(rename_button(reviewer))
+  tab.type("New name", name)
+  tab.click("Save")
+}
+
 pub fn pass_week(tab: BrowserTab) {
   tab.click("Take bookings")
   tab.click(css(".report > .primary"))

@@ -17,6 +17,9 @@ pub const max_name_length = 32
 // What the management calls a tradition.
 pub type Name = Text where not it.is_blank() and it.char_count() <= max_name_length
 
+// This is none if what was typed won't do as a name.
+pub fn name_from(typed: Str) -> Name? { Name.of(typed.trim()) }
+
 // `review` is the id of the review that it answers. `wording` picks among the ways of saying it,
 // and only a tradition's wordings use `name`.
 pub data Answer { review: Int, quirk: Quirk, stance: Stance, wording: Size = 0, name: Name? = none }

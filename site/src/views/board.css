@@ -36,7 +36,7 @@ li { margin: 0 }
   overflow-wrap: anywhere;
 }
 
-.slip small { font-size: 0.73rem; color: var(--muted-foreground) }
+.slip small { margin-inline-end: 0.4rem; font-size: 0.73rem; color: var(--muted-foreground) }
 .slip b { color: var(--destructive) }
 
 .until {

@@ -9,6 +9,7 @@ import ../words/labels
 import ../words/letters
 import ./faces { Portrait }
 import ./marks { QuirkIcon }
+import ./rename { RenameButton }
 
 pub view Board() {
   live visible = game.season.visible()
@@ -49,6 +50,9 @@ view Slip(reply: Reply, visible: [Reply]) {
         "{labels.noun(@answer.stance)} about {labels.topic(@answer.quirk)}"
         if warning_for(reply, visible) is some(warning) { " · " <b>{warning}</b> }
       </small>
+      if @answer.stance == :tradition and not game.season.is_over() {
+        <RenameButton answer={@answer}/>
+      }
     </div>
     if reply.last_day(game.season.edition) is some(day) {
       <span class="until">"At most until " <time>{labels.date(day)}</time></span>

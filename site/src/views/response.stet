@@ -2,6 +2,7 @@
 // it.
 import ../drafting
 import ../game
+import ../rules/diary { Move }
 import ../rules/replies { Answer, Reply, Stance }
 import ../rules/reviews { Review }
 import ../words/labels
@@ -36,8 +37,8 @@ pub view Response(review: Review) {
 view Posted(reply: Reply, review: Review) {
   live is_visible = game.season.visible().has(reply)
 
-  fn take_back() {
-    game.take_back(:reply(reply.answer))
+  fn take_back(move: Move) {
+    game.take_back(move)
     Window.focus("review-{review.id()}")
   }
 
@@ -50,11 +51,11 @@ view Posted(reply: Reply, review: Review) {
           ", at most until {labels.date(day)}"
         }
       </small>
-      if game.can_take_back(:reply(reply.answer)) {
+      if game.todays_reply_to(review.id()) is some(move) {
         <button
           class="link"
           aria-label="Take back the reply to {labels.full_name(review.stay.guest)}"
-          on.click={take_back()}
+          on.click={take_back(move)}
         >
           "Take back"
         </button>
