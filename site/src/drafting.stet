@@ -12,7 +12,7 @@ pub data Draft { seed: u32, review: Int, quirk: Quirk, stance: Stance, wording: 
 
 var started: Draft? = none
 
-// A name that's been typed outlasts its draft, until that tradition is posted or canceled.
+// A name that's been typed outlasts its draft, until that tradition is posted, canceled or renamed.
 var typed_names = Map<Quirk, Text>()
 
 task protect_typing {
@@ -65,7 +65,7 @@ fn fresh_draft(review: Int, quirk: Quirk, stance: Stance) -> Draft {
   earlier =
     game.season.replies.filter(reply => reply.answer.quirk == quirk).map(reply => reply.answer)
   wording = earlier.count(answer => answer.stance == stance)
-  posted_name: Text = earlier.filter_map(answer => answer.name).last() else usual_name(quirk)
+  posted_name: Text = game.latest_name(quirk) else usual_name(quirk)
   name: Text = @typed_names.get(quirk) else posted_name
   Draft { seed: game.season.seed, review, quirk, stance, wording, name }
 }
@@ -89,6 +89,15 @@ pub fn rename(name: Str) {
     open.name = name
     @typed_names[open.quirk] = name
   }
+}
+
+// A tradition's new name replaces any that's waiting to be posted, unless the open form has one
+// that was typed into it.
+pub fn follow_renaming(quirk: Quirk, name: Name) {
+  is_in_form = @draft is some(shown) and shown.quirk == quirk and shown.stance == :tradition
+  if is_in_form and @typed_names.has(quirk) { return }
+  _ = @typed_names.swap_remove(quirk)
+  if edit @started is some(open) and open.quirk == quirk { open.name = name }
 }
 
 pub fn discard() {

@@ -154,3 +154,33 @@ test "a name that's canceled doesn't come back" {
   tab.click("Call it a tradition: Pauline Yardley")
   expect tab.value("Name it") == "The Dawn Towel Dash"
 }
+
+test "the next tradition starts with the new name, even if the renamed reply was taken back" {
+  tab = open_tab("/")
+  reply(tab, "Call it a tradition: Len Okafor")
+  owner.rename(tab, "Len Okafor", "Towelgate")
+  tab.click("Take back the reply to Len Okafor")
+  pass_week(tab)
+  tab.click("Call it a tradition: Pauline Yardley")
+  expect tab.value("Name it") == "Towelgate"
+  tab.click("the pipes")
+  expect tab.value("Name it") == "The Midnight Lament"
+}
+
+test "a draft takes up a new name, unless it's showing a name of its own" {
+  (typed, meanwhile, expected) = each(
+    ("", "Reword", "Towelgate"),
+    ("The Scramble", "Reword", "The Scramble"),
+    ("The Scramble", "the pipes", "Towelgate"),
+    ("The Scramble", "Deny it", "Towelgate"),
+  )
+  tab = open_tab("/")
+  reply(tab, "Call it a tradition: Len Okafor")
+  tab.click("Call it a tradition: Pauline Yardley")
+  if typed != "" { tab.type("Name it", typed) }
+  tab.click(meanwhile)
+  owner.rename(tab, "Len Okafor", "Towelgate")
+  if meanwhile == "the pipes" { expect tab.value("Name it") == "The Midnight Lament" }
+  for press in ["the towels", "Call it a tradition", "Post reply"] { tab.click(press) }
+  expect text_of(tab, ".slip q") == "{expected} | Towelgate"
+}

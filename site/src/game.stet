@@ -2,6 +2,8 @@
 import storage
 import widgets/toasts
 import ./rules/diary { Change, Diary, Move, Saturday }
+import ./rules/quirks { Quirk }
+import ./rules/replies { Name }
 import ./rules/reputation { reputation_of }
 import ./rules/season { Refusal }
 import ./words/posts
@@ -38,6 +40,8 @@ table excuse(refusal: Refusal) -> Str {
 }
 
 pub fn make(move: Move) -> Bool { apply(:make(move), @saturday) }
+
+pub fn latest_name(quirk: Quirk) -> Name? { @saved.value.latest_name(quirk) }
 
 pub fn can_take_back(move: Move) -> Bool { @saved.value.today.has(move) }
 

@@ -206,6 +206,19 @@ fn Diary.end_day(edit self) {
   prove (old self).replay().weeks.is_prefix_of(after_week((old self).replay()).weeks)
 }
 
+// The last name that this summer's replies and renamings have given to a quirk.
+pub fn Diary.latest_name(self, quirk: Quirk) -> Name? {
+  (@past + [@today]).flat_map(moves => moves.filter_map(move => name_given(move, quirk))).last()
+}
+
+fn name_given(move: Move, subject: Quirk) -> Name? {
+  match move {
+    :reply(answer) if answer.quirk == subject => answer.name
+    :rename(quirk, name) if quirk == subject => name
+    else => none
+  }
+}
+
 // Every plaque that has been won, including this summer's once it's over.
 pub fn Diary.plaques(self) -> List<Reputation> {
   claim every plaque in @won { result.has(plaque) }

@@ -1,6 +1,7 @@
 // Giving a tradition another name.
 import router
 import widgets/dialog
+import ../drafting
 import ../game
 import ../rules/diary { Saturday }
 import ../rules/quirks { Quirk }
@@ -45,7 +46,10 @@ view Form(asked: Request) {
 
   fn save() {
     name = name_from(@typed) else return
-    _ = game.apply(:make(:rename(asked.quirk, name)), asked.seen)
+    if game.apply(:make(:rename(asked.quirk, name)), asked.seen) {
+      drafting.follow_renaming(asked.quirk, name)
+    }
+
     @request = none
   }
 
