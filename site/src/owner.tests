@@ -6,6 +6,8 @@ import ./words/labels
 // The text of all that a selector matches, with bars between.
 pub fn text_of(tab: BrowserTab, selector: Str) -> Text { tab.texts(css(selector)).join(" | ") }
 
+pub fn card(reviewer: Str) -> Text { "[aria-label='Review by {reviewer}']" }
+
 pub fn open_save(save: Str) -> BrowserTab {
   tab = open_tab("/")
   tab.store(:local, "diary", save)

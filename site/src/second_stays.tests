@@ -1,6 +1,6 @@
 // Whole games, played on the page, in which replies wear out and guests come back.
 import test_tabs { BrowserTab, css, open_tab }
-import ./owner { answer_the_three, open_save, pass_week, reply, text_of, wait_for_autumn }
+import ./owner { answer_the_three, card, open_save, pass_week, reply, text_of, wait_for_autumn }
 
 with test_tabs
 
@@ -23,8 +23,6 @@ fn take_bookings_on(tab: BrowserTab, date: Str) {
 }
 
 fn guests_reported(tab: BrowserTab) -> Int { tab.count(css(".drawn .portrait")) }
-
-fn card(reviewer: Str) -> Text { "[aria-label='Review by {reviewer}']" }
 
 fn second_card(name: Str) -> Text { card("{name}, second stay") }
 
