@@ -3,7 +3,7 @@
 import json { Json }
 import ./editions { Edition, newest_edition }
 import ./quirks { Quirk }
-import ./replies { Answer, Name, Reply }
+import ./replies { Answer, Name, Reply, are_alike }
 import ./reputation { Reputation, reputation_of }
 import ./season { Refusal, Season, weeks_to_play }
 
@@ -32,14 +32,25 @@ pub type Diary {
   claim every method except [apply, start_over] { keeps_history((old self).replay(), @replay()) }
   claim every method except [apply, start_over] { @edition == old @edition }
 
+  // Only a renaming changes so much as a name. These others can make one or undo one, and claim
+  // the same for every other move.
+  claim every method except [apply, start_over, record, take_back] {
+    keeps_names((old self).replay(), @replay())
+  }
+
 pub Move is Json
 pub Diary is Json
 
 // Whether every week that had gone by still has the same readers, guests, reviews and scores, and
-// every earlier day has the same replies.
+// every earlier day has the same replies. A tradition may have a new name, but the weeks keep the
+// one that their guests read.
 spec fn keeps_history(before: Season, after: Season) -> Bool {
   before.weeks.is_prefix_of(after.weeks)
-    and posted_before(before.today(), after) == posted_before(before.today(), before)
+    and are_alike(posted_before(before.today(), after), posted_before(before.today(), before))
+}
+
+spec fn keeps_names(before: Season, after: Season) -> Bool {
+  posted_before(before.today(), after) == posted_before(before.today(), before)
 }
 
 spec fn posted_before(day: Int, season: Season) -> [Reply] {
@@ -63,6 +74,8 @@ pub fn Diary.apply(edit self, change: Change, seen: Saturday) {
   claim succeeds == (is_current and is_allowed)
   claim if fails { identical(self, old self) }
   claim change is :start_over(_) or keeps_history((old self).replay(), @replay())
+  claim change is :start_over(_) | :make(:rename(_, _)) | :take_back(:rename(_, _))
+    or keeps_names((old self).replay(), @replay())
   claim change is :start_over(_) or @edition == old @edition
 
   // A change that's accepted is made.
@@ -107,6 +120,10 @@ fn morning(seed: u32, edition: Edition, past: [List<Move>]) -> Season {
 
 // Once the season is over, a day changes nothing.
 fn after_week(take season: Season) -> Season {
+  claim has_ended_day(season, result)
+    and keeps_history(season, result)
+    and keeps_names(season, result)
+
   var next = season
   _ = next.run_week() catch _ {}
   next
@@ -120,6 +137,11 @@ fn after_moves(take season: Season, moves: [Move]) -> Season {
 
 // Only a save that was edited by hand has a move that the rules refuse, and that move is skipped.
 fn after_move(take season: Season, move: Move) -> Season {
+  claim result.weeks == season.weeks
+  claim posted_before(season.today(), result)
+    == after_renaming(posted_before(season.today(), season), move, season.is_over())
+  claim are_alike(posted_before(season.today(), result), posted_before(season.today(), season))
+
   var next = season
   _ = make(edit next, move) catch _ {}
   next
@@ -132,6 +154,14 @@ fn make(edit season: Season, move: Move) {
     :reply(answer) => season.reply(answer)
     :repair(quirk) => season.repair(quirk)
     :rename(quirk, name) => season.rename(quirk, name)
+  }
+}
+
+// What a move does to the replies of earlier days.
+spec fn after_renaming(replies: [Reply], move: Move, is_over: Bool) -> [Reply] {
+  match move {
+    :rename(quirk, name) if not is_over => replies.map(reply => reply.renamed(quirk, name))
+    else => replies
   }
 }
 
@@ -173,6 +203,7 @@ fn Diary.record(edit self, move: Move) {
   // A move that's recorded shows in the replay, and has no effect on any guest until the day ends.
   claim @replay().weeks == (old self).replay().weeks
   claim if succeeds { has_just_made(move, (old self).replay(), @replay()) }
+  claim move is :rename(_, _) or keeps_names((old self).replay(), @replay())
 
   var season = @replay()
   make(edit season, move)
@@ -186,12 +217,16 @@ fn Diary.take_back(edit self, move: Move) {
   claim @today == (old @today).filter(other => other != move)
   claim @seed == old @seed and @past == old @past
   claim @replay().weeks == (old self).replay().weeks
+  claim move is :rename(_, _) or keeps_names((old self).replay(), @replay())
 
   @today.retain(other => other != move)
 
   // Both replays start from the same morning, and neither list of moves reaches behind it.
   proof moves_only_change_today(morning(@seed, @edition, @past), old @today)
   proof moves_only_change_today(morning(@seed, @edition, @past), @today)
+
+  // The names of earlier replies come from the renamings alone, which are still there.
+  proof names_outlast_take_back(morning(@seed, @edition, @past), old @today, move)
 }
 
 fn Diary.end_day(edit self) {
@@ -204,6 +239,9 @@ fn Diary.end_day(edit self) {
   proof one_more_day(@seed, @edition, old @past, @past)
   prove @replay() == after_week((old self).replay())
   prove (old self).replay().weeks.is_prefix_of(after_week((old self).replay()).weeks)
+  prove @replay().replies == (old self).replay().replies
+  prove keeps_names((old self).replay(), @replay())
+  prove keeps_history((old self).replay(), @replay())
 }
 
 // The last name that this summer's replies and renamings have given to a quirk.
@@ -252,16 +290,61 @@ proof fn one_more_move(season: Season, moves: [Move], longer: [Move]) {
 proof fn moves_only_change_today(season: Season, moves: [Move]) {
   claim if after_moves(season, moves) returns after {
     after.weeks == season.weeks
-      and posted_before(season.today(), after) == posted_before(season.today(), season)
+      and are_alike(posted_before(season.today(), after), posted_before(season.today(), season))
+  } by {
+    prove every n in 0..=moves.size {
+      if after_moves.given(season, moves).reaches(n) {
+        after_moves.given(season, moves).after(n).next.weeks == season.weeks
+          and are_alike(
+            posted_before(season.today(), after_moves.given(season, moves).after(n).next),
+            posted_before(season.today(), season),
+          )
+      }
+    }
+  }
+}
+
+spec fn after_renamings(replies: [Reply], moves: [Move], is_over: Bool) -> [Reply] {
+  last = moves.last() else return replies
+  after_renaming(after_renamings(replies, moves[..moves.size - 1], is_over), last, is_over)
+}
+
+proof fn only_renamings_reach_back(season: Season, moves: [Move]) {
+  spec earlier = posted_before(season.today(), season)
+  claim if after_moves(season, moves) returns after {
+    posted_before(season.today(), after) == after_renamings(earlier, moves, season.is_over())
   } by {
     prove every n in 0..=moves.size {
       if after_moves.given(season, moves).reaches(n) {
         after_moves.given(season, moves).after(n).next.weeks == season.weeks
           and posted_before(season.today(), after_moves.given(season, moves).after(n).next)
-            == posted_before(season.today(), season)
+            == after_renamings(earlier, moves[..n], season.is_over())
       }
     }
   }
+}
+
+proof fn renamings_are_kept(replies: [Reply], moves: [Move], taken: Move, is_over: Bool) {
+  claim taken is :rename(_, _)
+    or after_renamings(replies, moves.filter(move => move != taken), is_over)
+      == after_renamings(replies, moves, is_over)
+
+  if not moves.is_empty() {
+    renamings_are_kept(replies, moves[..moves.size - 1], taken, is_over)
+  }
+}
+
+proof fn names_outlast_take_back(season: Season, moves: [Move], taken: Move) {
+  claim if after_moves(season, moves) returns before {
+    if after_moves(season, moves.filter(move => move != taken)) returns after {
+      taken is :rename(_, _)
+        or posted_before(season.today(), after) == posted_before(season.today(), before)
+    }
+  }
+
+  only_renamings_reach_back(season, moves)
+  only_renamings_reach_back(season, moves.filter(move => move != taken))
+  renamings_are_kept(posted_before(season.today(), season), moves, taken, season.is_over())
 }
 
 proof fn each_day_is_a_week(seed: u32, edition: Edition, past: [List<Move>]) {

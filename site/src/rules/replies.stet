@@ -35,6 +35,17 @@ pub fn Reply.renamed(self, quirk: Quirk, name: Name) -> Reply {
   Reply { ..self, answer: Answer { ..@answer, name } }
 }
 
+// All of a reply that a renaming has to leave alone.
+pub spec fn Reply.unnamed(self) -> Reply {
+  if @answer.stance != :tradition { return self }
+  Reply { ..self, answer: Answer { ..@answer, name: none } }
+}
+
+// Whether these are the same replies in the same order, apart from the names of traditions.
+pub spec fn are_alike(these: [Reply], those: [Reply]) -> Bool {
+  these.map(reply => reply.unnamed()) == those.map(reply => reply.unnamed())
+}
+
 // The last Saturday that a reply can stay on show. It's none if replies don't wear out.
 pub fn Reply.last_day(self, edition: Edition) -> Int? {
   if edition.wears_out_replies() { @day + saturdays_on_show - 1 } else { none }
@@ -98,4 +109,34 @@ fn has_old_promise(quirk: Quirk, day: Int, visible: [Reply]) -> Bool {
   visible.any(
     reply => reply.answer.quirk == quirk and reply.answer.stance == :promise and reply.day < day
   )
+}
+
+// A name has no say in which replies are on show.
+pub proof fn alike_on_show(day: Size, these: [Reply], those: [Reply], edition: Edition) {
+  require are_alike(these, those)
+  claim are_alike(visible_on(day, these, edition), visible_on(day, those, edition))
+}
+
+// Too few replies are posted in a day to push one of them off show.
+pub proof fn on_show_when_posted(day: Size, at: Int, replies: [Reply], edition: Edition) {
+  require 0 <= at < replies.size and replies[at].day == day
+  require every later in replies[at..] { later.day >= day }
+  require replies.count(reply => reply.day == day) <= board_size
+  claim visible_on(day, replies, edition).has(replies[at])
+
+  (older, newer) = (replies[..at], replies[at..])
+  prove replies == older + newer
+  proof count_join(older, newer, reply => reply.day == day)
+  proof filter_join(older, newer, reply => is_current(reply, day, edition))
+  proof count_same(newer, reply => is_current(reply, day, edition), reply => reply.day == day)
+  kept = newer.filter(reply => is_current(reply, day, edition))
+  prove 1 <= kept.size <= board_size and kept[0] == replies[at]
+  current = replies.filter(reply => is_current(reply, day, edition))
+  prove current[current.size - kept.size] == replies[at]
+  shown = visible_on(day, replies, edition)
+  prove shown[shown.size - kept.size] == replies[at]
+}
+
+spec fn is_current(reply: Reply, day: Int, edition: Edition) -> Bool {
+  reply.day <= day and (edition is :first | :second or day - reply.day < saturdays_on_show)
 }

@@ -4,7 +4,7 @@ import ./editions { Edition, newest_edition }
 import ./guests { Guest, Tastes, Tribe, random_guest, random_tribe }
 import ./quirks { Quirk }
 import ./rating { Stars, Tenths, is_rounded_average }
-import ./replies { Answer, Name, Reply, visible_on }
+import ./replies { Answer, Name, Reply, alike_on_show, are_alike, on_show_when_posted, visible_on }
 import ./returns { is_back_from, looking_again, was_answered_for }
 import ./reviews { Review }
 import ./town
@@ -35,8 +35,9 @@ pub type Season {
   pub readonly mended: List<Quirk>,
 }
   // Each week's readers saw just the replies that were visible that day, whatever was posted since.
+  // A tradition may have been renamed after they read it.
   claim every day, week in @weeks {
-    week.day == day and week.visible == visible_on(day, @replies, @edition)
+    week.day == day and are_alike(week.visible, visible_on(day, @replies, @edition))
   }
 
   claim 1 <= @weeks.size <= weeks_to_play + 1
@@ -52,8 +53,12 @@ pub type Season {
 
   // Whoever looks again had their first review answered two Saturdays before. Nobody else has a
   // memory of the hotel, and nobody is in one week's queue twice.
+  // The reply that they remember was on show, name and all, on its own day or on this one.
   claim every day, week in @weeks {
-    every guest in week.returning { was_answered_for(day, guest, @replies) }
+    every guest in week.returning {
+      was_answered_for(day, guest, week.visible)
+        or (day >= 2 and was_answered_for(day, guest, @weeks[day - 2].visible))
+    }
   }
   claim every day, week in @weeks {
     every guest in week.returning {
@@ -135,7 +140,26 @@ pub fn Season.due_on(self, day: Int) -> List<Guest> {
 // A reply as its own guest knows it today. They can read a new name only if it's still on show, and
 // otherwise they remember it from the day that it was posted.
 fn Season.as_last_read(self, reply: Reply) -> Reply {
+  require @replies.has(reply)
+  claim never panics
+  claim result.unnamed() == reply.unnamed()
+  claim if @visible().has(reply) { result == reply } else { @weeks[reply.day].visible.has(result) }
+
+  spec at = @replies.find(reply) else 0
+  proof on_show_when_posted(reply.day, at, @replies, @edition)
   if @visible().has(reply) { return reply }
+  prove reply.day < @weeks.size
+  prove visible_on(reply.day, @replies, @edition).map(it => it.unnamed()).has(reply.unnamed())
+  prove any it in @weeks[reply.day].visible { it.unnamed() == reply.unnamed() }
+  prove every at_week, it in @weeks[reply.day].visible {
+    it.unnamed() == visible_on(reply.day, @replies, @edition)[at_week].unnamed()
+  }
+
+  prove every it in @replies { it.answer.review != reply.answer.review or it == reply }
+  prove every it in @weeks[reply.day].visible {
+    it.answer.review != reply.answer.review or it.unnamed() == reply.unnamed()
+  }
+
   @weeks[reply.day].visible.first_where(it => it.answer.review == reply.answer.review)
     else panic("a reply is on show on the day that it's posted")
 }
@@ -210,8 +234,32 @@ pub fn Season.repair(edit self, quirk: Quirk) {
 
 // Each week that has gone by has its own copy of the replies, with the names that its guests read.
 pub fn Season.rename(edit self, quirk: Quirk, name: Name) {
+  claim fails == old @is_over()
+  claim if fails { identical(self, old self) }
+
+  // Every tradition on that subject gets the name, and every other reply is as it was.
+  claim are_alike(@replies, old @replies)
+  claim if succeeds {
+    every position, reply in old @replies {
+      if reply.answer.stance == :tradition and reply.answer.quirk == quirk {
+        @replies[position].answer.name == name
+      } else {
+        @replies[position] == reply
+      }
+    }
+  }
+
+  // It costs nothing, and no guest is made to have read a name that came after their stay.
+  claim @weeks == old @weeks and @mended == old @mended and @seed == old @seed
+  claim @till() == old @till() and @replies_left() == old @replies_left()
+
   if @is_over() { fail Refusal.season_over }
   @replies = @replies.map(reply => reply.renamed(quirk, name))
+  prove every day in 0..@weeks.size {
+    are_alike(visible_on(day, @replies, @edition), visible_on(day, old @replies, @edition))
+  } by {
+    alike_on_show(day, @replies, old @replies, @edition)
+  }
 }
 
 // The rating sets how many people look at the page. It has no say in what any of them decides.
@@ -221,6 +269,7 @@ pub fn Season.run_week(edit self) {
     @weeks[..old @today()] == old @weeks and @today() == old @today() + 1
   }
 
+  claim if succeeds { @weeks[old @today()].visible == old @visible() }
   claim if succeeds { @weeks[old @today()].mended == @mended }
   claim if succeeds {
     @weeks[old @today()].returning
@@ -298,6 +347,32 @@ pub proof fn guests_have_their_own_ids(season: Season) {
       }
     }
   }
+
+  memories_are_of_replies(season)
+  ids_date_from_first_stays(season)
+}
+
+// Whatever name a guest remembers, the rest of the reply is one of the season's.
+proof fn memories_are_of_replies(season: Season) {
+  claim every day, week in season.weeks {
+    every guest in week.returning {
+      any reply in season.replies { reply.answer.review == guest.id and reply.day + 2 == day }
+    }
+  }
+
+  prove every day, week in season.weeks {
+    every position, shown in week.visible {
+      shown.unnamed() == visible_on(day, season.replies, season.edition)[position].unnamed()
+    }
+  }
+
+  prove every week in season.weeks {
+    every shown in week.visible {
+      any reply in season.replies {
+        reply.answer.review == shown.answer.review and reply.day == shown.day
+      }
+    }
+  }
 }
 
 // Nobody stays twice unless their review was answered two Saturdays before.
@@ -314,6 +389,7 @@ pub proof fn second_stays_follow_replies(season: Season) {
     }
   }
 
+  memories_are_of_replies(season)
   ids_date_from_first_stays(season)
 }
 
