@@ -1,6 +1,6 @@
 // Who books. These functions are given a reader's tastes and the visible replies, and nothing else.
 import ./guests { Feeling, Guest, Tastes }
-import ./replies { Reply, Stance, is_contradicted }
+import ./replies { Reply, Stance, are_alike, is_contradicted }
 
 pub const rooms = 10
 
@@ -33,6 +33,22 @@ fn substance(stance: Stance, feeling: Feeling) -> Int {
 
 pub fn would_book(tastes: Tastes, visible: [Reply]) -> Bool {
   visible.sum(reply => pull(reply, tastes, visible)) >= tastes.reluctance
+}
+
+// What a tradition is called has no say in who books.
+pub proof fn names_tempt_nobody(tastes: Tastes, these: [Reply], those: [Reply]) {
+  require are_alike(these, those)
+  claim would_book(tastes, these) == would_book(tastes, those)
+
+  prove these.size == those.size
+  prove every at, reply in these { reply.unnamed() == those[at].unnamed() }
+  prove every at, reply in these {
+    is_contradicted(reply, these) == is_contradicted(those[at], those)
+  }
+
+  prove every at, reply in these { pull(reply, tastes, these) == pull(those[at], tastes, those) }
+  prove these.map(reply => pull(reply, tastes, these))
+    == those.map(reply => pull(reply, tastes, those))
 }
 
 // The readers who get a room. It's first come, first served.

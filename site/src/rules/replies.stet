@@ -111,6 +111,15 @@ fn has_old_promise(quirk: Quirk, day: Int, visible: [Reply]) -> Bool {
   )
 }
 
+// A name has no say in what a guest expects, which is what they score their stay against.
+pub proof fn names_raise_no_hopes(quirk: Quirk, day: Int, these: [Reply], those: [Reply]) {
+  require are_alike(these, those)
+  claim expectation(quirk, day, these) == expectation(quirk, day, those)
+
+  prove these.size == those.size
+  prove every at, reply in these { reply.unnamed() == those[at].unnamed() }
+}
+
 // A name has no say in which replies are on show.
 pub proof fn alike_on_show(day: Size, these: [Reply], those: [Reply], edition: Edition) {
   require are_alike(these, those)

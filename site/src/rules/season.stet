@@ -5,6 +5,7 @@ import ./guests { Guest, Tastes, Tribe, random_guest, random_tribe }
 import ./quirks { Quirk }
 import ./rating { Stars, Tenths, is_rounded_average }
 import ./replies { Answer, Name, Reply, alike_on_show, are_alike, on_show_when_posted, visible_on }
+import ./reputation { reputation_of }
 import ./returns { is_back_from, looking_again, was_answered_for }
 import ./reviews { Review }
 import ./town
@@ -252,6 +253,7 @@ pub fn Season.rename(edit self, quirk: Quirk, name: Name) {
   // It costs nothing, and no guest is made to have read a name that came after their stay.
   claim @weeks == old @weeks and @mended == old @mended and @seed == old @seed
   claim @till() == old @till() and @replies_left() == old @replies_left()
+  claim reputation_of(self) == reputation_of(old self)
 
   if @is_over() { fail Refusal.season_over }
   @replies = @replies.map(reply => reply.renamed(quirk, name))
