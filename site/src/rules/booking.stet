@@ -41,14 +41,9 @@ pub proof fn names_tempt_nobody(tastes: Tastes, these: [Reply], those: [Reply]) 
   claim would_book(tastes, these) == would_book(tastes, those)
 
   prove these.size == those.size
-  prove every at, reply in these { reply.unnamed() == those[at].unnamed() }
-  prove every at, reply in these {
-    is_contradicted(reply, these) == is_contradicted(those[at], those)
-  }
 
+  // Each reply pulls as hard as it did, so the sums agree.
   prove every at, reply in these { pull(reply, tastes, these) == pull(those[at], tastes, those) }
-  prove these.map(reply => pull(reply, tastes, these))
-    == those.map(reply => pull(reply, tastes, those))
 }
 
 // The readers who get a room. It's first come, first served.

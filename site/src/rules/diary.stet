@@ -130,6 +130,8 @@ fn after_week(take season: Season) -> Season {
 }
 
 fn after_moves(take season: Season, moves: [Move]) -> Season {
+  claim result.edition == season.edition
+
   var next = season
   for move in moves { next = after_move(next, move) }
   next
@@ -137,7 +139,7 @@ fn after_moves(take season: Season, moves: [Move]) -> Season {
 
 // Only a save that was edited by hand has a move that the rules refuse, and that move is skipped.
 fn after_move(take season: Season, move: Move) -> Season {
-  claim result.weeks == season.weeks
+  claim result.weeks == season.weeks and result.edition == season.edition
   claim posted_before(season.today(), result)
     == after_renaming(posted_before(season.today(), season), move, season.is_over())
   claim are_alike(posted_before(season.today(), result), posted_before(season.today(), season))
@@ -342,6 +344,7 @@ proof fn names_outlast_take_back(season: Season, moves: [Move], taken: Move) {
     }
   }
 
+  // Both lists of moves act on earlier replies by their renamings alone, and have the same ones.
   only_renamings_reach_back(season, moves)
   only_renamings_reach_back(season, moves.filter(move => move != taken))
   renamings_are_kept(posted_before(season.today(), season), moves, taken, season.is_over())

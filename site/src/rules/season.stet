@@ -362,12 +362,6 @@ proof fn memories_are_of_replies(season: Season) {
     }
   }
 
-  prove every day, week in season.weeks {
-    every position, shown in week.visible {
-      shown.unnamed() == visible_on(day, season.replies, season.edition)[position].unnamed()
-    }
-  }
-
   prove every week in season.weeks {
     every shown in week.visible {
       any reply in season.replies {
