@@ -54,8 +54,9 @@ This works in every summer, whichever edition it began with, until the hotel clo
 **Each review comes from a guest who stayed, and mentions only what they read or experienced.**
 - Proved: each of a week's reviews is of a different one of that week's stays, and putting them
   into words adds none and drops none. Each remark is about something that happened in that stay,
-  and any reply that it quotes is the newest that the guest read on that subject. Nobody runs into
-  a fault before it begins or after it's mended, or finds a repair that wasn't made.
+  and any reply that it quotes is the newest that the guest read on that subject, under the name
+  that they read. Nobody runs into a fault before it begins or after it's mended, or finds a repair
+  that wasn't made.
 - Proved: each remark's reaction fits what the guest read and met. Only someone who read a denial
   and then met the fault feels lied to, and only someone who read a promise and found a repair is
   impressed (`is_warranted` has all fourteen). The score comes from those reactions alone, and none
@@ -78,7 +79,8 @@ times.**
 - Proved: all that's proved of a first review's remarks and score. A returning guest has read what
   was on show and the reply to their own review, and nothing else. They remember the date, the
   findings and the stars of their own first stay. They run into the subject of their reply unless
-  it's mended, and a remark on it comes first.
+  it's mended, and a remark on it comes first. They know their reply by the name that it has on
+  show that day or, if it's off show, by the one that it had on show on the day that it was posted.
 - Proved: a stay is refunded just when it's a second one, and its review has the guest lied to or
   strung along about that subject.
 - Only tested: that the opening recalls that memory and compares the stars rightly, that no line
@@ -90,7 +92,8 @@ times.**
   there are fewer. The queue is those who look again, and then the new readers. For both, that
   decision is made from their tastes and the visible replies alone, and never from one that's only
   remembered. The visible ones are the six newest that had been posted by that day and hadn't worn
-  out, whatever is posted later. Everyone who comes back reviews, and so do the next four guests.
+  out, under that day's names, whatever is posted or renamed later. Everyone who comes back reviews,
+  and so do the next four guests.
 - Only tested: the decision itself, which is how far each reply moves each reader and how much is
   enough. So are the forecast, that the page's list of replies on show is those six, and that
   nothing the owner does changes the new readers, apart from how many there are.
@@ -102,17 +105,28 @@ times.**
   ranking and the plaque, and the same scores on its cards.
 
 **What has been posted stays posted.** The page shows a replay of the save.
-- Proved: a reply, a repair, a take-back or the end of a day leaves every earlier week's readers,
-  guests, reviews and scores as they were, and every earlier day's replies. Any method that's added
-  to the diary has to prove the same, and only starting a new summer is let off. A move that's
-  accepted shows in the replay, a take-back leaves the day's other moves in order, and ending a day
-  adds one week until autumn. Every save that can be read replays without a crash, even one that
-  was edited by hand.
+- Proved: a reply, a repair, a renaming, a take-back or the end of a day leaves every earlier week's
+  readers, guests, reviews and scores as they were, with the names that those guests read. It leaves
+  every earlier day's replies too, apart from the names of traditions. Those change only by a
+  renaming, or by taking one back, which the page doesn't offer. Any method that's added to the
+  diary has to prove the same, and only starting a new summer is let off. A move that's accepted
+  shows in the replay, a take-back leaves the day's other moves in order, and ending a day adds one
+  week until autumn. Every save that can be read replays without a crash, even one that was edited
+  by hand.
 - Proved: a change is refused unless the save is still on the summer and the day that it was asked
   for. Nothing on the page starts a new summer before autumn without a yes to a question.
 - Only tested: that a review's words stay the same, what that question says, that the page asks
   for the day that it was showing, and that `apply` in game.stet does no more than call the diary.
   The compiler checks that nothing else saves.
+
+**Renaming never changes who books, a score, the till or the plaque, or any other reply.**
+- Proved: a renaming is accepted until autumn. It gives the name to every tradition on its subject,
+  changes nothing else about them, and leaves every other reply as it was. It leaves the weeks so
+  far, the till, the replies left and what the hotel is known for as they were. No name has a say in
+  which replies are on show, in whether a reader would book, or in what a guest expects.
+- Only tested: that the rest of the summer then has the same guests, scores, till and plaque, by
+  playing generated summers with and without renamings. So are the dialog, the name that the next
+  tradition starts with, and where the page shows each name.
 
 **An update never changes a saved summer's guests, scores, till or plaque, and never takes a plaque
 off the shelf.** A summer is played to its end under the edition of the rules that it began with.
@@ -126,7 +140,8 @@ summer. To change a rule, add an edition, as rules/editions.stet says.
   of 88 whole summers and of 24 more with every week's "Guestimate says" line.
 - A tab that's still running an earlier version can't follow a newer summer until it's reloaded. If
   the first edition's page saves a move in one, that summer has the first edition from then on. A
-  later page treats an edition that it doesn't know as a save that can't be read.
+  later page treats an edition that it doesn't know as a save that can't be read, and a page from
+  before renaming does the same with a summer that has a renaming.
 
 **The hotel is known as one where things work only by the votes of guests who found something
 mended.** A remark counts toward that plaque, and that "Guestimate says" line, only if its guest
@@ -177,6 +192,9 @@ and all that's drawn.
 - Everyone's first summer has the same readers, and later ones are random.
 - A reply that's being written isn't saved. A name that's been typed lasts until its tradition is
   posted or canceled, and while the form is open the browser asks before a reload loses it.
+- A renaming replaces a name that was typed for that subject and left behind, but not one that's
+  typed in the open form. It outlasts taking back the reply on which Rename was pressed.
+- The list of who will look again has each reply under its present name.
 - A press does nothing, and says so, if another tab has passed the week or begun a new summer.
 - If the save can't be read, the page says so and starts a new game. The old text is kept in the
   browser, under the key "diary.unread".
