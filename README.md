@@ -51,16 +51,20 @@ This works in every summer, whichever edition it began with, until the hotel clo
 
 ## The rules that it keeps
 
+The proofs are about the game behind the page. What the page draws from it is only tested. Below, a
+*remark* is what a review says about one subject, and a *move* is a reply, a repair or a renaming.
+The save holds your moves, and the page replays the summer from them.
+
 **Each review comes from a guest who stayed, and mentions only what they read or experienced.**
-- Proved: each of a week's reviews is of a different one of that week's stays, and putting them
-  into words adds none and drops none. Each remark is about something that happened in that stay,
-  and any reply that it quotes is the newest that the guest read on that subject, under the name
-  that they read. Nobody runs into a fault before it begins or after it's mended, or finds a repair
-  that wasn't made.
-- Proved: each remark's reaction fits what the guest read and met. Only someone who read a denial
-  and then met the fault feels lied to, and only someone who read a promise and found a repair is
-  impressed (`is_warranted` has all fourteen). The score comes from those reactions alone, and none
-  counts twice. A guest leaves out a fault that they met only if their review is full.
+- Proved: every review is of a stay in that week, and no stay has two. Putting the reviews into
+  words adds none and drops none. Each remark is about something that happened in that stay. It goes
+  by the newest reply that the guest read on that subject, under the name that they read. Nobody
+  runs into a fault before it begins or after it's mended, or finds a repair that wasn't made.
+- Proved: a guest's reaction fits what they read and met. Only someone who read a denial and then
+  met the fault feels lied to, and only someone who read a promise and found a repair is impressed.
+  `is_warranted`, in rules/reviews.stet, has all fourteen reactions. The score comes only from the
+  review's reactions and how strongly the guest feels, and no subject counts twice. A guest leaves
+  out a fault that they met only if their review already has three remarks.
 - Only tested: that the sentences say what the remark does, and no more. Every line is written out
   for every kind of stay, and searched for words that give away a reply, a repair or another fault.
   A guest who never read of a fault, and came after it was mended, mustn't notice that it's gone.
@@ -71,7 +75,8 @@ This works in every summer, whichever edition it began with, until the hotel clo
 **Nobody stays twice unless you answered their review two Saturdays before, and nobody stays three
 times.**
 - Proved: both of those. Everyone whose first review was answered two Saturdays before does look
-  again, with the same id, kind, tastes and luck. Nobody does under an earlier edition.
+  again if bookings are still being taken, and is the same person, with the same tastes and luck.
+  Nobody looks again in a summer of the first or second edition.
 - Only tested: that they queue in the order of your replies, and what the form, the list and the
   week's report say about them.
 
@@ -79,21 +84,21 @@ times.**
 - Proved: all that's proved of a first review's remarks and score. A returning guest has read what
   was on show and the reply to their own review, and nothing else. They remember the date, the
   findings and the stars of their own first stay. They run into the subject of their reply unless
-  it's mended, and a remark on it comes first. They know their reply by the name that it has on
-  show that day or, if it's off show, by the one that it had on show on the day that it was posted.
-- Proved: a stay is refunded just when it's a second one, and its review has the guest lied to or
-  strung along about that subject.
+  it's mended, and a remark on it comes first. If their reply is a tradition that's still on show,
+  they know its present name. If it's off show, they know the name from the day that it was posted.
+- Proved: a guest is refunded if their second review has them lied to, or let down by an old
+  promise, about the subject of their reply. Nobody else is.
 - Only tested: that the opening recalls that memory and compares the stars rightly, that no line
   treats the stay as a first visit, and that each refund comes out of the till. The lines are
   searched and proofread as a first review's are.
 
 **Guests book according to their own tastes and the replies visible that day.**
-- Proved: a week's guests are just the first ten in the queue who would book, or all of them if
-  there are fewer. The queue is those who look again, and then the new readers. For both, that
-  decision is made from their tastes and the visible replies alone, and never from one that's only
-  remembered. The visible ones are the six newest that had been posted by that day and hadn't worn
-  out, under that day's names, whatever is posted or renamed later. Everyone who comes back reviews,
-  and so do the next four guests.
+- Proved: the rooms go to the first ten in the queue who would book. The queue is those who look
+  again, and then the new readers. Each decides by their tastes and the replies on show alone, and
+  never by a reply that they only remember. Everyone who comes back reviews, and so do the first
+  four new guests.
+- Proved: the replies on show are the six newest that have been posted and haven't worn out. Nothing
+  that's posted or renamed later changes what that day's readers saw.
 - Only tested: the decision itself, which is how far each reply moves each reader and how much is
   enough. So are the forecast, that the page's list of replies on show is those six, and that
   nothing the owner does changes the new readers, apart from how many there are.
@@ -104,20 +109,18 @@ times.**
 - Only tested: that the page draws this rating in the listing, the week's report, the chart, the
   ranking and the plaque, and the same scores on its cards.
 
-**What has been posted stays posted.** The page shows a replay of the save.
-- Proved: a reply, a repair, a renaming, a take-back or the end of a day leaves every earlier week's
-  readers, guests, reviews and scores as they were, with the names that those guests read. It leaves
-  every earlier day's replies too, apart from the names of traditions. Those change only by a
-  renaming, or by taking one back, which the page doesn't offer. Any method that's added to the
-  diary has to prove the same, and only starting a new summer is let off. A move that's accepted
-  shows in the replay, a take-back leaves the day's other moves in order, and ending a day adds one
-  week until autumn. Every save that can be read replays without a crash, even one that was edited
-  by hand.
-- Proved: a change is refused unless the save is still on the summer and the day that it was asked
+**What has been posted stays posted,** until you start a new summer.
+- Proved: nothing that you do changes an earlier week's readers, guests, reviews or scores, or the
+  names that those guests read. Nothing changes an earlier day's replies either, except that
+  renaming changes the names of traditions.
+- Proved: a move that's accepted takes effect, and taking one back leaves the day's other moves in
+  order. Taking bookings adds one week, until autumn. Every save that can be read replays without a
+  crash, even one that was edited by hand.
+- Proved: a press is refused if the save has moved on to another day or summer since it was asked
   for. Nothing on the page starts a new summer before autumn without a yes to a question.
-- Only tested: that a review's words stay the same, what that question says, that the page asks
-  for the day that it was showing, and that `apply` in game.stet does no more than call the diary.
-  The compiler checks that nothing else saves.
+- Only tested: that a review's words stay the same, what that question says, that a press asks for
+  the day that the page was showing, and that the page saves just what these rules allow. All saving
+  goes through `apply` in game.stet, which the compiler checks.
 
 **Renaming never changes who books, a score, the till or the plaque, or any other reply.**
 - Proved: a renaming is accepted until autumn. It gives the name to every tradition on its subject,
@@ -132,16 +135,17 @@ times.**
 off the shelf.** A summer is played to its end under the edition of the rules that it began with.
 A first visit and every new summer get the newest. Only a correction to wording may reach an old
 summer. To change a rule, add an edition, as rules/editions.stet says.
-- Proved: a save is replayed under its own edition, and nothing but a new summer changes that. A new
-  game or a new summer has the newest. No change loses a plaque that was saved, and a new summer
-  keeps the one just won.
+- Proved: a save keeps its edition until you start a new summer. A new game or a new summer has the
+  newest. Nothing that you do in the game loses a plaque from a save that can be read, and a new
+  summer keeps the one just won. No proof compares one version of the page with another.
 - Only tested: that a reload keeps the edition, that a save which names none gets the first, and
   that each edition still plays as it did. Tests keep four old saves, and for each edition, digests
   of 88 whole summers and of 24 more with every week's "Guestimate says" line.
-- A tab that's still running an earlier version can't follow a newer summer until it's reloaded. If
-  the first edition's page saves a move in one, that summer has the first edition from then on. A
-  later page treats an edition that it doesn't know as a save that can't be read, and a page from
-  before renaming does the same with a summer that has a renaming.
+- A tab that's still running an earlier version can break this rule, so reload it after an update.
+  If it meets an edition or a renaming that it doesn't know, it says that this is a new game, but
+  goes on from the last save that it could read. Its next move overwrites the newer save, with any
+  plaque won since, and leaves a copy under "diary.unread". A move in a tab of the first edition can
+  also turn a newer summer into one of the first edition.
 
 **The hotel is known as one where things work only by the votes of guests who found something
 mended.** A remark counts toward that plaque, and that "Guestimate says" line, only if its guest
@@ -154,10 +158,10 @@ Only a summer that began under the first edition counts those guests toward this
 - Only tested: that it can be won, the rest of the vote, and that the page shows the winner.
 
 **Nobody is mistaken for anyone else.**
-- Proved: two of a season's stays share an id or a full name only if they're one guest's first and
-  second. Each reply answers a review that had been posted, about something that it mentions. No
-  review gets two replies, and no day more than three. Until autumn, the diary accepts any reply
-  within those limits, unless another tab has moved on.
+- Proved: no two of a summer's guests have the same full name. Each reply answers a review that
+  had been posted, about something that it mentions. No review gets two replies, and no day more
+  than three. Until autumn, any reply within those limits is accepted, unless another tab has moved
+  on.
 - Only tested: that a guest's two reviews can each have a reply, and that the page puts each reply
   under its review, and each score in the register.
 
@@ -165,11 +169,10 @@ It's also proved that nothing is mended twice or with money that isn't in the ti
 who minds a fault and runs into it, no reply earns more points than an apology, or fewer than a
 denial.
 
-The claims take their limits, such as the ten rooms, the six replies on show, their three Saturdays,
-the three a week and the five votes of sixteen, from the code's constants, so only tests hold those
-numbers. The proofs take Stet's own libraries as given. Everything else is only tested, including
-the till's sums, how many points make each star, the browser's storage, who wins the other plaques,
-and all that's drawn.
+The proofs take their numbers from the code, so only tests check that there are ten rooms, six
+replies on show, three replies a week, and so on. They also take Stet's own libraries as given.
+Everything else is only tested, including the till's sums, how many points make each star, how a
+typed name is tidied, the browser's storage, and who wins the other plaques.
 
 ## Choices where the brief is silent
 
