@@ -70,3 +70,76 @@ Derby". But their replies have been pushed off show, and the two who come back q
 Dash", two weeks after the renaming. That keeps the spec's rule that a review mentions only what its
 guest read. But the ticket says "whether or not it's still on show" and "Guests take it up too", and
 the dialog warns only about past guests' reviews. Which should win?
+
+## 9 January 2027, a second review, of 2583e3f
+
+Two small bugs, and two things for the owner to decide. The code hasn't changed since the review
+above, so I looked where that didn't, and left names alone.
+
+### What I tried
+
+All of it was on the released page, in Chromium. The phones were emulated, with touch.
+- Updates: 16 random summers played on builds of the first edition (05a4a2b) and the second
+  (4bd191a), and opened on this one. Half were finished here and taken back. The reviews, replies,
+  till, rating and plaque always agreed.
+- Second reviews: 300 of them, from 24 random summers. Each compared the stars rightly. I checked
+  each Verified stay against the first one's, and read 22 pairs of reviews in full.
+- Screens from 320 to 1,920 pixels wide, dark mode, and double clicks and taps on the buttons that
+  begin and post a reply, pass a week, and close a report. No double press did a second thing.
+- The register's sorting, search and pages, also while another tab starts a new summer.
+- Coming back by the browser's Back button after another tab has played on, and storage that's
+  blocked or cleared. The page caught up, or said that it couldn't save.
+- Saves that were cut short or edited, with extreme numbers, repeated moves, 440 weeks or 2,000
+  renamings. Each replayed, or was reported as unreadable.
+- Week 12 with the processor slowed six times. Taking bookings took under two seconds.
+- The README's warning that a tab of the first edition can turn a newer summer into one of its own.
+  I couldn't make that happen, with 05a4a2b rebuilt by today's toolchain. The old tab showed the
+  summer by its own rules, but said that it couldn't save, and left the save alone.
+
+### Bugs, worst first
+
+Each begins in a new game, on 3 July.
+
+**1. A second review can contradict its guest's first, about a promise.**
+- Input: promise Len Okafor a fix for the towels, and take bookings twice. On 17 July, apologize to
+  Len Jellicoe about the pipes, and take bookings twice. On 31 July, promise Gareth Zielinski a fix
+  for the towels, and take bookings. Read Len Jellicoe's two reviews.
+- Right: the README says that a second review is true to the first, and that no line treats the stay
+  as a first visit. His first quotes the promise about the towels, and says "That promise is getting
+  old." So his second shouldn't speak as if he'd never been promised that before.
+- Seen: three weeks later he writes "The towels were out again, and one of them is now on the
+  residents' committee. I suppose the promise was only just made." Hamish Lumb, Jean Osei and Dennis
+  Sowerby end on the same sentence if one of them gets the apology instead, about the pipes for
+  Hamish and the Wi-Fi for the others. Jean's first review asks "How long have they been promising
+  to fix this?"
+
+**2. On a small screen, the week's report opens at its end.**
+- Input: on a phone of 360 by 640, call the towels a tradition to Len Okafor, apologize to Rosalind
+  Pickering, and promise Gareth Zielinski a fix. Take bookings three times.
+- Right: the third report opens at its heading, "55 people read your page, and 8 booked". That, and
+  the largest crowd under it, are the main news of the week.
+- Seen: it opens scrolled 294 pixels down. The heading and the largest crowd are out of sight until
+  you scroll up, so the report seems to begin "1 bargain hunter fell for". The heading is hidden at
+  390 by 664 too, and in all three reports on a phone that's held sideways (844 by 390).
+
+Two blemishes aren't worth counting. At 320 pixels, Take bookings runs 11 pixels off the screen in
+week 12. And a long "Fell for" can push the register's Stars out of sight to the right, even in a
+window 1,920 pixels wide.
+
+### For the owner to decide
+
+**On a phone, a second tap on "Close for the winter" can erase the finished summer.** On a screen of
+390 by 844, call it a tradition under the top three unanswered reviews every week. In the last
+report, tap the middle of "Close for the winter", and tap again about 0.6 seconds later. "Play
+another summer" has come up under the finger, and asks nothing, so the page is in week 1 of a new
+summer. The plaque is kept, but it was on screen for half a second, and the shelf isn't shown again
+until next autumn. The reviews are gone for good. This happened in 9 of 20 tries, over four ways of
+playing and five phones. A quicker double tap is ignored. The README promises a question only before
+autumn. Should there be one in autumn too, or should the button be somewhere else?
+
+**A returning guest forgets the replies that they read for their first stay.** The README says that
+they've read only what's on show and their own reply, so this looks deliberate, but it shows on the
+page. In bug 1, Len Jellicoe is scored as patient with a new promise, though his own review calls
+the last one old. In the 300 second reviews, Verified stay said "was told nothing" 31 times about a
+subject on which the same guest's first Verified stay has them reading a reply. Should they remember
+those replies, or should the words allow for their having forgotten?
