@@ -1,11 +1,9 @@
 import json
 import test_tabs { BrowserTab, css, open_tab }
-import ./owner { pass_week, reply }
+import ./owner { pass_week, reply, save_of }
 import ./rules/editions { Edition, newest_edition }
 
 with test_tabs
-
-fn save_of(tab: BrowserTab) -> Text { tab.stored(:local, "diary") else panic("nothing is saved") }
 
 fn edition_of(tab: BrowserTab) -> Edition { json.decode<Diary>(save_of(tab)).edition }
 
