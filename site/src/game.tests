@@ -1,6 +1,6 @@
 import json
 import test_tabs { BrowserTab, css, open_tab }
-import ./owner { pass_week, reply, save_of }
+import ./owner { open_save, pass_week, reply, save_of }
 import ./rules/editions { Edition, newest_edition }
 
 with test_tabs
@@ -69,6 +69,33 @@ test "in a later summer, every press is saved, and none loses a plaque or an ear
   expect after != before and after.won == [:honest]
   expect presses.has("Start again")
     or (after.seed == before.seed and after.past[0] == before.past[0])
+}
+
+test "no press changes a save that can't be read, even in a tab that hasn't heard of it" {
+  set_time_limit(120s)
+  (presses, is_heard) = (each(changes), each(true, false))
+  tab = open_in_week_two()
+  for press in presses[..presses.size - 1] { tab.click(press) }
+  later = save_of(tab).replace(json.encode(newest_edition), `"later"`)
+  tab.store(:local, "diary", later, is_heard: is_heard)
+  tab.click(presses[presses.size - 1])
+  expect save_of(tab) == later and tab.count(css("main [role=alert]")) == 1
+}
+
+test "a move replaces a save just when it can be read" (
+  diary: Diary,
+  at: u16,
+  damage: Text,
+  is_cut: Bool,
+) {
+  set_time_limit(120s)
+  whole = json.encode(diary)
+  kept = whole.first_bytes(at % (whole.size + 1))
+  save = kept + damage + if is_cut { "" } else { whole[kept.size..] }
+  tab = open_save(save)
+  if not tab.is_visible("Take bookings") { return }
+  tab.click("Take bookings")
+  expect (save_of(tab) != save) == (json.try_decode<Diary>(save) is not none)
 }
 
 test "a first visit begins under the newest rules, and so does one with an unreadable save" {
