@@ -49,6 +49,18 @@ This works in every summer, whichever edition it began with, until the hotel clo
 - A guest who comes back reads the new name if their reply is still on show. If it isn't, they
   remember it as it stood when bookings were taken on the day that it was posted.
 
+## A save that can't be read
+
+- The page says so, suggests a reload, and makes no move until the save can be read. Meanwhile it
+  shows the last summer that it could read, or else a first day.
+- **Start afresh** is the way out, if the save is damaged. After a yes, it begins a new summer with
+  no plaques. The old text is kept in the browser, under the key "diary.unread".
+- A yes gives up only the save that was asked about. If another tab has replaced that, nothing is
+  done, and the page says so.
+- **A tab that's still running a version from before this rule can't be helped,** so reload it after
+  an update. It calls a save that it can't read a new game, and its next move overwrites that save
+  and its plaques, leaving a copy under "diary.unread".
+
 ## The rules that it keeps
 
 The proofs are about the game behind the page. What the page draws from it is only tested. Below, a
@@ -117,10 +129,16 @@ times.**
   order. Taking bookings adds one week, until autumn. Every save that can be read replays without a
   crash, even one that was edited by hand.
 - Proved: a press is refused if the save has moved on to another day or summer since it was asked
-  for. Nothing on the page starts a new summer before autumn without a yes to a question.
-- Only tested: that a review's words stay the same, what that question says, that a press asks for
-  the day that the page was showing, and that the page saves just what these rules allow. All saving
-  goes through `apply` in game.stet, which the compiler checks.
+  for.
+- Only tested: that a review's words stay the same, that a press asks for the day that the page was
+  showing, and that the page saves just what these rules allow. All saving goes through `record` or
+  `start_afresh` in game.stet, which the compiler checks.
+
+**Nothing replaces a summer, finished or not, or a save that can't be read, without your yes.**
+- Proved: nothing on the page starts a new summer before autumn, or starts afresh, without a yes to
+  a question. No press is saved unless `can_read_save`, in game.stet, has said yes since that press.
+- Only tested: that this function answers rightly, even in a tab that missed the news of a save,
+  what each question says, and that a yes gives up no save but the one that was asked about.
 
 **Renaming never changes who books, a score, the till or the plaque, or any other reply.**
 - Proved: a renaming is accepted until autumn. It gives the name to every tradition on its subject,
@@ -136,16 +154,13 @@ off the shelf.** A summer is played to its end under the edition of the rules th
 A first visit and every new summer get the newest. Only a correction to wording may reach an old
 summer. To change a rule, add an edition, as rules/editions.stet says.
 - Proved: a save keeps its edition until you start a new summer. A new game or a new summer has the
-  newest. Nothing that you do in the game loses a plaque from a save that can be read, and a new
+  newest. No move and no new summer loses a plaque from a save that can be read, and a new
   summer keeps the one just won. No proof compares one version of the page with another.
 - Only tested: that a reload keeps the edition, that a save which names none gets the first, and
   that each edition still plays as it did. Tests keep four old saves, and for each edition, digests
   of 88 whole summers and of 24 more with every week's "Guestimate says" line.
-- A tab that's still running an earlier version can break this rule, so reload it after an update.
-  If it meets an edition or a renaming that it doesn't know, it says that this is a new game, but
-  goes on from the last save that it could read. Its next move overwrites the newer save, with any
-  plaque won since, and leaves a copy under "diary.unread". A move in a tab of the first edition can
-  also turn a newer summer into one of the first edition.
+- A tab that's still running an earlier version can break this rule, as "A save that can't be read"
+  says.
 
 **The hotel is known as one where things work only by the votes of guests who found something
 mended.** A remark counts toward that plaque, and that "Guestimate says" line, only if its guest
@@ -199,8 +214,6 @@ typed name is tidied, the browser's storage, and who wins the other plaques.
   typed in the open form. It outlasts taking back the reply on which Rename was pressed.
 - The list of who will look again has each reply under its present name.
 - A press does nothing, and says so, if another tab has passed the week or begun a new summer.
-- If the save can't be read, the page says so and starts a new game. The old text is kept in the
-  browser, under the key "diary.unread".
 
 ## The code
 

@@ -7,22 +7,28 @@ import ./views/autumn { Autumn }
 import ./views/desk { Desk }
 import ./views/listing { Listing }
 import ./views/rename { RenameDialog }
-import ./views/restart { Footer }
+import ./views/restart { Footer, UnreadableNotice }
 import ./views/top_bar { TopBar }
 import ./views/week_report { WeekReport }
 
-// The save changes only through this, which should do no more than call `Diary.apply`.
-claim never uses Storage.set except [game.apply]
+// The save changes only through these. The first should do no more to it than call `Diary.apply`.
+claim never uses Storage.set except [game.record, game.start_afresh]
+
+// No move is saved unless the page has found that it can read the save, and a save that it can't is
+// given up only if the owner has been asked.
+claim before game.record(_, _) { game.can_read_save returned true }
+claim before game.start_afresh(_, _) { dialog.confirm returned true }
 
 // A summer that's under way is abandoned only if the owner has been asked. If this is broken,
 // `stet prove` searches for minutes in the view that's at fault, and names it as it goes.
-claim before game.apply(change, _) {
+claim before game.record(change, _) {
   change is not :start_over(_) or dialog.confirm returned true or Season.is_over returned true
 }
 
 view Page() {
   <TopBar/>
   <main>
+    if game.is_unreadable { <UnreadableNotice/> }
     if game.season.is_over() and not week_report.is_plaque_veiled { <Autumn/> }
     <Listing/>
     <Desk/>

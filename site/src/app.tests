@@ -170,30 +170,6 @@ test "nothing that the owner does, in either of two tabs, changes a review that'
   expect (later_words[..words.size], later_scores[..8]) == (words, scores)
 }
 
-test "a save that can't be read starts a fresh season" {
-  tab = open_tab("/")
-  tab.store(:local, "diary", `{"past": 7}`)
-  tab.reload()
-  expect text_of(tab, "#date") == "3 July" and tab.count(css(".review")) == 4
-}
-
-test "the owner is told when a save can't be read, and a copy of it outlasts the next move" {
-  damaged = each(
-    `{"past": 7}`,
-    `{"won":["honest","from_a_later_version"]}`,
-    `{"won":["honest"],"pa`,
-    `{"edition":"from_a_later_version"}`,
-  )
-  tab = open_tab("/")
-  notice = "Your saved game and its plaques couldn't be read, so this is a new game."
-  expect not tab.is_visible(notice)
-  tab.store(:local, "diary", damaged)
-  tab.reload()
-  expect tab.is_visible(notice)
-  pass_week(tab)
-  expect not tab.is_visible(notice) and tab.stored(:local, "diary.unread") == damaged
-}
-
 test "the game goes on when the browser can't save it" {
   tab = open_tab("/")
   tab.set_storage_full(true)

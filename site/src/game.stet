@@ -8,7 +8,9 @@ import ./rules/reputation { reputation_of }
 import ./rules/season { Refusal }
 import ./words/posts
 
-live saved = storage.slot("diary", Diary())
+const save_key = "diary"
+
+live saved = storage.slot(save_key, Diary())
 
 pub live is_unreadable = @saved.is_unreadable
 pub live saturday = @saved.value.saturday()
@@ -18,14 +20,45 @@ pub live known_for = reputation_of(@season)
 pub live plaques = @saved.value.plaques()
 pub live all_posts = posts.write_all(@season.reviews())
 
+// This is none if the save can be read, or if there isn't one. It looks again, since a tab that was
+// frozen may have missed the newest.
+pub fn unreadable_text() -> Text? {
+  @saved.read_again()
+  if @saved.is_unreadable { Storage.get(:local, save_key) } else { none }
+}
+
+// If it can't, this also tells the owner.
+pub fn can_read_save() -> Bool {
+  if unreadable_text() is none { return true }
+  toasts.show("This page can't read your saved game, so that wasn't done. Try reloading.", kind: :warning)
+  false
+}
+
 // Another tab may have got there first, so a change can be refused even though its button was
 // offered. Code that asks a question first has to note the Saturday before it waits.
 pub fn apply(change: Change, seen: Saturday) -> Bool {
+  can_read_save() and record(change, seen)
+}
+
+// By itself, this would go on from the last save that could be read, and write over one that can't.
+fn record(change: Change, seen: Saturday) -> Bool {
   @saved.change(it => it.apply(change, seen)) catch refusal {
     toasts.show(excuse(refusal), kind: :warning)
     return false
   }
 
+  true
+}
+
+// `given_up` is the unreadable text that the owner agreed to lose. Another tab may have replaced it
+// while they were being asked. The slot keeps a copy of it under "diary.unread".
+pub fn start_afresh(given_up: Str, seed: u32) -> Bool {
+  if unreadable_text() != given_up {
+    toasts.show(excuse(:moved_on), kind: :warning)
+    return false
+  }
+
+  @saved.set(Diary(seed: seed))
   true
 }
 

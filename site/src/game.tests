@@ -98,10 +98,14 @@ test "a move replaces a save just when it can be read" (
   expect (save_of(tab) != save) == (json.try_decode<Diary>(save) is not none)
 }
 
-test "a first visit begins under the newest rules, and so does one with an unreadable save" {
+test "a first visit begins under the newest rules, and so does starting afresh" {
   tab = open_tab("/")
-  if each(false, true) { tab.store(:local, "diary", `{"past": 7}`) }
-  tab.reload()
+  if each(false, true) {
+    tab.store(:local, "diary", `{"past": 7}`)
+    tab.reload()
+    owner.start_afresh(tab)
+  }
+
   pass_week(tab)
   expect edition_of(tab) == newest_edition
 }

@@ -63,6 +63,12 @@ pub fn start_new_summer(tab: BrowserTab) {
   tab.click("Start again")
 }
 
+// Gives up a save that can't be read.
+pub fn start_afresh(tab: BrowserTab) {
+  tab.click("Start afresh")
+  tab.click("Lose them")
+}
+
 // The label of this stance's button, on the topmost review that can still be answered.
 pub fn newest_button(tab: BrowserTab, stance: Stance) -> Text {
   author = tab.texts(css(".review:has(.stances) .author b"))[0]

@@ -1,6 +1,8 @@
 // What the page does with a save that it can't read.
 import test_tabs { BrowserTab, css, open_tab }
-import ./owner { open_save, pass_week, rename_button, reply, save_of, text_of }
+import ./owner {
+  open_save, pass_week, rename_button, reply, reply_to_newest, save_of, start_afresh, text_of,
+}
 
 with test_tabs
 
@@ -46,4 +48,68 @@ test "an open tab makes no move until another tab's save can be read" {
   expect not has_notice(tab) and text_of(tab, "#date") == "17 July"
   pass_week(tab)
   expect text_of(tab, "#date") == "24 July" and save_of(tab).contains(`"won":["honest"]`)
+}
+
+const cut_short = `{"seed":19`
+
+test "a damaged save is given up only after a yes, and a copy of it is kept" {
+  set_time_limit(120s)
+  damaged = each(
+    cut_short,
+    "",
+    `{"past": 7}`,
+    `{"won":["honest","from_a_later_version"]}`,
+    `{"won":["honest"],"pa`,
+    `{"edition":"from_a_later_version"}`,
+  )
+  tab = open_save(damaged)
+  tab.click("Start afresh")
+  expect tab.has_text(css("dialog"), "The saved summer and its plaques will be lost.")
+  tab.click("Cancel")
+  expect has_notice(tab) and save_of(tab) == damaged
+
+  start_afresh(tab)
+  expect not has_notice(tab) and text_of(tab, "#date, #till") == "3 July | £600"
+  expect save_of(tab).ends_with(`"edition":"third","past":[],"today":[],"won":[]}`)
+  expect tab.count(css(".review")) == 4
+  reply_to_newest(tab, :deny)
+  tab.reload()
+  expect tab.count(css(".reply")) == 1 and tab.stored(:local, "diary.unread") == damaged
+}
+
+test "starting afresh keeps nothing of the summer that an open tab last read" {
+  (tab, other) = (open_save(readable), open_tab("/"))
+  tab.click("Deny it: Len Okafor")
+  tab.store(:local, "diary", cut_short)
+  expect has_notice(other)
+  start_afresh(tab)
+  expect save_of(tab).contains(`"won":[]`) and tab.count(css("#composer")) == 0
+  expect not has_notice(other) and text_of(other, "#date") == "3 July"
+}
+
+test "a yes gives up only the save that was asked about" {
+  (newer, is_heard) = (each(readable, later_edition), each(true, false))
+  tab = open_save(cut_short)
+  tab.click("Start afresh")
+  tab.store(:local, "diary", newer, is_heard: is_heard)
+  tab.click("Lose them")
+  expect save_of(tab) == newer and tab.has_text(css("body"), "The game has moved on in another tab")
+}
+
+test "a tab that missed the save's repair catches up, and doesn't offer to lose it" {
+  tab = open_save(cut_short)
+  tab.store(:local, "diary", readable, is_heard: false)
+  tab.click("Start afresh")
+  expect tab.count(css("dialog[open]")) == 0 and save_of(tab) == readable
+  expect not has_notice(tab) and text_of(tab, "#date") == "17 July"
+}
+
+test "a reply that's being written outlasts a spell of being unable to post it" {
+  tab = open_save(readable)
+  tab.click("Deny it: Len Okafor")
+  tab.store(:local, "diary", later_edition)
+  for press in ["Post reply", "Take bookings"] { tab.click(press) }
+  tab.store(:local, "diary", readable)
+  tab.click("Post reply")
+  expect tab.count(css(".reply")) == 1
 }

@@ -57,10 +57,10 @@ spec fn posted_before(day: Int, season: Season) -> [Reply] {
   season.replies.filter(reply => reply.day < day)
 }
 
-pub fn Diary.new() -> Diary {
+pub fn Diary.new(seed: u32 = first_seed) -> Diary {
   claim result.edition == newest_edition
 
-  Diary { edition: newest_edition }
+  Diary { seed, edition: newest_edition }
 }
 
 pub fn Diary.saturday(self) -> Saturday { Saturday { seed: @seed, day: @past.size + 1 } }

@@ -8,11 +8,6 @@ import ../words/labels
 pub view Memo() {
   live notes = notes_for(game.season)
 
-  if game.is_unreadable {
-    <p class="memo" role="alert">
-      "Your saved game and its plaques couldn't be read, so this is a new game."
-    </p>
-  }
   if game.season.today() == 1 {
     <div class="memo">
       <p class="lead">"You own this hotel. You can barely afford repairs, but you can reply."</p>

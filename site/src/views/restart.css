@@ -10,3 +10,6 @@ footer {
 }
 
 button { font-size: inherit }
+
+.alert { display: flex; flex-wrap: wrap; align-items: center; gap: 0.6rem 1rem; margin: 0 }
+.alert p { flex: 1 1 20rem; margin: 0 }

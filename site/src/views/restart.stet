@@ -1,4 +1,4 @@
-// Starting another summer, whether or not this one is over.
+// Starting another summer, whether or not this one is over, or can even be read.
 import widgets/dialog
 import ../drafting
 import ../game
@@ -8,6 +8,7 @@ pub action new_summer() {
   skip if running
 
   seen = game.saturday
+  if not game.can_read_save() { return }
   if not game.season.is_over() {
     detail = "This summer's replies and reviews will be lost. You keep your plaques."
     is_sure = await dialog.confirm(
@@ -19,9 +20,37 @@ pub action new_summer() {
     if not is_sure { return }
   }
 
-  if not game.apply(:start_over(u32(Random.below(1_000_000_000))), seen) { return }
+  if game.apply(:start_over(random_seed()), seen) { clear_desk() }
+}
+
+action give_up_save() {
+  skip if running
+
+  text = game.unreadable_text() else return
+  is_sure = await dialog.confirm(
+    "Start afresh?",
+    detail: "The saved summer and its plaques will be lost.",
+    accept: "Lose them",
+    is_destructive: true,
+  )
+  if is_sure and game.start_afresh(text, random_seed()) { clear_desk() }
+}
+
+fn random_seed() -> u32 { u32(Random.below(1_000_000_000)) }
+
+fn clear_desk() {
   drafting.discard()
   desk.start_afresh()
+}
+
+pub view UnreadableNotice() {
+  <div class="alert danger" role="alert">
+    <p>
+      <b>"This page can't read your saved game,"</b>
+      " so it won't make any move. A later version may have saved it, so try reloading the page. If that doesn't help, the save may be damaged."
+    </p>
+    <button on.click={give_up_save()}>"Start afresh"</button>
+  </div>
 }
 
 pub view Footer() {

@@ -23,6 +23,7 @@ pub action take_bookings() {
   skip if running
 
   seen = game.saturday
+  if not game.can_read_save() { return }
   if drafting.draft is not none {
     if not await may_discard_draft() { return desk.show_draft() }
     drafting.discard()
