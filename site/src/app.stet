@@ -2,7 +2,6 @@ import widgets/dialog
 import widgets/toasts
 import widgets/tooltips
 import ./game
-import ./rules/season { Season }
 import ./views/autumn { Autumn }
 import ./views/desk { Desk }
 import ./views/listing { Listing }
@@ -19,11 +18,9 @@ claim never uses Storage.set except [game.record, game.start_afresh]
 claim before game.record(_, _) { game.can_read_save returned true }
 claim before game.start_afresh(_, _) { dialog.confirm returned true }
 
-// A summer that's under way is abandoned only if the owner has been asked. If this is broken,
+// A summer, finished or not, is replaced only if the owner has been asked. If this is broken,
 // `stet prove` searches for minutes in the view that's at fault, and names it as it goes.
-claim before game.record(change, _) {
-  change is not :start_over(_) or dialog.confirm returned true or Season.is_over returned true
-}
+claim before game.record(change, _) { change is not :start_over(_) or dialog.confirm returned true }
 
 view Page() {
   <TopBar/>

@@ -30,15 +30,16 @@ pub fn unreadable_text() -> Text? {
 // If it can't, this also tells the owner.
 pub fn can_read_save() -> Bool {
   if unreadable_text() is none { return true }
-  toasts.show("This page can't read your saved game, so that wasn't done. Try reloading.", kind: :warning)
+  toasts.show(
+    "This page can't read your saved game, so that wasn't done. Try reloading.",
+    kind: :warning,
+  )
   false
 }
 
 // Another tab may have got there first, so a change can be refused even though its button was
 // offered. Code that asks a question first has to note the Saturday before it waits.
-pub fn apply(change: Change, seen: Saturday) -> Bool {
-  can_read_save() and record(change, seen)
-}
+pub fn apply(change: Change, seen: Saturday) -> Bool { can_read_save() and record(change, seen) }
 
 // By itself, this would go on from the last save that could be read, and write over one that can't.
 fn record(change: Change, seen: Saturday) -> Bool {

@@ -8,7 +8,9 @@ pub fn text_of(tab: BrowserTab, selector: Str) -> Text { tab.texts(css(selector)
 
 pub fn card(reviewer: Str) -> Text { "[aria-label='Review by {reviewer}']" }
 
-pub fn save_of(tab: BrowserTab) -> Text { tab.stored(:local, "diary") else panic("nothing is saved") }
+pub fn save_of(tab: BrowserTab) -> Text {
+  tab.stored(:local, "diary") else panic("nothing is saved")
+}
 
 pub fn open_save(save: Str) -> BrowserTab {
   tab = open_tab("/")
