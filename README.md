@@ -32,7 +32,8 @@ These rules came with the third edition. A summer that began earlier has none of
 - They get their £100 back if they run into that subject, aren't fond of it, and were told that all
   was well or read an old promise about it. Nobody else gets a refund.
 
-In every summer, the plaque stays hidden until the last week's report is closed.
+In every summer, the plaque stays hidden until the last week's report is closed. Starting a new
+summer always asks first, since the reviews are lost, though the plaques are kept.
 
 ## Renaming a tradition
 
@@ -135,8 +136,8 @@ times.**
   `start_afresh` in game.stet, which the compiler checks.
 
 **Nothing replaces a summer, finished or not, or a save that can't be read, without your yes.**
-- Proved: nothing on the page starts a new summer before autumn, or starts afresh, without a yes to
-  a question. No press is saved unless `can_read_save`, in game.stet, has said yes since that press.
+- Proved: nothing on the page starts a new summer, or starts afresh, without a yes to a question. No
+  press is saved unless `can_read_save`, in game.stet, has said yes since that press.
 - Only tested: that this function answers rightly, even in a tab that missed the news of a save,
   what each question says, and that a yes gives up no save but the one that was asked about.
 

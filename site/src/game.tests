@@ -131,6 +131,7 @@ test "a tab that still shows autumn doesn't erase the summer that has begun sinc
   while tab.is_visible("Take bookings") { pass_week(tab) }
   tab.store(:local, "diary", under_way, is_heard: false)
   tab.click("Play another summer")
+  tab.click("Start again")
   expect save_of(tab) == under_way
 }
 

@@ -215,6 +215,7 @@ test "an older summer's replies last until autumn, and the next summer has the n
   expect text_of(tab, ".plaque h2") == beloved and standing(tab)[1..] == ["3.2", "£3,100"]
 
   tab.click("Play another summer")
+  tab.click("Start again")
   owner.reply_to_newest(tab, :deny)
   expect text_of(tab, ".slip time") == "17 July" and text_of(tab, ".caller time") == "17 July"
 }

@@ -35,6 +35,7 @@ test "plaques are kept from summer to summer, and each is counted once" {
     expect text_of(tab, ".shelf h3") == "Your plaques: {expected} of 12"
     expect tab.count(css(".won")) == expected
     tab.click("Play another summer")
+    tab.click("Start again")
     expect text_of(tab, "#date") == "3 July" and tab.count(css(".review")) == 4
     tab.reload()
   }
@@ -193,6 +194,7 @@ test "a plaque from the first edition stays on the shelf, and the next summer ha
   tab = open_save(old_save_in_autumn)
   expect_ending(tab, things_work, "1.9", "£1,100")
   tab.click("Play another summer")
+  tab.click("Start again")
   tab.reload()
 
   // The new summer's readers are random, so this brings back the first summer's.

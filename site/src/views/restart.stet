@@ -9,18 +9,13 @@ pub action new_summer() {
 
   seen = game.saturday
   if not game.can_read_save() { return }
-  if not game.season.is_over() {
-    detail = "This summer's replies and reviews will be lost. You keep your plaques."
-    is_sure = await dialog.confirm(
-      "Start a new summer?",
-      detail: detail,
-      accept: "Start again",
-      is_destructive: true,
-    )
-    if not is_sure { return }
-  }
-
-  if game.apply(:start_over(random_seed()), seen) { clear_desk() }
+  is_sure = await dialog.confirm(
+    "Start a new summer?",
+    detail: "This summer's replies and reviews will be lost. You keep your plaques.",
+    accept: "Start again",
+    is_destructive: true,
+  )
+  if is_sure and game.apply(:start_over(random_seed()), seen) { clear_desk() }
 }
 
 action give_up_save() {
