@@ -192,6 +192,46 @@ test "nobody looks again for a reply that was taken back, or that came too late"
   expect tab.texts(css(".totals dd"))[1] == "{tab.count(css(".room[data-tribe]")) - 1}"
 }
 
+// Len Jellicoe reads an old promise about the towels, and is answered about the pipes. That promise
+// has worn out by the time that he's due back.
+fn open_on_the_day_that_len_returns() -> BrowserTab {
+  tab = open_tab("/")
+  reply(tab, "Promise a fix: Len Okafor")
+  pass_until(tab, "17 July")
+  reply_about(tab, "Apologize: Len Jellicoe", "the pipes")
+  pass_until(tab, "31 July")
+  tab
+}
+
+// The line about the towels in a Verified stay, with its points.
+fn towels_line(tab: BrowserTab, reviewer: Str) -> Text {
+  tab.click("Verified stay: {reviewer}")
+  tab.texts(css("{card(reviewer)} .receipt li", showing: "Towels:"))[0]
+}
+
+test "a guest who called one promise old doesn't take the next for the first" {
+  tab = open_on_the_day_that_len_returns()
+  reply(tab, "Promise a fix: Gareth Zielinski")
+  pass_week(tab)
+  (first, second) = (card("Len Jellicoe"), second_card("Len Jellicoe"))
+  expect (stars_on(tab, first), stars_on(tab, second)) == (1, 3)
+  expect text_of(tab, "{first} .remark").contains("That promise is getting old.")
+  expect towels_line(tab, "Len Jellicoe, second stay").ends_with(" 0")
+  expect standing(tab)[1..] == ["2.0", "£1,400"]
+  expect text_of(tab, "{second} .remark").contains("A fix is promised, so I am counting to ten.")
+}
+
+test "Verified stay doesn't say that a guest was told nothing of what they had read about" {
+  tab = open_on_the_day_that_len_returns()
+  pass_week(tab)
+  expect stars_on(tab, second_card("Len Jellicoe")) == 3
+  expect standing(tab)[1..] == ["1.9", "£1,200"]
+  expect towels_line(tab, "Len Jellicoe").starts_with("Towels: read an old promise,")
+  line = towels_line(tab, "Len Jellicoe, second stay")
+  expect line.ends_with(" −2")
+  expect line.starts_with("Towels: read nothing about it for this stay,")
+}
+
 // The second edition's page wrote this on 10 July.
 const save_of_three_traditions = `{"seed":1959,"edition":"second","past":[[`
   + `{"reply":{"review":1962,"quirk":"towels","stance":"tradition","wording":0,"name":"The Dawn Towel Dash"}},`
