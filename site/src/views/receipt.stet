@@ -1,11 +1,11 @@
 // The evidence behind a review: when its author booked, what they had read, and what they found.
 import icons { Icon }
 import ../rules/booking { best_reason }
-import ../rules/replies { Expectation, expectation }
-import ../rules/reviews { Remark, Review }
+import ../rules/reviews { Review }
 import ../rules/week { room_rate }
 import ../words/labels
 import ../words/letters
+import ../words/receipts
 
 pub view Receipt(review: Review) {
   var is_open = false
@@ -38,12 +38,10 @@ pub view Receipt(review: Review) {
       }
       <ul>
         for position, remark in review.remarks key position {
-          expected = expectation(remark.encounter.quirk, @stay.day, @stay.read)
-          feeling = @stay.guest.tastes.about(remark.encounter.quirk)
           <li>
             <span>
               <b>"{labels.heading(remark.encounter.quirk)}: "</b>
-              "{briefing(expected)}, and {outcome(remark)}. This guest {feeling.name} that sort of thing."
+              {receipts.account(remark, @stay)}
             </span>
             <b class="points" class.success={remark.points > 0} class.danger={remark.points < 0}>
               {labels.signed(remark.points)}
@@ -55,22 +53,5 @@ pub view Receipt(review: Review) {
         <p class="refund">"Refunded {labels.pounds(room_rate)}."</p>
       }
     </div>
-  }
-}
-
-table briefing(expected: Expectation) -> Str {
-  :unwarned   => "was told nothing"
-  :warned     => "was warned"
-  :denied     => "was told that all was well"
-  :promised   => "was promised a fix"
-  :overdue    => "read an old promise"
-  :celebrated => "expected a tradition"
-}
-
-fn outcome(remark: Remark) -> Str {
-  match remark.encounter.finding {
-    :found => "ran into the trouble"
-    :spared => "happened to miss the trouble"
-    :mended => "found it mended"
   }
 }

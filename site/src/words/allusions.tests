@@ -3,8 +3,9 @@
 import ../rules/replies { Stance }
 
 // `silence` means that the management had said nothing, and `hearsay` is anything that a guest
-// can't have read, since they're shown only the replies.
-pub type Allusion = any_reply | reply(Stance) | silence | repair | hearsay
+// can't have read, since they're shown only the replies. `news` means that the guest had never been
+// told this before, or never been told otherwise.
+pub type Allusion = any_reply | reply(Stance) | silence | news | repair | hearsay
 
 // Each matches the start of a word, and so a whole word if it ends in a space.
 const giveaways: List<(Allusion, Str)> = [
@@ -15,6 +16,10 @@ const giveaways: List<(Allusion, Str)> = [
   (:any_reply, "management|manager|owner|proprietor|they|their|repl|respon|answer|page|site"),
   (:any_reply, "say|said|told|tell|wrote|writ|read|quot|word|claim|insist|swor|assur|mention"),
   (:any_reply, "warn|describ|advertis|billed|expect|believ|apparently|supposed|alleged|according"),
+  (:news, "only just|just made|too soon|first time|first i |news to|no idea|who knew|turns out"),
+  (:news, "at last|finally|discover|i learn|soon learn|apparently this|i m told"),
+  (:news, "surpris|astonish|amaz|see coming|well  i never|what have they|led to expect"),
+  (:news, "never told|never said|never mention|hid it|they ought"),
   (:repair, "fixed|mended|repaired|kept|improvement|put back|no longer"),
   (:hearsay, "review|tripadvisor|rumo|reputation|famous|notorious|heard about|heard of"),
 ]
@@ -26,6 +31,7 @@ const about_silence: List<Text> = [
   "Why don't they advertise this?",
   "They should put it in the brochure.",
   "A wonderful surprise.",
+  "was told nothing",
 ]
 
 // These use a giveaway in another sense. Add one only if it makes sense to someone who has never
@@ -44,6 +50,7 @@ const innocent: List<Text> = [
   "Reader, I am marrying",
   "I shall be writing to someone",
   "Hard to say",
+  "The weather forecast finally loaded",
 ]
 
 pub fn allusions(text: Str) -> List<Allusion> {
@@ -90,6 +97,7 @@ test allusions {
   "A promise kept."                            => [:reply(:promise), :repair]
   "Nobody warned us."                          => [:silence]
   "Nobody warned us. The reviews did."         => [:hearsay, :silence]
+  "This is the first I've heard of a fix."     => [:news, :hearsay]
   "I went into the pool blond."                => []
 }
 

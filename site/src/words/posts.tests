@@ -1,13 +1,14 @@
 import codec
 import sha256
 import ../rules/guests { Feeling, Guest, Memory, Tastes }
-import ../rules/players { Step, play, play_steps }
+import ../rules/players { Step, play, play_always, play_steps }
 import ../rules/quirks { Quirk }
 import ../rules/reactions { Reaction }
 import ../rules/replies { Reply, Stance }
 import ../rules/samples { guest_who, said }
 import ../rules/stays { Encounter, Finding, Stay, stay }
 import ./allusions { allusions, knows_of_trouble }
+import ./receipts
 
 // The words that give away which quirk a sentence is about.
 fn telltales(quirk: Quirk) -> List<Text> {
@@ -143,6 +144,7 @@ fn expect_first_hand(text: Str, quirk: Quirk, visit: Stay) {
     :any_reply => newest is none
     :reply(stance) => newest?.stance != stance
     :silence => newest is not none or visit.guest.is_returning()
+    :news => visit.guest.is_returning()
     :repair => not is_mended
     :hearsay => true
   })
@@ -298,6 +300,32 @@ test "no line is given to a returning guest unless it's true of both their stays
   for line in lines_about(quirk) {
     if second_stays.reworded(line) != line { expect not written.contains(line) }
   }
+}
+
+// A returning guest has forgotten what was on show for their first stay, which may have been
+// anything. So nothing that's said of the second may take it that they had never been told.
+test "no second Verified stay speaks as if its guest had never been told" {
+  (quirk, finding) = (each(Quirk.all), each(Finding.all))
+  for visit in every_kind_of_second_stay(quirk, finding) {
+    accounts = Review(visit).remarks.map(remark => receipts.account(remark, visit))
+    expect accounts.filter(line => allusions(line).any(it => it is :silence | :news)) == []
+  }
+}
+
+// A correction to second reviews mustn't move the pen on, or reach any first review.
+test "first reviews and their Verified stay read as they always have" {
+  var text = ""
+  for seed in 0..u32(4) {
+    for stance in Stance.all {
+      for post in write_all(play_always(seed, stance, repairs: [:gulls, :towels]).reviews()) {
+        if post.review.stay.guest.is_returning() { continue }
+        accounts = post.review.remarks.map(remark => receipts.account(remark, post.review.stay))
+        text.add("{post.title} {post.paragraphs.join(" ")} {accounts.join(" ")}\n")
+      }
+    }
+  }
+
+  expect codec.hex(sha256.sha256(text)[..6]) == "7603c53805c9"
 }
 
 const lines_for_anyone =
