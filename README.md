@@ -29,6 +29,8 @@ These rules came with the third edition. A summer that began earlier has none of
   mended. They remember that reply even if it's off show, though a newer one on the subject wins.
 - They write a second review, on top of the four by new guests. It opens by comparing the two stays,
   and a remark on that subject counts as its strongest. Both reviews count, and each can be answered.
+- They don't go by the other replies that they read for their first stay. So their second review and
+  its Verified stay speak of this stay alone, and never as if they hadn't been told before.
 - They get their £100 back if they run into that subject, aren't fond of it, and were told that all
   was well or read an old promise about it. Nobody else gets a refund.
 
@@ -104,6 +106,8 @@ times.**
 - Only tested: that the opening recalls that memory and compares the stars rightly, that no line
   treats the stay as a first visit, and that each refund comes out of the till. The lines are
   searched and proofread as a first review's are.
+- Only tested, in the same way: that nothing in a second review, its title or its Verified stay says
+  or suggests that the guest had never been told something.
 
 **Guests book according to their own tastes and the replies visible that day.**
 - Proved: the rooms go to the first ten in the queue who would book. The queue is those who look

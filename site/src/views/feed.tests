@@ -75,6 +75,10 @@ fn varied_summer() -> Diary {
 fn told(remark: Remark, stay: Stay) -> Str {
   on_subject = stay.read.filter(reply => reply.answer.quirk == remark.encounter.quirk)
   is_stale = on_subject.any(reply => reply.answer.stance == :promise and reply.day < stay.day)
+  if on_subject.is_empty() and stay.guest.memory is not none {
+    return "read nothing about it for this stay"
+  }
+
   match on_subject.last()?.answer.stance else return "was told nothing" {
     :apologize => "was warned"
     :deny => "was told that all was well"
@@ -137,8 +141,8 @@ test "every card has its own review's words and score, and a receipt for its own
     }
   }
 
-  // The summer has all six things that a guest can be told, and all three that they can find.
-  expect phrases_seen.size == 9
+  // The summer has all seven ways to say what a guest was told, and all three things to find.
+  expect phrases_seen.size == 10
 }
 
 fn icon_in(tab: BrowserTab, selector: Str) -> Text {

@@ -357,11 +357,12 @@ test "the reviews' lines haven't changed since they were last proofread" {
   expect codec.hex(sha256.sha256(lines.join("\n"))[..6]) == "c587bbe290ae"
 
   // Any of those can also be given to a returning guest. If it treats the stay as their first, or
-  // could contradict that one, add it to `rewordings` in second_stays.stet.
+  // a reply as the first of its kind, or could contradict that stay, add it to `rewordings` in
+  // second_stays.stet.
   second_lines = lines.map(line => second_stays.reworded(line))
     + Quirk.all.flat_map(quirk => second_lines_about(quirk))
     + second_stays.old_escapes
     + second_stays.old_scores
     + comparisons
-  expect codec.hex(sha256.sha256(second_lines.join("\n"))[..6]) == "0ddf0ba95ae4"
+  expect codec.hex(sha256.sha256(second_lines.join("\n"))[..6]) == "fd1df7c216a9"
 }
