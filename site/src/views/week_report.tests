@@ -1,4 +1,4 @@
-import test_tabs { css, open_tab, wait }
+import test_tabs { BrowserTab, css, open_tab, wait }
 import ../owner {
   open_with_a_tradition, pass_week, reply, reply_to_newest, start_new_summer, text_of,
 }
@@ -121,4 +121,38 @@ test "the report names who came back, and its figures add up to the till's chang
 
   // The rank brings 48 readers, and these two are extra.
   expect text_of(tab, ".report h2").starts_with("50 people read your page")
+}
+
+// Whether all of it is inside both the open dialog and the window.
+fn is_in_sight(tab: BrowserTab, selector: Str, window_height: Int) -> Bool {
+  (box, frame) = (tab.bounding_box(css(selector)), tab.bounding_box(css("dialog[open]")))
+  box.y >= max(0.0, frame.y)
+    and box.y + box.height <= min(F64(window_height), frame.y + frame.height)
+}
+
+test "on a small screen, a report opens at its heading, and the rest is a scroll away" {
+  set_time_limit(120s)
+  (width, height) = each((360, 640), (390, 664), (844, 390))
+  tab = open_tab("/")
+  tab.resize(width, height)
+  reply(tab, "Call it a tradition: Len Okafor")
+  reply(tab, "Apologize: Rosalind Pickering")
+  reply(tab, "Promise a fix: Gareth Zielinski")
+  for week in 1..=3 {
+    tab.click("Take bookings")
+    wait(1s)
+    expect is_in_sight(tab, ".report hgroup", height)
+    if week == 3 {
+      expect text_of(tab, ".report h2") == "55 people read your page, and 8 booked"
+    }
+
+    if week > 1 {
+      tab.scroll_by(css(".report"), 0.0, 2000.0)
+      wait(1s)
+      expect [".report dl", ".report > .primary"].all(part => is_in_sight(tab, part, height))
+    }
+
+    tab.press("enter")
+    expect tab.count(css(".report")) == 0
+  }
 }
