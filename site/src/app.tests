@@ -1,5 +1,5 @@
-import test_tabs { BrowserTab, css, open_tab }
-import ./owner { open_with_a_tradition, pass_week, reply, reply_to_newest, text_of }
+import test_tabs { BrowserTab, css, open_tab, wait }
+import ./owner { is_in_sight, open_with_a_tradition, pass_week, reply, reply_to_newest, text_of }
 import ./rules/replies { Stance }
 
 with test_tabs
@@ -50,6 +50,31 @@ test "on a phone, every tab fits, and the replies on show have their own" {
   expect tab.count(css(".slip")) == 3
   tab.resize(1280, 800)
   expect tab.count(css(".slip")) == 3 and tab.is_visible("Post reply")
+}
+
+// Presses a button that opens a dialog, and closes that by Escape, from its far end.
+fn expect_to_open_at_top(tab: BrowserTab, button: Str, height: Int) {
+  tab.click(button)
+  wait(1s)
+  expect is_in_sight(tab, "dialog[open] h2", height)
+  tab.scroll_by(css("dialog[open]"), 0.0, 2000.0)
+  tab.press("escape")
+  expect tab.count(css("dialog[open]")) == 0
+}
+
+test "on the smallest phones, every dialog of a summer opens at its heading" {
+  set_time_limit(120s)
+  (width, height) = each((320, 480), (568, 260))
+  tab = open_tab("/")
+  tab.resize(width, height)
+  open_with_a_tradition(tab)
+  tab.click("On show")
+  expect_to_open_at_top(tab, owner.rename_button("Pauline Yardley"), height)
+  expect_to_open_at_top(tab, "Start a new summer", height)
+  for _ in 0..12 { expect_to_open_at_top(tab, "Take bookings", height) }
+  expect_to_open_at_top(tab, "Play another summer", height)
+  tab.store(:local, "diary", "damaged")
+  expect_to_open_at_top(tab, "Start afresh", height)
 }
 
 test "on every screen, whatever has a tooltip can take the focus" {

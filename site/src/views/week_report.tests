@@ -1,6 +1,6 @@
-import test_tabs { BrowserTab, css, open_tab, wait }
+import test_tabs { css, open_tab, wait }
 import ../owner {
-  open_with_a_tradition, pass_week, reply, reply_to_newest, start_new_summer, text_of,
+  is_in_sight, open_with_a_tradition, pass_week, reply, reply_to_newest, start_new_summer, text_of,
 }
 import ../rules/booking { would_book }
 import ../rules/diary { Diary }
@@ -121,13 +121,6 @@ test "the report names who came back, and its figures add up to the till's chang
 
   // The rank brings 48 readers, and these two are extra.
   expect text_of(tab, ".report h2").starts_with("50 people read your page")
-}
-
-// Whether all of it is inside both the open dialog and the window.
-fn is_in_sight(tab: BrowserTab, selector: Str, window_height: Int) -> Bool {
-  (box, frame) = (tab.bounding_box(css(selector)), tab.bounding_box(css("dialog[open]")))
-  box.y >= max(0.0, frame.y)
-    and box.y + box.height <= min(F64(window_height), frame.y + frame.height)
 }
 
 test "on a small screen, a report opens at its heading, and the rest is a scroll away" {

@@ -215,9 +215,9 @@ pub fn fresh_joys(quirk: Quirk) -> List<Text> {
   }
 }
 
-// Some of the usual lines would be untrue of a guest who has been here before, and may have read any
-// reply then, or would muddle the comparison. A second review has the line on the right in place of
-// each.
+// Some of the usual lines would be untrue of a guest who has been here before, and may have read
+// any reply then, or would muddle the comparison. A second review has the line on the right in
+// place of each.
 const rewordings: List<(Text, Text)> = [
   ("Nobody warned us.", "And to think that I came back."),
   ("Not a word of warning.", "That is twice I have come here on purpose."),
