@@ -209,6 +209,8 @@ typed name is tidied, the browser's storage, and who wins the other plaques.
 - A returning guest who remembers a promise counts it as an old one, even if you've promised again.
 - The week's report counts those who looked again among its readers. Autumn's count of guests has
   each person once, while the register and the chart have every stay.
+- A report opens at its top. Its button has the focus, even if that's out of sight below, so Enter
+  closes it.
 - While the last report is open, the "Guestimate says" line is held back too, since it has the
   plaque's words. A reload closes the report, and so shows the plaque.
 - A hotel that's overdrawn in autumn goes to the bank, however well it's loved.

@@ -29,7 +29,11 @@ pub action take_bookings() {
     drafting.discard()
   }
 
-  if game.apply(:end_day, seen) { @reported = seen }
+  if not game.apply(:end_day, seen) { return }
+  @reported = seen
+
+  // The button at the report's end takes the focus, for Enter, and the browser scrolls down to it.
+  Window.scroll("report", 0, 0)
 }
 
 fn may_discard_draft() -> Bool {
@@ -54,7 +58,12 @@ pub view WeekReport() {
 
   week = game.season.weeks.get(saturday.day) else return
 
-  <dialog.Dialog class="report" aria-label="The week of {labels.date(week.day)}" on.close={close()}>
+  <dialog.Dialog
+    id="report"
+    class="report"
+    aria-label="The week of {labels.date(week.day)}"
+    on.close={close()}
+  >
     <hgroup>
       <p>"The week of {labels.date(week.day)}"</p>
       <h2>"{week.queue().size} people read your page, and {how_many_booked(week)}"</h2>
