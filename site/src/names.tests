@@ -53,3 +53,49 @@ test "twenty beach umbrellas are saved as twenty" {
 test "a name of 33 letters can't be saved, and the page says why" {
   expect_too_long(each(Form.all), "{longest}s", 33)
 }
+
+// Each is one letter to the eye, however many code points it takes.
+table Letter            | text: Str {
+  plain                 | "W"
+  accented              | "é"
+  combined              | "e\u{301}"
+  umbrella              | "🏖"
+  umbrella_from_a_phone | "🏖\u{fe0f}"
+  flag                  | "🇬🇧"
+  family                | "👨\u{200d}👩\u{200d}👧"
+}
+
+table Space  | text: Str {
+  plain      | " "
+  no_break   | "\u{a0}"
+  full_width | "\u{3000}"
+}
+
+type Length = Int where 29 <= it <= 35
+
+test "a name is saved whole, without the spaces at its ends, unless it has over 32 letters" (
+  form: Form,
+  letters: [Letter; 35],
+  length: Length,
+  ends: [Space?; 4],
+) {
+  var parts = letters[..length].map(letter => Text(letter.text))
+  parts[10] = " "
+  name = parts.join("")
+  spaces = ends.map(space => Text(space?.text else ""))
+  pasted = spaces[..2].join("") + name + spaces[2..].join("")
+  if length <= 32 {
+    expect_saved_as(form, pasted, name)
+  } else {
+    expect_too_long(form, pasted, length)
+  }
+}
+
+test "a name that an earlier version saved with wide spaces at its ends keeps them" {
+  name = "\u{3000}Towelgate\u{a0}"
+  tab = open_and_paste(:rename, "Towelgate")
+  tab.click("Save")
+  tab.store(:local, "diary", save_of(tab).replace("Towelgate", name))
+  owner.pass_week(tab)
+  expect text_of(tab, "#date") == "10 July" and save_of(tab).contains("\"{name}\"")
+}
