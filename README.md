@@ -37,12 +37,23 @@ These rules came with the third edition. A summer that began earlier has none of
 In every summer, the plaque stays hidden until the last week's report is closed. Starting a new
 summer always asks first, since the reviews are lost, though the plaques are kept.
 
+## Naming a tradition
+
+These rules are the same in the reply form and in Rename.
+
+- Spaces of any width at a name's ends are dropped. What's left can't be blank, and has 32 letters
+  at most.
+- A *letter* is whatever looks like one character, which Unicode calls a grapheme. A space or a mark
+  inside the name is one. So is a letter with its accents, a flag, or an emoji such as 🏖, however
+  many code points it takes.
+- A name that's too long is never cut short. It can't be saved or posted, and the form says how many
+  letters it has.
+
 ## Renaming a tradition
 
 This works in every summer, whichever edition it began with, until the hotel closes for the winter.
 
-- Each tradition on show has a **Rename** button. The new name follows the usual rules: spaces at
-  its ends are dropped, it can't be blank, and it has 32 letters at most.
+- Each tradition on show has a **Rename** button. The new name follows the rules above.
 - Saving renames all of this summer's traditions on that subject, on show or not. It's free, spends
   no reply, and can't be taken back except by renaming again.
 - A renamed reply keeps its date, its place and its last Saturday, and today's can be taken back.
@@ -192,7 +203,7 @@ denial.
 The proofs take their numbers from the code, so only tests check that there are ten rooms, six
 replies on show, three replies a week, and so on. They also take Stet's own libraries as given.
 Everything else is only tested, including the till's sums, how many points make each star, how a
-typed name is tidied, the browser's storage, and who wins the other plaques.
+typed name is tidied and counted, the browser's storage, and who wins the other plaques.
 
 ## Choices where the brief is silent
 

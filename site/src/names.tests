@@ -1,6 +1,7 @@
 // What becomes of a name that's pasted, into Rename or into the reply form.
 import test_tabs { BrowserTab, css, open_tab }
 import ./owner { rename_button, reply, save_of, text_of }
+import ./rules/samples { Letter, Space }
 
 with test_tabs
 
@@ -54,40 +55,15 @@ test "a name of 33 letters can't be saved, and the page says why" {
   expect_too_long(each(Form.all), "{longest}s", 33)
 }
 
-// Each is one letter to the eye, however many code points it takes.
-table Letter            | text: Str {
-  plain                 | "W"
-  accented              | "é"
-  combined              | "e\u{301}"
-  umbrella              | "🏖"
-  umbrella_from_a_phone | "🏖\u{fe0f}"
-  flag                  | "🇬🇧"
-  family                | "👨\u{200d}👩\u{200d}👧"
-}
-
-table Space  | text: Str {
-  plain      | " "
-  no_break   | "\u{a0}"
-  full_width | "\u{3000}"
-}
-
-type Length = Int where 29 <= it <= 35
-
-test "a name is saved whole, without the spaces at its ends, unless it has over 32 letters" (
-  form: Form,
-  letters: [Letter; 35],
-  length: Length,
-  ends: [Space?; 4],
-) {
-  var parts = letters[..length].map(letter => Text(letter.text))
-  parts[10] = " "
-  name = parts.join("")
-  spaces = ends.map(space => Text(space?.text else ""))
-  pasted = spaces[..2].join("") + name + spaces[2..].join("")
-  if length <= 32 {
-    expect_saved_as(form, pasted, name)
+test "both forms take 32 letters of any kind whole, and refuse 33" {
+  set_time_limit(120s)
+  (form, letter) = (each(Form.all), each(Letter.all))
+  spaces = Space.all.map(space => Text(space.text)).join("")
+  name = letter.text.repeat(32)
+  if each(true, false) {
+    expect_saved_as(form, spaces + name + spaces, name)
   } else {
-    expect_too_long(form, pasted, length)
+    expect_too_long(form, spaces + name + letter.text, 33)
   }
 }
 

@@ -103,7 +103,7 @@ test "a new name follows the usual rules" {
   expect_name(tab, longest)
   tab.click(rename_button("Len Okafor"))
   tab.type("New name", "{longest}s")
-  expect tab.value("New name") == longest
+  expect tab.value("New name") == "{longest}s" and tab.is_disabled("Save")
   tab.click("Cancel")
 
   rename(tab, "Len Okafor", "<b>*Dash*</b>")

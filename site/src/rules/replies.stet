@@ -1,6 +1,7 @@
 // The management's replies, and which of them a reader can see. The game moves from one Saturday
 // to the next, and a `day` counts those Saturdays.
 import json { Json }
+import unicode
 import ./editions { Edition }
 import ./quirks { Quirk }
 
@@ -14,11 +15,17 @@ pub type Stance = apologize | deny | promise | tradition
 
 pub const max_name_length = 32
 
-// What the management calls a tradition.
-pub type Name = Text where not it.is_blank() and it.char_count() <= max_name_length
+// What the management calls a tradition. Its length is in letters as they're seen, so an emoji is
+// one, however many code points it takes. Earlier versions counted code points, which are never
+// fewer, and naming that count too lets `stet check` prove that their saves can still be read.
+pub type Name = Text
+  where not it.is_blank()
+    and (it.char_count() <= max_name_length or unicode.grapheme_count(it) <= max_name_length)
 
 // This is none if what was typed won't do as a name.
-pub fn name_from(typed: Str) -> Name? { Name.of(typed.trim()) }
+pub fn name_from(typed: Str) -> Name? { Name.of(unicode.trim(typed)) }
+
+pub fn letters_in(typed: Str) -> Int { unicode.grapheme_count(unicode.trim(typed)) }
 
 // `review` is the id of the review that it answers. `wording` picks among the ways of saying it,
 // and only a tradition's wordings use `name`.

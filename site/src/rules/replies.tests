@@ -1,4 +1,4 @@
-import ./samples { said }
+import ./samples { Letter, Space, said }
 
 test "a reader sees the six newest replies, and none from a later day" {
   replies = List.filled_by(9, i => said(:deny, :pool, day: i + 1))
@@ -36,4 +36,20 @@ test "a denial is contradicted only by an admission of the same thing" {
   denial = said(:deny, :gulls)
   expect is_contradicted(denial, [said(:promise, :gulls), denial])
   expect not is_contradicted(denial, [said(:promise, :pool), denial, denial])
+}
+
+type Length = Int where 29 <= it <= 35
+
+test "a name is kept whole, without the spaces at its ends, unless it has over 32 letters" (
+  letters: [Letter; 35],
+  length: Length,
+  ends: [Space?; 4],
+) {
+  var parts = letters[..length].map(letter => Text(letter.text))
+  parts[10] = " "
+  name = parts.join("")
+  spaces = ends.map(space => Text(space?.text else ""))
+  typed = spaces[..2].join("") + name + spaces[2..].join("")
+  expect letters_in(typed) == length
+  if length <= 32 { expect name_from(typed) == name } else { expect name_from(typed) is none }
 }

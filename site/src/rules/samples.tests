@@ -24,3 +24,20 @@ pub fn answered(guest: Guest, reply: Reply) -> Guest {
     memory: Memory { day: 0, encounters: first.stay.encounters, stars: first.stars, reply },
   }
 }
+
+// Each is one letter to the eye, however many code points it takes.
+pub table Letter        | text: Str {
+  plain                 | "W"
+  accented              | "é"
+  combined              | "e\u{301}"
+  umbrella              | "🏖"
+  umbrella_from_a_phone | "🏖\u{fe0f}"
+  flag                  | "🇬🇧"
+  family                | "👨\u{200d}👩\u{200d}👧"
+}
+
+pub table Space | text: Str {
+  plain         | " "
+  no_break      | "\u{a0}"
+  full_width    | "\u{3000}"
+}

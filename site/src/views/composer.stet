@@ -3,7 +3,7 @@ import icons { Icon }
 import ../drafting { Draft }
 import ../game
 import ../rules/survey
-import ../rules/replies { Expectation, Stance, expectation, max_name_length }
+import ../rules/replies { Expectation, Stance, expectation }
 import ../rules/returns { second_look }
 import ../rules/reviews { Review }
 import ../words/labels
@@ -33,7 +33,7 @@ pub view Composer(draft: Draft, review: Review) {
       <label class="name">
         <span>"Name it"</span>
         <input
-          maxlength={max_name_length}
+          aria-invalid={@answer is none}
           autocomplete="off"
           value={draft.name}
           on.input={drafting.rename(value)}
@@ -47,7 +47,7 @@ pub view Composer(draft: Draft, review: Review) {
           <Icon name={icons.refresh_cw}/> "Reword"
         </button>
       } else {
-        <p class="muted">"A tradition needs a name, of up to {max_name_length} letters."</p>
+        <p class="muted">{labels.name_advice(draft.name)}</p>
       }
     </div>
     <Consequences draft={draft}/>

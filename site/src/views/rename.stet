@@ -5,7 +5,7 @@ import ../drafting
 import ../game
 import ../rules/diary { Saturday }
 import ../rules/quirks { Quirk }
-import ../rules/replies { Answer, max_name_length, name_from }
+import ../rules/replies { Answer, name_from }
 import ../words/labels
 import ../words/letters
 
@@ -37,6 +37,7 @@ pub view RenameDialog() {
 
 view Form(asked: Request) {
   var typed = asked.old_name
+  live name = name_from(@typed)
 
   task protect_typing {
     run while @typed != asked.old_name
@@ -45,9 +46,9 @@ view Form(asked: Request) {
   }
 
   fn save() {
-    name = name_from(@typed) else return
-    if game.apply(:make(:rename(asked.quirk, name)), asked.seen) {
-      drafting.follow_renaming(asked.quirk, name)
+    chosen = @name else return
+    if game.apply(:make(:rename(asked.quirk, chosen)), asked.seen) {
+      drafting.follow_renaming(asked.quirk, chosen)
     }
 
     @request = none
@@ -64,12 +65,12 @@ view Form(asked: Request) {
       </hgroup>
       <label>
         "New name"
-        <input maxlength={max_name_length} autocomplete="off" autofocus value={edit @typed}/>
+        <input aria-invalid={@name is none} autocomplete="off" autofocus value={edit @typed}/>
       </label>
-      <p class="muted">"A tradition needs a name, of up to {max_name_length} letters."</p>
+      <p class="muted" aria-live="polite">{labels.name_advice(@typed)}</p>
       <footer>
         <button type="button" class="ghost" on.click={@request = none}>"Cancel"</button>
-        <button class="primary" disabled={name_from(@typed) is none}>"Save"</button>
+        <button class="primary" disabled={@name is none}>"Save"</button>
       </footer>
     </form>
   </dialog.Dialog>

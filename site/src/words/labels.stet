@@ -1,7 +1,7 @@
 // What the page calls things.
 import ../rules/guests { Guest, Tribe }
 import ../rules/quirks { Quirk }
-import ../rules/replies { Stance }
+import ../rules/replies { Stance, letters_in, max_name_length }
 import ../rules/season { Season, ids_date_from_first_stays }
 
 pub const hotel = "Hotel Splendide"
@@ -37,6 +37,16 @@ pub table noun(stance: Stance) -> Str {
   :deny      => "Denial"
   :promise   => "Promise"
   :tradition => "Tradition"
+}
+
+// What a form says about the name that's been typed into it.
+pub fn name_advice(typed: Str) -> Text {
+  count = letters_in(typed)
+  if count > max_name_length {
+    "That name is too long. It has {count} letters, and {max_name_length} is the most."
+  } else {
+    "A tradition needs a name, of up to {max_name_length} letters."
+  }
 }
 
 pub table people(tribe: Tribe) -> Str {
