@@ -73,7 +73,9 @@ This works in every summer, whichever edition it began with, until the hotel clo
   done, and the page says so.
 - **A tab that's still running a version from before this rule can't be helped,** so reload it after
   an update. It calls a save that it can't read a new game, and its next move overwrites that save
-  and its plaques, leaving a copy under "diary.unread".
+  and its plaques, leaving a copy under "diary.unread". It can't read a later edition, a kind of
+  move that it doesn't know, or a name of over 32 code points. A move in a tab of the first edition
+  may also turn a newer summer into one of the first edition.
 
 ## The rules that it keeps
 
@@ -152,7 +154,7 @@ times.**
 
 **Nothing replaces a summer, finished or not, or a save that can't be read, without your yes.**
 - Proved: nothing on the page starts a new summer, or starts afresh, without a yes to a question. No
-  press is saved unless `can_read_save`, in game.stet, has said yes since that press.
+  other press is saved unless `can_read_save`, in game.stet, has passed the save since that press.
 - Only tested: that this function answers rightly, even in a tab that missed the news of a save,
   what each question says, and that a yes gives up no save but the one that was asked about.
 
@@ -170,8 +172,8 @@ off the shelf.** A summer is played to its end under the edition of the rules th
 A first visit and every new summer get the newest. Only a correction to wording may reach an old
 summer. To change a rule, add an edition, as rules/editions.stet says.
 - Proved: a save keeps its edition until you start a new summer. A new game or a new summer has the
-  newest. No move and no new summer loses a plaque from a save that can be read, and a new
-  summer keeps the one just won. No proof compares one version of the page with another.
+  newest. No move and no new summer loses a plaque from a save that can be read, and a new summer
+  keeps the one just won. No proof compares one version of the page with another.
 - Only tested: that a reload keeps the edition, that a save which names none gets the first, and
   that each edition still plays as it did. Tests keep four old saves, and for each edition, digests
   of 88 whole summers and of 24 more with every week's "Guestimate says" line.
