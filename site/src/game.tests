@@ -1,6 +1,6 @@
 import json
-import test_tabs { BrowserTab, css, open_tab }
-import ./owner { open_save, pass_week, reply, save_of }
+import test_tabs { BrowserTab, css, open_blank_tab, open_tab }
+import ./owner { pass_week, reply, save_of }
 import ./rules/editions { Edition, newest_edition }
 
 with test_tabs
@@ -83,17 +83,18 @@ test "no press changes a save that can't be read, even in a tab that hasn't hear
 }
 
 test "a move replaces a save just when it can be read" (
-  diary: Diary,
+  moves: [Move; 2],
   at: u16,
   damage: Text,
   is_cut: Bool,
 ) {
   set_time_limit(120s)
-  whole = json.encode(diary)
+  whole = `{"seed":77,"edition":"third","won":["honest"],"today":` + json.encode(moves) + "}"
   kept = whole.first_bytes(at % (whole.size + 1))
   save = kept + damage + if is_cut { "" } else { whole[kept.size..] }
-  tab = open_save(save)
-  if not tab.is_visible("Take bookings") { return }
+  tab = open_blank_tab()
+  tab.store(:local, "diary", save)
+  tab.visit("/")
   tab.click("Take bookings")
   expect (save_of(tab) != save) == (json.try_decode<Diary>(save) is not none)
 }
