@@ -235,6 +235,14 @@ typed name is tidied and counted, the browser's storage, and who wins the other 
 - The list of who will look again has each reply under its present name.
 - A press does nothing, and says so, if another tab has passed the week or begun a new summer.
 
+## Limits
+
+- A renaming in another tab doesn't replace a name that's in this tab's open form, or was typed here
+  and left behind.
+- Start afresh can't replace a damaged save while the browser's storage is full.
+- On a screen 320 pixels wide, Take bookings runs a little off the edge late in the summer. On any
+  screen, a long "Fell for" can push the register's Stars out of sight to the right.
+
 ## The code
 
 It's all in site/src.
