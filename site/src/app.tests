@@ -1,5 +1,6 @@
 import test_tabs { BrowserTab, css, open_tab, wait }
-import ./owner { is_in_sight, open_with_a_tradition, pass_week, reply, reply_to_newest, text_of }
+import ./owner { open_with_a_tradition, pass_week, rename_button, reply, reply_to_newest }
+import ./readings { beloved, card, is_in_sight, near_the_sea, newest_authors, stars_on, text_of }
 import ./rules/replies { Stance }
 
 with test_tabs
@@ -20,10 +21,10 @@ test "the season opens on four furious reviews" {
 
 test "the listing changes to suit the guests who have come to love the place" {
   tab = open_tab("/")
-  expect tab.texts(css("#known-for")) == ["A hotel, with rooms, near the sea"]
+  expect tab.texts(css("#known-for")) == [near_the_sea]
   open_with_a_tradition(tab)
   for _ in 0..4 { pass_week(tab) }
-  expect tab.texts(css("#known-for")) == ["A beloved destination for competitive early risers"]
+  expect tab.texts(css("#known-for")) == [beloved]
 }
 
 test "a week's reviews go above the old ones, and are still there after a reload" {
@@ -69,7 +70,7 @@ test "on the smallest phones, every dialog of a summer opens at its heading" {
   tab.resize(width, height)
   open_with_a_tradition(tab)
   tab.click("On show")
-  expect_to_open_at_top(tab, owner.rename_button("Pauline Yardley"), height)
+  expect_to_open_at_top(tab, rename_button("Pauline Yardley"), height)
   expect_to_open_at_top(tab, "Start a new summer", height)
   for _ in 0..12 { expect_to_open_at_top(tab, "Take bookings", height) }
   expect_to_open_at_top(tab, "Play another summer", height)
@@ -140,7 +141,7 @@ test "all season, the rating is the rounded average of the cards, and reviewers 
     ratings.push(text_of(tab, "#rating"))
     expect reported == "{ratings[week]} → {ratings[week + 1]}"
 
-    newest = tab.texts(css(".feed section:first-of-type .author b"))
+    newest = newest_authors(tab)
     tab.click("Guests")
     expect tab.texts(css(".register tbody td:first-child"))[..newest.size] == newest
     tab.click("Reviews")
@@ -159,13 +160,10 @@ test "all season, the rating is the rounded average of the cards, and reviewers 
 
 // Each card's author, title and words, and then their scores, from the oldest card's to the
 // newest's.
-fn posted(tab: BrowserTab) -> (List<Text>, List<Text>) {
+fn posted(tab: BrowserTab) -> (List<Text>, List<Int>) {
   words = tab.texts(css(".review .author b, .review h4, .review .remark")).reversed()
-  cards = tab.texts(css(".review .author b")).reversed()
-  scores = cards.map(
-    name => tab.attribute(css("[aria-label='Review by {name}'] .stars"), "aria-label") else ""
-  )
-  (words, scores)
+  authors = tab.texts(css(".review .author b")).reversed()
+  (words, authors.map(name => stars_on(tab, card(name))))
 }
 
 test "nothing that the owner does, in either of two tabs, changes a review that's been posted" {
@@ -174,7 +172,7 @@ test "nothing that the owner does, in either of two tabs, changes a review that'
   for _ in 0..2 { reply_to_newest(tab, :promise) }
   pass_week(tab)
   (words, scores) = posted(tab)
-  expect scores.size == 8 and scores.all(score => score.ends_with("out of 5 stars"))
+  expect scores.size == 8
 
   reply(other, "Deny it: Len Okafor")
   expect posted(tab) == (words, scores)

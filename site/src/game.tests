@@ -1,6 +1,7 @@
 import json
 import test_tabs { BrowserTab, css, open_blank_tab, open_tab }
-import ./owner { pass_week, reply, save_of }
+import ./owner { pass_week, reply }
+import ./readings { save_of }
 import ./rules/editions { Edition, newest_edition }
 
 with test_tabs

@@ -1,6 +1,7 @@
 // What becomes of a name that's pasted, into Rename or into the reply form.
 import test_tabs { BrowserTab, css, open_tab }
-import ./owner { rename_button, reply, save_of, text_of }
+import ./owner { pass_week, rename_button, reply }
+import ./readings { save_of, text_of }
 import ./rules/samples { Letter, Space }
 
 with test_tabs
@@ -72,6 +73,6 @@ test "a name that an earlier version saved with wide spaces at its ends keeps th
   tab = open_and_paste(:rename, "Towelgate")
   tab.click("Save")
   tab.store(:local, "diary", save_of(tab).replace("Towelgate", name))
-  owner.pass_week(tab)
+  pass_week(tab)
   expect text_of(tab, "#date") == "10 July" and save_of(tab).contains("\"{name}\"")
 }

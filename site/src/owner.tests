@@ -1,23 +1,7 @@
-// What the page's tests do over and over.
+// What the page's tests do to the page. What they read off it is in readings.tests.
 import test_tabs { BrowserTab, css, open_tab }
 import ./rules/replies { Stance }
 import ./words/labels
-
-// The text of all that a selector matches, with bars between.
-pub fn text_of(tab: BrowserTab, selector: Str) -> Text { tab.texts(css(selector)).join(" | ") }
-
-// Whether all of it is inside both the open dialog and the window.
-pub fn is_in_sight(tab: BrowserTab, selector: Str, window_height: Int) -> Bool {
-  (box, frame) = (tab.bounding_box(css(selector)), tab.bounding_box(css("dialog[open]")))
-  box.y >= max(0.0, frame.y)
-    and box.y + box.height <= min(F64(window_height), frame.y + frame.height)
-}
-
-pub fn card(reviewer: Str) -> Text { "[aria-label='Review by {reviewer}']" }
-
-pub fn save_of(tab: BrowserTab) -> Text {
-  tab.stored(:local, "diary") else panic("nothing is saved")
-}
 
 pub fn open_save(save: Str) -> BrowserTab {
   tab = open_tab("/")

@@ -1,9 +1,9 @@
 // Whole games, played on the page, in which a tradition is renamed.
 import test_tabs { BrowserTab, css, open_tab }
 import ./owner {
-  answer_the_three, card, open_save, pass_week, rename, rename_button, reply, text_of,
-  wait_for_autumn,
+  answer_the_three, open_save, pass_week, rename, rename_button, reply, wait_for_autumn,
 }
+import ./readings { beloved, card, flats, guests_reported, plaque, standing, text_of }
 
 with test_tabs
 
@@ -13,10 +13,6 @@ fn name_under(tab: BrowserTab, reviewer: Str) -> Text { text_of(tab, "{card(revi
 
 fn quotes(tab: BrowserTab, reviewer: Str, name: Str) -> Bool {
   text_of(tab, "{card(reviewer)} .remark").contains(name)
-}
-
-fn ending(tab: BrowserTab) -> List<Text> {
-  [".plaque h2", "#rating", "#till"].map(place => text_of(tab, place))
 }
 
 fn call_it(tab: BrowserTab, reviewer: Str, name: Str) {
@@ -124,7 +120,7 @@ test "guests quote the new name, and the summer ends as it would have" {
     guest => quotes(tab, guest, derby)
   )
   wait_for_autumn(tab)
-  expect ending(tab) == ["An exciting opportunity for flats", "2.0", "−£900"]
+  expect plaque(tab) == flats and standing(tab) == ["2.0", "−£900"]
 }
 
 test "last week's reply keeps its dates when it's renamed, and the next guests take the name up" {
@@ -139,10 +135,10 @@ test "last week's reply keeps its dates when it's renamed, and the next guests t
   expect text_of(tab, "#replies-left") == "3 of 3"
   reply(tab, "Call it a tradition: Pauline Yardley")
   tab.click("Take bookings")
-  expect tab.count(css(".drawn .portrait")) == 10
+  expect guests_reported(tab) == 10
   tab.click("Read the reviews")
   expect quotes(tab, "Marek Zielinski", derby)
-  expect text_of(tab, "#rating") == "2.3" and text_of(tab, "#till") == "£1,200"
+  expect standing(tab) == ["2.3", "£1,200"]
 }
 
 const second_edition_save = `{"seed":1959,"edition":"second","past":[],"today":[`
@@ -162,7 +158,7 @@ test "an older summer's tradition can be renamed, until the hotel closes" {
   }
 
   expect tab.count(css(".slip button")) == 0
-  expect ending(tab) == ["A beloved destination for competitive early risers", "3.2", "£3,100"]
+  expect plaque(tab) == beloved and standing(tab) == ["3.2", "£3,100"]
 }
 
 // The reviews, Ingrid's Verified stay, and the register.

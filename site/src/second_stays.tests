@@ -1,6 +1,10 @@
 // Whole games, played on the page, in which replies wear out and guests come back.
 import test_tabs { BrowserTab, css, open_tab }
-import ./owner { answer_the_three, card, open_save, pass_week, reply, text_of, wait_for_autumn }
+import ./owner { answer_the_three, open_save, pass_week, reply, reply_to_newest, wait_for_autumn }
+import ./readings {
+  beloved, card, flats, guests_reported, newest_authors, plaque, second_card, standing, stars_on,
+  text_of,
+}
 
 with test_tabs
 
@@ -22,23 +26,6 @@ fn take_bookings_on(tab: BrowserTab, date: Str) {
   tab.click("Take bookings")
 }
 
-fn guests_reported(tab: BrowserTab) -> Int { tab.count(css(".drawn .portrait")) }
-
-fn second_card(name: Str) -> Text { card("{name}, second stay") }
-
-fn stars_on(tab: BrowserTab, review: Str) -> Int {
-  label = tab.attribute(css("{review} .stars"), "aria-label") else panic("it has no stars")
-  label.cut(' ').0.to_int() else panic("not a number")
-}
-
-fn newest_authors(tab: BrowserTab) -> List<Text> {
-  tab.texts(css(".feed section:first-of-type .author b"))
-}
-
-fn standing(tab: BrowserTab) -> List<Text> {
-  [text_of(tab, "#review-count"), text_of(tab, "#rating"), text_of(tab, "#till")]
-}
-
 test "three traditions on the first day no longer win the summer" {
   set_time_limit(120s)
   tab = open_tab("/")
@@ -53,8 +40,7 @@ test "three traditions on the first day no longer win the summer" {
   expect guests_reported(tab) == 5
   tab.click("Read the reviews")
   wait_for_autumn(tab)
-  expect text_of(tab, ".plaque h2") == "An exciting opportunity for flats"
-  expect standing(tab)[1..] == ["2.0", "−£900"]
+  expect plaque(tab) == flats and standing(tab) == ["2.0", "−£900"]
 }
 
 test "three guests who were lied to come back first, give one star and are refunded" {
@@ -73,7 +59,7 @@ test "three guests who were lied to come back first, give one star and are refun
     expect stars_on(tab, review) == 1 and text_of(tab, "{review} .opening").contains(verdict)
   }
 
-  expect standing(tab) == ["19 reviews", "1.5", "£1,200"]
+  expect text_of(tab, "#review-count") == "19 reviews" and standing(tab) == ["1.5", "£1,200"]
 }
 
 test "three guests whose promise was kept come back, pay, and give five stars" {
@@ -88,7 +74,7 @@ test "three guests whose promise was kept come back, pay, and give five stars" {
   expect the_three.map(name => stars_on(tab, second_card(name))) == [5, 5, 5]
   expect the_three.all(name => text_of(tab, "{second_card(name)} .opening").contains("better"))
   expect the_three.map(name => stars_on(tab, card(name))) == [2, 1, 2]
-  expect standing(tab) == ["19 reviews", "3.4", "£700"]
+  expect text_of(tab, "#review-count") == "19 reviews" and standing(tab) == ["3.4", "£700"]
 }
 
 test "a guest remembers a promise that's no longer on show, which nobody else has read" {
@@ -134,7 +120,7 @@ test "a newer apology beats a remembered promise, and its subject still comes fi
   lines = tab.texts(css(".receipt li span"))
   expect lines[0].starts_with("Towels: was warned,") and lines[1].starts_with("Pipes:")
   expect text_of(tab, ".receipt .points") == "−1 | +2" and tab.count(css(".refund")) == 0
-  expect standing(tab)[1..] == ["2.5", "£1,400"]
+  expect standing(tab) == ["2.5", "£1,400"]
 }
 
 test "a lucky guest goes looking, and a reply to a second review brings nobody back" {
@@ -160,7 +146,7 @@ test "a lucky guest goes looking, and a reply to a second review brings nobody b
   take_bookings_on(tab, "7 August")
   expect tab.count(css(".returns")) == 0 and guests_reported(tab) == 4
   tab.click("Read the reviews")
-  expect standing(tab) == ["30 reviews", "1.6", "£1,300"]
+  expect text_of(tab, "#review-count") == "30 reviews" and standing(tab) == ["1.6", "£1,300"]
 }
 
 test "nobody looks again for a reply that was taken back, or that came too late" {
@@ -217,7 +203,7 @@ test "a guest who called one promise old doesn't take the next for the first" {
   expect (stars_on(tab, first), stars_on(tab, second)) == (1, 3)
   expect text_of(tab, "{first} .remark").contains("That promise is getting old.")
   expect towels_line(tab, "Len Jellicoe, second stay").ends_with(" 0")
-  expect standing(tab)[1..] == ["2.0", "£1,400"]
+  expect standing(tab) == ["2.0", "£1,400"]
   expect text_of(tab, "{second} .remark").contains("A fix is promised, so I am counting to ten.")
 }
 
@@ -225,7 +211,7 @@ test "Verified stay doesn't say that a guest was told nothing of what they had r
   tab = open_on_the_day_that_len_returns()
   pass_week(tab)
   expect stars_on(tab, second_card("Len Jellicoe")) == 3
-  expect standing(tab)[1..] == ["1.9", "£1,200"]
+  expect standing(tab) == ["1.9", "£1,200"]
   expect towels_line(tab, "Len Jellicoe").starts_with("Towels: read an old promise,")
   line = towels_line(tab, "Len Jellicoe, second stay")
   expect line.ends_with(" −2")
@@ -242,7 +228,6 @@ const save_of_three_traditions = `{"seed":1959,"edition":"second","past":[[`
 test "an older summer's replies last until autumn, and the next summer has the new rules" {
   set_time_limit(120s)
   tab = open_save(save_of_three_traditions)
-  beloved = "A beloved destination for competitive early risers"
   while tab.is_visible("Take bookings") {
     if tab.is_visible("Read the reviews") { tab.click("Read the reviews") }
     tab.click("Take bookings")
@@ -252,10 +237,10 @@ test "an older summer's replies last until autumn, and the next summer has the n
 
   expect not text_of(tab, "body").contains(beloved)
   tab.click("Close for the winter")
-  expect text_of(tab, ".plaque h2") == beloved and standing(tab)[1..] == ["3.2", "£3,100"]
+  expect plaque(tab) == beloved and standing(tab) == ["3.2", "£3,100"]
 
   tab.click("Play another summer")
   tab.click("Start again")
-  owner.reply_to_newest(tab, :deny)
+  reply_to_newest(tab, :deny)
   expect text_of(tab, ".slip time") == "17 July" and text_of(tab, ".caller time") == "17 July"
 }

@@ -1,8 +1,7 @@
 // What the page does with a save that it can't read.
 import test_tabs { BrowserTab, css, open_tab }
-import ./owner {
-  open_save, pass_week, rename_button, reply, reply_to_newest, save_of, start_afresh, text_of,
-}
+import ./owner { open_save, pass_week, rename_button, reply, reply_to_newest, start_afresh }
+import ./readings { save_of, text_of }
 
 with test_tabs
 

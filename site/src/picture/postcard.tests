@@ -1,5 +1,6 @@
 import test_tabs { css, open_tab }
-import ../owner { pass_week, reply, text_of }
+import ../owner { pass_week, reply }
+import ../readings { text_of }
 
 with test_tabs
 

@@ -1,9 +1,10 @@
 import json
 import test_tabs { BrowserTab, css, open_blank_tab, open_tab, wait }
 import ../owner {
-  open_save, open_second_edition, open_with_a_tradition, pass_week, reply, reply_to_newest, save_of,
-  start_new_summer, text_of, wait_for_autumn,
+  open_save, open_second_edition, open_with_a_tradition, pass_week, reply, reply_to_newest,
+  start_new_summer, wait_for_autumn,
 }
+import ../readings { beloved, flats, near_the_sea, plaque, save_of, standing, text_of, things_work }
 import ../rules/editions { Edition }
 
 with test_tabs
@@ -13,7 +14,7 @@ test "a summer of proud towels ends in a plaque, and nothing more can be done" {
   open_with_a_tradition(tab)
   wait_for_autumn(tab)
   expect text_of(tab, "#date") == "25 September" and tab.count(css(".stances")) == 0
-  expect text_of(tab, ".plaque h2") == "A beloved destination for competitive early risers"
+  expect plaque(tab) == beloved
 
   // Each guest paid £100, except the four who came before the game began.
   guests = tab.texts(css(".totals dd"))[1].to_int() else panic("not a number")
@@ -23,7 +24,7 @@ test "a summer of proud towels ends in a plaque, and nothing more can be done" {
 
   tab.click("Copy your result")
   expect tab.copied()
-    == "I answered the reviews of the Hotel Splendide, and by autumn it had {text_of(tab, "#rating")} stars: “{text_of(tab, ".plaque h2")}”."
+    == "I answered the reviews of the Hotel Splendide, and by autumn it had {text_of(tab, "#rating")} stars: “{plaque(tab)}”."
 }
 
 test "plaques are kept from summer to summer, and each is counted once" {
@@ -54,7 +55,6 @@ test "a summer isn't abandoned without asking" {
 
 test "a second tap on a phone doesn't erase the summer that has just ended" {
   set_time_limit(120s)
-  beloved = "A beloved destination for competitive early risers"
   tab = open_blank_tab()
   tab.add_touch_screen()
   tab.resize(390, 844)
@@ -76,7 +76,7 @@ test "a second tap on a phone doesn't erase the summer that has just ended" {
   (x, y) = (spot.x + spot.width / 2.0 - page.x, spot.y + spot.height / 2.0 - page.y)
   tab.finger_down(css("body"), x, y)
   tab.finger_up()
-  expect text_of(tab, "#week") == "Autumn" and text_of(tab, ".plaque h2") == beloved
+  expect text_of(tab, "#week") == "Autumn" and plaque(tab) == beloved
 
   // That tap may have brought up the question.
   tab.press("escape")
@@ -103,10 +103,6 @@ test "agreeing to abandon one summer doesn't erase the next, which another tab h
   expect text_of(other, "#date") == "10 July" and other.count(css(".reply")) == 1
 }
 
-const things_work = "A hotel where things, alarmingly, work"
-const near_the_sea = "A hotel, with rooms, near the sea"
-const flats = "An exciting opportunity for flats"
-
 // Plays on in the first summer, in which the owner does nothing but tell four guests that the lift
 // never sticks.
 fn deny_the_lift_until(tab: BrowserTab, date: Str, should_reload: Bool = false) {
@@ -128,11 +124,6 @@ fn deny_the_lift_until(tab: BrowserTab, date: Str, should_reload: Bool = false) 
   }
 }
 
-fn expect_ending(tab: BrowserTab, plaque: Str, rating: Str, till: Str) {
-  expect tab.texts(css(".plaque h2, #known-for")) == [plaque, plaque]
-  expect text_of(tab, "#rating") == rating and text_of(tab, "#till") == till
-}
-
 test "a hotel isn't known for things working because its guests missed a fault that it denied" {
   set_time_limit(120s)
   should_reload = each(false, true)
@@ -140,7 +131,7 @@ test "a hotel isn't known for things working because its guests missed a fault t
   deny_the_lift_until(tab, "11 September", should_reload: should_reload)
   expect text_of(tab, "#known-for") == "Flawless, according to the management"
   deny_the_lift_until(tab, "25 September", should_reload: should_reload)
-  expect_ending(tab, near_the_sea, "1.9", "£1,100")
+  expect plaque(tab) == near_the_sea and standing(tab) == ["1.9", "£1,100"]
 }
 
 fn mend_the_towels(tab: BrowserTab) {
@@ -153,7 +144,7 @@ test "nor is it if something else was mended" {
   deny_the_lift_until(tab, "17 July")
   mend_the_towels(tab)
   deny_the_lift_until(tab, "25 September")
-  expect_ending(tab, near_the_sea, "2.5", "£600")
+  expect plaque(tab) == near_the_sea and standing(tab) == ["2.5", "£600"]
 }
 
 test "a hotel that mends what it denied, or what it promised to, is known for things working" {
@@ -167,7 +158,7 @@ test "a hotel that mends what it denied, or what it promised to, is known for th
   pass_week(tab)
   mend_the_towels(tab)
   wait_for_autumn(tab)
-  expect_ending(tab, things_work, rating, "£3,400")
+  expect plaque(tab) == things_work and standing(tab) == [rating, "£3,400"]
 }
 
 // The first edition's page wrote these two saves, during that summer and at its end.
@@ -186,25 +177,25 @@ test "a summer from the first edition is played to its end under that edition's 
   deny_the_lift_until(tab, "11 September", should_reload: true)
   expect text_of(tab, "#known-for") == things_work
   deny_the_lift_until(tab, "25 September", should_reload: true)
-  expect_ending(tab, things_work, "1.9", "£1,100")
+  expect plaque(tab) == things_work and standing(tab) == ["1.9", "£1,100"]
 }
 
 test "a plaque from the first edition stays on the shelf, and the next summer has the new rule" {
   set_time_limit(120s)
   tab = open_save(old_save_in_autumn)
-  expect_ending(tab, things_work, "1.9", "£1,100")
+  expect plaque(tab) == things_work and standing(tab) == ["1.9", "£1,100"]
   tab.click("Play another summer")
   tab.click("Start again")
   tab.reload()
 
   // The new summer's readers are random, so this brings back the first summer's.
-  save = tab.stored(:local, "diary") else panic("nothing is saved")
+  save = save_of(tab)
   seed = json.parse(save).at("seed").int()
   tab.store(:local, "diary", save.replace("{seed}", "1959"))
   deny_the_lift_until(tab, "11 September")
   expect text_of(tab, "#known-for") == "Flawless, according to the management"
   deny_the_lift_until(tab, "25 September")
-  expect_ending(tab, flats, "1.7", "−£700")
+  expect plaque(tab) == flats and standing(tab) == ["1.7", "−£700"]
   expect tab.texts(css(".won")) == [things_work, flats]
 }
 

@@ -1,5 +1,6 @@
 import test_tabs { css, open_tab }
-import ../owner { newest_button, open_second_edition, pass_week, reply, reply_to_newest, text_of }
+import ../owner { newest_button, open_second_edition, pass_week, reply, reply_to_newest }
+import ../readings { text_of }
 import ../rules/samples { said }
 
 with test_tabs

@@ -1,6 +1,7 @@
 import json
 import test_tabs { BrowserTab, css, open_tab }
-import ../owner { answer_the_three, open_with_a_tradition, pass_week, reply, text_of }
+import ../owner { answer_the_three, open_with_a_tradition, pass_week, reply }
+import ../readings { card, second_card, stars_on, text_of }
 import ../rules/diary { Diary }
 import ../rules/replies { Answer, Stance }
 import ../rules/reviews { Remark }
@@ -29,8 +30,7 @@ test "a guest goes by the newest reply that they read, though an older one made 
   expect tab.count(css(".report .faces > span")) == 10
   tab.click("Read the reviews")
   tab.click("Verified stay: Yvonne Nuttall")
-  expect tab.attribute(css("[aria-label='Review by Yvonne Nuttall'] .stars"), "aria-label")
-    == "3 out of 5 stars"
+  expect stars_on(tab, card("Yvonne Nuttall")) == 3
   expect text_of(tab, ".receipt p").ends_with("Fell for “a free lounger for every guest”.")
   expect tab.texts(css(".receipt li span")).any(line => line.starts_with("Towels: was warned,"))
 }
@@ -117,20 +117,21 @@ test "every card has its own review's words and score, and a receipt for its own
 
   var phrases_seen = Set<Text>()
   for post in posts.write_all(diary.replay().reviews()) {
-    (review, card) = (post.review, "#review-{post.review.id()}")
+    (review, its_card) = (post.review, "#review-{post.review.id()}")
     name = labels.full_name(review.stay.guest)
-    expect text_of(tab, "{card} .author b") == name and text_of(tab, "{card} h4") == post.title
-    expect tab.texts(css("{card} .remark")) == post.paragraphs
-    expect text_of(tab, "{card} .opening") == (post.opening else "")
-    expect tab.count(css("{card} .second-stay"))
+    expect text_of(tab, "{its_card} .author b") == name
+      and text_of(tab, "{its_card} h4") == post.title
+    expect tab.texts(css("{its_card} .remark")) == post.paragraphs
+    expect text_of(tab, "{its_card} .opening") == (post.opening else "")
+    expect tab.count(css("{its_card} .second-stay"))
       == (if review.stay.guest.memory is none { 0 } else { 1 })
-    expect tab.attribute(css("{card} .stars"), "aria-label") == "{review.stars} out of 5 stars"
+    expect stars_on(tab, its_card) == review.stars
 
     tab.click("Verified stay: {labels.reviewer(review.stay.guest)}")
-    lines = tab.texts(css("{card} .receipt li span"))
+    lines = tab.texts(css("{its_card} .receipt li span"))
     expect lines.size == review.remarks.size
-    expect tab.count(css("{card} .remembered")) == tab.count(css("{card} .second-stay"))
-    expect tab.count(css("{card} .refund"))
+    expect tab.count(css("{its_card} .remembered")) == tab.count(css("{its_card} .second-stay"))
+    expect tab.count(css("{its_card} .refund"))
       == (if is_owed_refund(review.stay, lines) { 1 } else { 0 })
     for position, remark in review.remarks {
       subject = labels.heading(remark.encounter.quirk)
@@ -174,10 +175,10 @@ test "a second review leads to the first, even if a filter was hiding that" {
   reply(tab, "Deny it: Len Okafor")
   for press in ["Deny it: Rosalind Pickering", "the pipes", "Post reply"] { tab.click(press) }
   for _ in 0..3 { pass_week(tab) }
-  expect text_of(tab, "[aria-label='Review by Len Okafor, second stay'] .badge") == "Second stay"
+  expect text_of(tab, "{second_card("Len Okafor")} .badge") == "Second stay"
 
   // Len mentions the pipes only the second time, having read about them.
-  first = css("[aria-label='Review by Len Okafor']")
+  first = css(card("Len Okafor"))
   if each(false, true) {
     tab.click(css(".subjects button:nth-child(3)"))
     expect tab.count(first) == 0

@@ -1,7 +1,6 @@
 import test_tabs { css, open_tab, wait }
-import ../owner {
-  is_in_sight, open_with_a_tradition, pass_week, reply, reply_to_newest, start_new_summer, text_of,
-}
+import ../owner { open_with_a_tradition, pass_week, reply, reply_to_newest, start_new_summer }
+import ../readings { guests_reported, is_in_sight, text_of }
 import ../rules/booking { would_book }
 import ../rules/diary { Diary }
 import ../rules/samples { said }
@@ -18,7 +17,7 @@ test "the report says who booked, why, and what that earned" {
     "2 bargain hunters fell for They do scream a bit",
     "2 families needed no persuading",
   ]
-  expect tab.count(css(".drawn .portrait")) == 9 and tab.count(css(".lodger")) == 9
+  expect guests_reported(tab) == 9 and tab.count(css(".lodger")) == 9
   expect text_of(tab, ".repelled") == "Of those who stayed away, 32 winced at The Dawn Towel Dash."
 
   // The scores are 2, 2, 1 and 2, and then 3, 3, 5 and 4.
@@ -63,7 +62,7 @@ test "a thin week is reported as a loss" {
   // With no replies, the third week is the first that has fewer than seven guests.
   for _ in 0..2 { pass_week(tab) }
   tab.click("Take bookings")
-  guests = tab.count(css(".drawn .portrait"))
+  guests = guests_reported(tab)
   expect tab.texts(css(".report dt"))[2] == "Loss"
   expect tab.texts(css(".report dd"))[2] == "£{700 - 100 * guests}"
 }
