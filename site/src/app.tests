@@ -1,5 +1,8 @@
 import test_tabs { BrowserTab, css, open_tab, wait }
-import ./owner { open_with_a_tradition, pass_week, rename_button, reply, reply_to_newest }
+import ./owner {
+  open_with_a_tradition, pass_week, rename_button, reply, reply_to_newest, store_save,
+  wait_for_autumn,
+}
 import ./readings { beloved, card, is_in_sight, near_the_sea, newest_authors, stars_on, text_of }
 import ./rules/replies { Stance }
 
@@ -74,7 +77,7 @@ test "on the smallest phones, every dialog of a summer opens at its heading" {
   expect_to_open_at_top(tab, "Start a new summer", height)
   for _ in 0..12 { expect_to_open_at_top(tab, "Take bookings", height) }
   expect_to_open_at_top(tab, "Play another summer", height)
-  tab.store(:local, "diary", "damaged")
+  store_save(tab, "damaged")
   expect_to_open_at_top(tab, "Start afresh", height)
 }
 
@@ -97,7 +100,7 @@ test "on every screen, whatever has a tooltip can take the focus" {
     expect tab.count(unreachable) == 0
   }
 
-  while tab.is_visible("Take bookings") { pass_week(tab) }
+  wait_for_autumn(tab)
   expect tab.count(unreachable) == 0
 }
 

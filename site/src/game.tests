@@ -1,6 +1,6 @@
 import json
-import test_tabs { BrowserTab, css, open_blank_tab, open_tab }
-import ./owner { pass_week, reply }
+import test_tabs { BrowserTab, css, open_tab }
+import ./owner { open_save, pass_week, play_another_summer, reply, store_save, wait_for_autumn }
 import ./readings { save_of }
 import ./rules/editions { Edition, newest_edition }
 
@@ -23,8 +23,7 @@ type Elsewhere = next_week | other_summer
 // its guests the same ids, so nothing but the seed tells it from this one.
 fn moved_on(save: Str, elsewhere: Elsewhere) -> Text {
   if elsewhere == :other_summer { return save.replace(`"seed":1959`, `"seed":11959`) }
-  other = open_tab("/", browser: "elsewhere")
-  other.store(:local, "diary", save)
+  other = open_save(save, browser: "elsewhere")
   pass_week(other)
   save_of(other)
 }
@@ -50,7 +49,7 @@ test "a press changes only the Saturday that the owner was looking at" {
   is_heard = tab.count(css("dialog[open]")) > 0 and each(true, false)
   newer = moved_on(save_of(tab), elsewhere)
   expect newer != save_of(tab)
-  tab.store(:local, "diary", newer, is_heard: is_heard)
+  store_save(tab, newer, is_heard: is_heard)
   tab.click(presses[presses.size - 1])
   expect save_of(tab) == newer
   expect tab.has_text(css("body"), "The game has moved on in another tab")
@@ -63,7 +62,7 @@ test "a press changes only the Saturday that the owner was looking at" {
 test "in a later summer, every press is saved, and none loses a plaque or an earlier week" {
   presses = each(changes)
   tab = open_in_week_two()
-  tab.store(:local, "diary", save_of(tab).replace(`"won":[]`, `"won":["honest"]`))
+  store_save(tab, save_of(tab).replace(`"won":[]`, `"won":["honest"]`))
   before = json.decode<Diary>(save_of(tab))
   for press in presses { tab.click(press) }
   after = json.decode<Diary>(save_of(tab))
@@ -78,7 +77,7 @@ test "no press changes a save that can't be read, even in a tab that hasn't hear
   tab = open_in_week_two()
   for press in presses[..presses.size - 1] { tab.click(press) }
   later = save_of(tab).replace(json.encode(newest_edition), `"later"`)
-  tab.store(:local, "diary", later, is_heard: is_heard)
+  store_save(tab, later, is_heard: is_heard)
   tab.click(presses[presses.size - 1])
   expect save_of(tab) == later and tab.count(css("main [role=alert]")) == 1
 }
@@ -93,21 +92,15 @@ test "a move replaces a save just when it can be read" (
   whole = `{"seed":77,"edition":"third","won":["honest"],"today":` + json.encode(moves) + "}"
   kept = whole.first_bytes(at % (whole.size + 1))
   save = kept + damage + if is_cut { "" } else { whole[kept.size..] }
-  tab = open_blank_tab()
-  tab.store(:local, "diary", save)
-  tab.visit("/")
+  tab = open_save(save)
   tab.click("Take bookings")
   expect (save_of(tab) != save) == (json.try_decode<Diary>(save) is not none)
 }
 
 test "a first visit begins under the newest rules, and so does starting afresh" {
-  tab = open_tab("/")
-  if each(false, true) {
-    tab.store(:local, "diary", `{"past": 7}`)
-    tab.reload()
-    owner.start_afresh(tab)
-  }
-
+  is_damaged = each(false, true)
+  tab = if is_damaged { open_save(`{"past": 7}`) } else { open_tab("/") }
+  if is_damaged { owner.start_afresh(tab) }
   pass_week(tab)
   expect edition_of(tab) == newest_edition
 }
@@ -115,11 +108,7 @@ test "a first visit begins under the newest rules, and so does starting afresh" 
 test "an old summer keeps its rules through every press, until a new summer begins" {
   presses = each(changes)
   tab = open_in_week_two()
-  tab.store(
-    :local,
-    "diary",
-    save_of(tab).replace(`"edition":` + json.encode(newest_edition) + ",", ""),
-  )
+  store_save(tab, save_of(tab).replace(`"edition":` + json.encode(newest_edition) + ",", ""))
   expect not save_of(tab).contains("edition")
   tab.reload()
   for press in presses { tab.click(press) }
@@ -130,10 +119,9 @@ test "a tab that still shows autumn doesn't erase the summer that has begun sinc
   tab = open_tab("/")
   pass_week(tab)
   under_way = moved_on(save_of(tab), :other_summer)
-  while tab.is_visible("Take bookings") { pass_week(tab) }
-  tab.store(:local, "diary", under_way, is_heard: false)
-  tab.click("Play another summer")
-  tab.click("Start again")
+  wait_for_autumn(tab)
+  store_save(tab, under_way, is_heard: false)
+  play_another_summer(tab)
   expect save_of(tab) == under_way
 }
 
@@ -143,6 +131,6 @@ test "a report or a draft doesn't carry over into another summer" {
   tab = open_in_week_two()
   tab.click(press)
   expect tab.count(css(left_open)) == 1
-  tab.store(:local, "diary", moved_on(save_of(tab), :other_summer))
+  store_save(tab, moved_on(save_of(tab), :other_summer))
   expect tab.count(css(left_open)) == 0
 }

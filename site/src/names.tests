@@ -1,6 +1,6 @@
 // What becomes of a name that's pasted, into Rename or into the reply form.
 import test_tabs { BrowserTab, css, open_tab }
-import ./owner { pass_week, rename_button, reply }
+import ./owner { pass_week, rename_button, reply, store_save }
 import ./readings { save_of, text_of }
 import ./rules/samples { Letter, Space }
 
@@ -72,7 +72,7 @@ test "a name that an earlier version saved with wide spaces at its ends keeps th
   name = "\u{3000}Towelgate\u{a0}"
   tab = open_and_paste(:rename, "Towelgate")
   tab.click("Save")
-  tab.store(:local, "diary", save_of(tab).replace("Towelgate", name))
+  store_save(tab, save_of(tab).replace("Towelgate", name))
   pass_week(tab)
   expect text_of(tab, "#date") == "10 July" and save_of(tab).contains("\"{name}\"")
 }

@@ -1,7 +1,8 @@
 // Whole games, played on the page, in which a tradition is renamed.
 import test_tabs { BrowserTab, css, open_tab }
 import ./owner {
-  answer_the_three, open_save, pass_week, rename, rename_button, reply, wait_for_autumn,
+  answer_the_three, open_save, pass_week, rename, rename_button, reply, reply_about,
+  wait_for_autumn,
 }
 import ./readings { beloved, card, flats, guests_reported, plaque, standing, text_of }
 
@@ -19,10 +20,6 @@ fn call_it(tab: BrowserTab, reviewer: Str, name: Str) {
   tab.click("Call it a tradition: {reviewer}")
   tab.type("Name it", name)
   tab.click("Post reply")
-}
-
-fn call_the_pipes_a_tradition(tab: BrowserTab, reviewer: Str) {
-  for press in ["Call it a tradition: {reviewer}", "the pipes", "Post reply"] { tab.click(press) }
 }
 
 fn open_with_two_names_made_one() -> BrowserTab {
@@ -63,7 +60,7 @@ test "a renamed reply can be taken back, and the next can have a name of its own
 test "only traditions have Rename, which needs no reply left and touches only its subject" {
   tab = open_tab("/")
   reply(tab, "Call it a tradition: Len Okafor")
-  call_the_pipes_a_tradition(tab, "Rosalind Pickering")
+  reply_about(tab, "Call it a tradition: Rosalind Pickering", "the pipes")
   reply(tab, "Apologize: Gareth Zielinski")
   apology = text_of(tab, "{card("Gareth Zielinski")} .letter")
   expect text_of(tab, "#replies-left") == "0 of 3"
@@ -184,11 +181,11 @@ test "guests who have stayed keep the name that they read" {
 
 test "a reply that has worn out is renamed too, and a guest who read it again keeps that name" {
   tab = open_tab("/")
-  call_the_pipes_a_tradition(tab, "Pauline Yardley")
+  reply_about(tab, "Call it a tradition: Pauline Yardley", "the pipes")
   for _ in 0..2 { pass_week(tab) }
   rename(tab, "Pauline Yardley", "The Colonel")
   pass_week(tab)
-  call_the_pipes_a_tradition(tab, "Rosalind Pickering")
+  reply_about(tab, "Call it a tradition: Rosalind Pickering", "the pipes")
   rename(tab, "Rosalind Pickering", "The Knocking")
   expect text_of(tab, ".reply.buried em") == "The Knocking"
   expect quotes(tab, "Pauline Yardley, second stay", "The Colonel")

@@ -1,24 +1,15 @@
 // Whole games, played on the page, in which replies wear out and guests come back.
 import test_tabs { BrowserTab, css, open_tab }
-import ./owner { answer_the_three, open_save, pass_week, reply, reply_to_newest, wait_for_autumn }
+import ./owner {
+  answer_the_three, mend_the_towels, open_save, pass_until, pass_week, play_another_summer, reply,
+  reply_about, reply_to_newest, the_three, wait_for_autumn,
+}
 import ./readings {
   beloved, card, flats, guests_reported, newest_authors, plaque, second_card, standing, stars_on,
   text_of,
 }
 
 with test_tabs
-
-const the_three: List<Text> = ["Len Okafor", "Rosalind Pickering", "Gareth Zielinski"]
-
-fn pass_until(tab: BrowserTab, date: Str) {
-  while text_of(tab, "#date") != date { pass_week(tab) }
-}
-
-fn reply_about(tab: BrowserTab, button: Str, topic: Str) {
-  tab.click(button)
-  if tab.count(css("[aria-label='Subject']")) > 0 { tab.click(topic) }
-  tab.click("Post reply")
-}
 
 // Takes a Saturday's bookings, and leaves its report open.
 fn take_bookings_on(tab: BrowserTab, date: Str) {
@@ -66,7 +57,7 @@ test "three guests whose promise was kept come back, pay, and give five stars" {
   tab = open_tab("/")
   answer_the_three(tab, :promise)
   pass_week(tab)
-  for press in ["Repairs", "Pay £800: Hire a night porter", "Reviews"] { tab.click(press) }
+  mend_the_towels(tab)
   take_bookings_on(tab, "17 July")
   expect tab.texts(css(".returns li")) == the_three.map(name => "{name} came back.")
   expect not tab.is_visible("Refunds")
@@ -239,8 +230,7 @@ test "an older summer's replies last until autumn, and the next summer has the n
   tab.click("Close for the winter")
   expect plaque(tab) == beloved and standing(tab) == ["3.2", "£3,100"]
 
-  tab.click("Play another summer")
-  tab.click("Start again")
+  play_another_summer(tab)
   reply_to_newest(tab, :deny)
   expect text_of(tab, ".slip time") == "17 July" and text_of(tab, ".caller time") == "17 July"
 }

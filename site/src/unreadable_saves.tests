@@ -1,6 +1,8 @@
 // What the page does with a save that it can't read.
 import test_tabs { BrowserTab, css, open_tab }
-import ./owner { open_save, pass_week, rename_button, reply, reply_to_newest, start_afresh }
+import ./owner {
+  open_save, pass_week, rename_button, reply, reply_to_newest, start_afresh, store_save,
+}
 import ./readings { save_of, text_of }
 
 with test_tabs
@@ -36,14 +38,14 @@ test "an open tab makes no move until another tab's save can be read" {
   pass_week(tab)
   tab.click(rename_button("Len Okafor"))
   tab.type("New name", "Towelgate")
-  tab.store(:local, "diary", later_edition)
+  store_save(tab, later_edition)
   for press in ["Save", "Take bookings"] {
     tab.click(press)
     expect save_of(tab) == later_edition
   }
 
   expect has_notice(tab) and not text_of(tab, "body").contains("new game")
-  tab.store(:local, "diary", readable)
+  store_save(tab, readable)
   expect not has_notice(tab) and text_of(tab, "#date") == "17 July"
   pass_week(tab)
   expect text_of(tab, "#date") == "24 July" and save_of(tab).contains(`"won":["honest"]`)
@@ -79,7 +81,7 @@ test "a damaged save is given up only after a yes, and a copy of it is kept" {
 test "starting afresh keeps nothing of the summer that an open tab last read" {
   (tab, other) = (open_save(readable), open_tab("/"))
   tab.click("Deny it: Len Okafor")
-  tab.store(:local, "diary", cut_short)
+  store_save(tab, cut_short)
   expect has_notice(other)
   start_afresh(tab)
   expect save_of(tab).contains(`"won":[]`) and tab.count(css("#composer")) == 0
@@ -90,14 +92,14 @@ test "a yes gives up only the save that was asked about" {
   (newer, is_heard) = (each(readable, later_edition), each(true, false))
   tab = open_save(cut_short)
   tab.click("Start afresh")
-  tab.store(:local, "diary", newer, is_heard: is_heard)
+  store_save(tab, newer, is_heard: is_heard)
   tab.click("Lose them")
   expect save_of(tab) == newer and tab.has_text(css("body"), "The game has moved on in another tab")
 }
 
 test "a tab that missed the save's repair catches up, and doesn't offer to lose it" {
   tab = open_save(cut_short)
-  tab.store(:local, "diary", readable, is_heard: false)
+  store_save(tab, readable, is_heard: false)
   tab.click("Start afresh")
   expect tab.count(css("dialog[open]")) == 0 and save_of(tab) == readable
   expect not has_notice(tab) and text_of(tab, "#date") == "17 July"
@@ -106,9 +108,9 @@ test "a tab that missed the save's repair catches up, and doesn't offer to lose 
 test "a reply that's being written outlasts a spell of being unable to post it" {
   tab = open_save(readable)
   tab.click("Deny it: Len Okafor")
-  tab.store(:local, "diary", later_edition)
+  store_save(tab, later_edition)
   for press in ["Post reply", "Take bookings"] { tab.click(press) }
-  tab.store(:local, "diary", readable)
+  store_save(tab, readable)
   tab.click("Post reply")
   expect tab.count(css(".reply")) == 1
 }

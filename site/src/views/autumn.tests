@@ -1,11 +1,13 @@
 import json
 import test_tabs { BrowserTab, css, open_blank_tab, open_tab, wait }
 import ../owner {
-  open_save, open_second_edition, open_with_a_tradition, pass_week, reply, reply_to_newest,
-  start_new_summer, wait_for_autumn,
+  answer_the_three, mend_the_towels, open_save, open_second_edition, open_with_a_tradition,
+  pass_week, play_another_summer, reply, reply_about, reply_to_newest, start_new_summer, store_save,
+  wait_for_autumn,
 }
 import ../readings { beloved, flats, near_the_sea, plaque, save_of, standing, text_of, things_work }
 import ../rules/editions { Edition }
+import ../rules/replies { Stance }
 
 with test_tabs
 
@@ -35,8 +37,7 @@ test "plaques are kept from summer to summer, and each is counted once" {
     wait_for_autumn(tab)
     expect text_of(tab, ".shelf h3") == "Your plaques: {expected} of 12"
     expect tab.count(css(".won")) == expected
-    tab.click("Play another summer")
-    tab.click("Start again")
+    play_another_summer(tab)
     expect text_of(tab, "#date") == "3 July" and tab.count(css(".review")) == 4
     tab.reload()
   }
@@ -48,8 +49,7 @@ test "a summer isn't abandoned without asking" {
   tab.click("Start a new summer")
   tab.click("Cancel")
   expect tab.count(css(".reply")) == 1
-  tab.click("Start a new summer")
-  tab.click("Start again")
+  start_new_summer(tab)
   expect tab.count(css(".reply")) == 0 and not tab.is_visible("Pauline Yardley")
 }
 
@@ -87,8 +87,7 @@ test "a second tap on a phone doesn't erase the summer that has just ended" {
     expect save_of(tab) == finished
   }
 
-  tab.click("Play another summer")
-  tab.click("Start again")
+  play_another_summer(tab)
   expect text_of(tab, "#week") == "Week 1 of 12"
   expect save_of(tab).contains(`"won":["for_early_risers"]`)
 }
@@ -113,12 +112,7 @@ fn deny_the_lift_until(tab: BrowserTab, date: Str, should_reload: Bool = false) 
       else => []
     }
 
-    for name in names {
-      tab.click("Deny it: {name}")
-      if tab.count(css("[aria-label='Subject']")) > 0 { tab.click("the lift") }
-      tab.click("Post reply")
-    }
-
+    for name in names { reply_about(tab, "Deny it: {name}", "the lift") }
     pass_week(tab)
     if should_reload { tab.reload() }
   }
@@ -134,10 +128,6 @@ test "a hotel isn't known for things working because its guests missed a fault t
   expect plaque(tab) == near_the_sea and standing(tab) == ["1.9", "£1,100"]
 }
 
-fn mend_the_towels(tab: BrowserTab) {
-  for press in ["Repairs", "Pay £800: Hire a night porter", "Reviews"] { tab.click(press) }
-}
-
 test "nor is it if something else was mended" {
   set_time_limit(120s)
   tab = open_second_edition()
@@ -149,12 +139,9 @@ test "nor is it if something else was mended" {
 
 test "a hotel that mends what it denied, or what it promised to, is known for things working" {
   set_time_limit(120s)
-  (verb, rating) = each(("Deny it", "2.9"), ("Promise a fix", "3.6"))
+  (stance, rating) = each((Stance.deny, "2.9"), (Stance.promise, "3.6"))
   tab = open_second_edition()
-  for name in ["Len Okafor", "Rosalind Pickering", "Gareth Zielinski"] {
-    reply(tab, "{verb}: {name}")
-  }
-
+  answer_the_three(tab, stance)
   pass_week(tab)
   mend_the_towels(tab)
   wait_for_autumn(tab)
@@ -184,14 +171,13 @@ test "a plaque from the first edition stays on the shelf, and the next summer ha
   set_time_limit(120s)
   tab = open_save(old_save_in_autumn)
   expect plaque(tab) == things_work and standing(tab) == ["1.9", "£1,100"]
-  tab.click("Play another summer")
-  tab.click("Start again")
+  play_another_summer(tab)
   tab.reload()
 
   // The new summer's readers are random, so this brings back the first summer's.
   save = save_of(tab)
   seed = json.parse(save).at("seed").int()
-  tab.store(:local, "diary", save.replace("{seed}", "1959"))
+  store_save(tab, save.replace("{seed}", "1959"))
   deny_the_lift_until(tab, "11 September")
   expect text_of(tab, "#known-for") == "Flawless, according to the management"
   deny_the_lift_until(tab, "25 September")
@@ -214,6 +200,6 @@ test "a report that was left open in another summer doesn't hide this one's plaq
   tab = open_tab("/")
   tab.click("Take bookings")
   expect text_of(tab, "#known-for") == near_the_sea
-  tab.store(:local, "diary", `{"seed":7,"past":[[],[],[],[],[],[],[],[],[],[],[],[]]}`)
+  store_save(tab, `{"seed":7,"past":[[],[],[],[],[],[],[],[],[],[],[],[]]}`)
   expect tab.count(css(".plaque")) == 1
 }

@@ -1,5 +1,7 @@
 import test_tabs { css, open_tab }
-import ../owner { newest_button, open_second_edition, pass_week, reply, reply_to_newest }
+import ../owner {
+  mend_the_towels, newest_button, open_second_edition, pass_week, reply, reply_to_newest,
+}
 import ../readings { text_of }
 import ../rules/samples { said }
 
@@ -52,8 +54,7 @@ test "a repair settles a promise, and makes a tradition untrue" {
   for name in ["Pauline Yardley", "Gareth Zielinski"] { reply(tab, "Promise a fix: {name}") }
   pass_week(tab)
   reply(tab, "Call it a tradition: Len Okafor")
-  tab.click("Repairs")
-  tab.click("Pay £800: Hire a night porter")
+  mend_the_towels(tab)
   expect tab.texts(css(".slip small")) == [
     "Tradition about the towels · no longer true",
     "Promise about the towels",

@@ -1,6 +1,8 @@
 import json
 import test_tabs { BrowserTab, css, open_tab }
-import ../owner { answer_the_three, open_with_a_tradition, pass_week, reply }
+import ../owner {
+  answer_the_three, open_save, open_with_a_tradition, pass_week, reply, reply_about,
+}
 import ../readings { card, second_card, stars_on, text_of }
 import ../rules/diary { Diary }
 import ../rules/replies { Answer, Stance }
@@ -111,9 +113,7 @@ fn is_owed_refund(stay: Stay, lines: [Text]) -> Bool {
 test "every card has its own review's words and score, and a receipt for its own stay" {
   set_time_limit(120s)
   diary = varied_summer()
-  tab = open_tab("/")
-  tab.store(:local, "diary", json.encode(diary))
-  tab.reload()
+  tab = open_save(json.encode(diary))
 
   var phrases_seen = Set<Text>()
   for post in posts.write_all(diary.replay().reviews()) {
@@ -153,8 +153,7 @@ fn icon_in(tab: BrowserTab, selector: Str) -> Text {
 test "the icon beside a remark is its subject's, and no other subject's" {
   var diary = varied_summer()
   for _ in 0..6 { diary.apply(:end_day, diary.saturday()) }
-  tab = open_tab("/")
-  tab.store(:local, "diary", json.encode(diary))
+  tab = open_save(json.encode(diary))
 
   // The filter has a button for all reviews, and then one that names each quirk.
   expect tab.count(css(".subjects button")) == 1 + Quirk.all.size
@@ -173,7 +172,7 @@ test "the icon beside a remark is its subject's, and no other subject's" {
 test "a second review leads to the first, even if a filter was hiding that" {
   tab = open_tab("/")
   reply(tab, "Deny it: Len Okafor")
-  for press in ["Deny it: Rosalind Pickering", "the pipes", "Post reply"] { tab.click(press) }
+  reply_about(tab, "Deny it: Rosalind Pickering", "the pipes")
   for _ in 0..3 { pass_week(tab) }
   expect text_of(tab, "{second_card("Len Okafor")} .badge") == "Second stay"
 

@@ -1,5 +1,5 @@
 import test_tabs { css, open_tab }
-import ../owner { pass_week, rename, rename_button, reply }
+import ../owner { pass_week, rename, rename_button, reply, reply_about }
 import ../readings { text_of }
 
 with test_tabs
@@ -30,10 +30,7 @@ test "taking back a renamed reply doesn't take back the renaming" {
 test "two tabs can rename at once, and each subject keeps the last name that was saved" {
   (tab, other) = (open_tab("/"), open_tab("/"))
   reply(tab, "Call it a tradition: Len Okafor")
-  for press in ["Call it a tradition: Pauline Yardley", "the pipes", "Post reply"] {
-    tab.click(press)
-  }
-
+  reply_about(tab, "Call it a tradition: Pauline Yardley", "the pipes")
   tab.click(rename_button("Len Okafor"))
   tab.type("New name", "Towelgate")
   rename(other, "Len Okafor", "The Scramble")
