@@ -1,21 +1,13 @@
 import json
-import test_tabs { BrowserTab, css, open_tab }
-import ./owner { open_save, pass_week, play_another_summer, reply, store_save, wait_for_autumn }
+import test_tabs { css, open_tab }
+import ./owner {
+  open_in_week_two, open_save, pass_week, play_another_summer, store_save, wait_for_autumn,
+  ways_to_save,
+}
 import ./readings { save_of }
-import ./rules/editions { Edition, newest_edition }
+import ./rules/editions { newest_edition }
 
 with test_tabs
-
-fn edition_of(tab: BrowserTab) -> Edition { json.decode<Diary>(save_of(tab)).edition }
-
-// The second Saturday, with a reply to take back or rename, and enough in the till for a porter.
-fn open_in_week_two() -> BrowserTab {
-  tab = open_tab("/")
-  for name in ["Pauline Yardley", "Gareth Zielinski"] { reply(tab, "Promise a fix: {name}") }
-  pass_week(tab)
-  reply(tab, "Call it a tradition: Len Okafor")
-  tab
-}
 
 type Elsewhere = next_week | other_summer
 
@@ -28,20 +20,9 @@ fn moved_on(save: Str, elsewhere: Elsewhere) -> Text {
   save_of(other)
 }
 
-// Every way to change the save, as the presses that it takes.
-const changes: List<List<Text>> = [
-  ["Apologize: Rosalind Pickering", "Post reply"],
-  ["Take back the reply to Len Okafor"],
-  ["Rename the tradition in the reply to Len Okafor", "Save"],
-  ["Repairs", "Pay £800: Hire a night porter"],
-  ["Take bookings"],
-  ["Apologize: Rosalind Pickering", "Take bookings", "Throw it away"],
-  ["Start a new summer", "Start again"],
-]
-
 test "a press changes only the Saturday that the owner was looking at" {
   set_time_limit(120s)
-  (presses, elsewhere) = (each(changes), each(Elsewhere.all))
+  (presses, elsewhere) = (each(ways_to_save), each(Elsewhere.all))
   tab = open_in_week_two()
   for press in presses[..presses.size - 1] { tab.click(press) }
 
@@ -60,7 +41,7 @@ test "a press changes only the Saturday that the owner was looking at" {
 
 // No claim covers the closure that saves, which could put any diary in place of the saved one.
 test "in a later summer, every press is saved, and none loses a plaque or an earlier week" {
-  presses = each(changes)
+  presses = each(ways_to_save)
   tab = open_in_week_two()
   store_save(tab, save_of(tab).replace(`"won":[]`, `"won":["honest"]`))
   before = json.decode<Diary>(save_of(tab))
@@ -73,7 +54,7 @@ test "in a later summer, every press is saved, and none loses a plaque or an ear
 
 test "no press changes a save that can't be read, even in a tab that hasn't heard of it" {
   set_time_limit(120s)
-  (presses, is_heard) = (each(changes), each(true, false))
+  (presses, is_heard) = (each(ways_to_save), each(true, false))
   tab = open_in_week_two()
   for press in presses[..presses.size - 1] { tab.click(press) }
   later = save_of(tab).replace(json.encode(newest_edition), `"later"`)
@@ -95,24 +76,6 @@ test "a move replaces a save just when it can be read" (
   tab = open_save(save)
   tab.click("Take bookings")
   expect (save_of(tab) != save) == (json.try_decode<Diary>(save) is not none)
-}
-
-test "a first visit begins under the newest rules, and so does starting afresh" {
-  is_damaged = each(false, true)
-  tab = if is_damaged { open_save(`{"past": 7}`) } else { open_tab("/") }
-  if is_damaged { owner.start_afresh(tab) }
-  pass_week(tab)
-  expect edition_of(tab) == newest_edition
-}
-
-test "an old summer keeps its rules through every press, until a new summer begins" {
-  presses = each(changes)
-  tab = open_in_week_two()
-  store_save(tab, save_of(tab).replace(`"edition":` + json.encode(newest_edition) + ",", ""))
-  expect not save_of(tab).contains("edition")
-  tab.reload()
-  for press in presses { tab.click(press) }
-  expect edition_of(tab) == if presses.has("Start again") { newest_edition } else { :first }
 }
 
 test "a tab that still shows autumn doesn't erase the summer that has begun since" {

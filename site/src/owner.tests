@@ -1,5 +1,5 @@
 // What the page's tests do to the page. What they read off it is in readings.tests.
-import test_tabs { BrowserTab, css, open_blank_tab }
+import test_tabs { BrowserTab, css, open_blank_tab, open_tab }
 import ./readings { text_of }
 import ./rules/replies { Stance }
 import ./words/labels
@@ -94,3 +94,39 @@ pub fn start_afresh(tab: BrowserTab) {
   tab.click("Start afresh")
   tab.click("Lose them")
 }
+
+// Plays on in the first summer, in which the owner does nothing but tell four guests that the lift
+// never sticks.
+pub fn deny_the_lift_until(tab: BrowserTab, date: Str, should_reload: Bool = false) {
+  while text_of(tab, "#date") != date {
+    names: List<Text> = match text_of(tab, "#date") {
+      "14 August" => ["Trevor Tibbs"]
+      "21 August" => ["Fatima Pickering", "Len Zielinski", "Alastair Osei"]
+      else => []
+    }
+
+    for name in names { reply_about(tab, "Deny it: {name}", "the lift") }
+    pass_week(tab)
+    if should_reload { tab.reload() }
+  }
+}
+
+// The second Saturday, with a reply to take back or rename, and enough in the till for a porter.
+pub fn open_in_week_two() -> BrowserTab {
+  tab = open_tab("/")
+  for name in ["Pauline Yardley", "Gareth Zielinski"] { reply(tab, "Promise a fix: {name}") }
+  pass_week(tab)
+  reply(tab, "Call it a tradition: Len Okafor")
+  tab
+}
+
+// Every way to change the save on that Saturday, as the presses that it takes.
+pub const ways_to_save: List<List<Text>> = [
+  ["Apologize: Rosalind Pickering", "Post reply"],
+  ["Take back the reply to Len Okafor"],
+  ["Rename the tradition in the reply to Len Okafor", "Save"],
+  ["Repairs", "Pay £800: Hire a night porter"],
+  ["Take bookings"],
+  ["Apologize: Rosalind Pickering", "Take bookings", "Throw it away"],
+  ["Start a new summer", "Start again"],
+]

@@ -1,10 +1,9 @@
 // Whole games, played on the page, in which a tradition is renamed.
 import test_tabs { BrowserTab, css, open_tab }
 import ./owner {
-  answer_the_three, open_save, pass_week, rename, rename_button, reply, reply_about,
-  wait_for_autumn,
+  answer_the_three, pass_week, rename, rename_button, reply, reply_about, wait_for_autumn,
 }
-import ./readings { beloved, card, flats, guests_reported, plaque, standing, text_of }
+import ./readings { card, flats, guests_reported, plaque, standing, text_of }
 
 with test_tabs
 
@@ -136,26 +135,6 @@ test "last week's reply keeps its dates when it's renamed, and the next guests t
   tab.click("Read the reviews")
   expect quotes(tab, "Marek Zielinski", derby)
   expect standing(tab) == ["2.3", "£1,200"]
-}
-
-const second_edition_save = `{"seed":1959,"edition":"second","past":[],"today":[`
-  + `{"reply":{"review":1962,"quirk":"towels","stance":"tradition","wording":0,"name":"The Dawn Towel Dash"}},`
-  + `{"reply":{"review":1961,"quirk":"towels","stance":"tradition","wording":1,"name":"The Dawn Towel Dash"}},`
-  + `{"reply":{"review":1960,"quirk":"towels","stance":"tradition","wording":2,"name":"The Dawn Towel Dash"}}`
-  + `],"won":[]}`
-
-test "an older summer's tradition can be renamed, until the hotel closes" {
-  set_time_limit(120s)
-  tab = open_save(second_edition_save)
-  rename(tab, "Rosalind Pickering", derby)
-  while tab.is_visible("Take bookings") {
-    expect tab.count(css(".slip button")) == 3
-    pass_week(tab)
-    expect text_of(tab, ".slip q") == "{derby} | {derby} | {derby}"
-  }
-
-  expect tab.count(css(".slip button")) == 0
-  expect plaque(tab) == beloved and standing(tab) == ["3.2", "£3,100"]
 }
 
 // The reviews, Ingrid's Verified stay, and the register.

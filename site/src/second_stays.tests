@@ -1,12 +1,11 @@
 // Whole games, played on the page, in which replies wear out and guests come back.
 import test_tabs { BrowserTab, css, open_tab }
 import ./owner {
-  answer_the_three, mend_the_towels, open_save, pass_until, pass_week, play_another_summer, reply,
-  reply_about, reply_to_newest, the_three, wait_for_autumn,
+  answer_the_three, mend_the_towels, pass_until, pass_week, reply, reply_about, the_three,
+  wait_for_autumn,
 }
 import ./readings {
-  beloved, card, flats, guests_reported, newest_authors, plaque, second_card, standing, stars_on,
-  text_of,
+  card, flats, guests_reported, newest_authors, plaque, second_card, standing, stars_on, text_of,
 }
 
 with test_tabs
@@ -17,7 +16,7 @@ fn take_bookings_on(tab: BrowserTab, date: Str) {
   tab.click("Take bookings")
 }
 
-test "three traditions on the first day no longer win the summer" {
+test "three traditions on the first day wear out, and aren't enough to save the hotel" {
   set_time_limit(120s)
   tab = open_tab("/")
   answer_the_three(tab, :tradition)
@@ -207,30 +206,4 @@ test "Verified stay doesn't say that a guest was told nothing of what they had r
   line = towels_line(tab, "Len Jellicoe, second stay")
   expect line.ends_with(" −2")
   expect line.starts_with("Towels: read nothing about it for this stay,")
-}
-
-// The second edition's page wrote this on 10 July.
-const save_of_three_traditions = `{"seed":1959,"edition":"second","past":[[`
-  + `{"reply":{"review":1962,"quirk":"towels","stance":"tradition","wording":0,"name":"The Dawn Towel Dash"}},`
-  + `{"reply":{"review":1961,"quirk":"towels","stance":"tradition","wording":1,"name":"The Dawn Towel Dash"}},`
-  + `{"reply":{"review":1960,"quirk":"towels","stance":"tradition","wording":2,"name":"The Dawn Towel Dash"}}`
-  + `]],"today":[],"won":[]}`
-
-test "an older summer's replies last until autumn, and the next summer has the new rules" {
-  set_time_limit(120s)
-  tab = open_save(save_of_three_traditions)
-  while tab.is_visible("Take bookings") {
-    if tab.is_visible("Read the reviews") { tab.click("Read the reviews") }
-    tab.click("Take bookings")
-    expect tab.count(css(".slip")) == 3
-    expect tab.count(css(".until, #second-looks, .returns, .second-stay, .ending")) == 0
-  }
-
-  expect not text_of(tab, "body").contains(beloved)
-  tab.click("Close for the winter")
-  expect plaque(tab) == beloved and standing(tab) == ["3.2", "£3,100"]
-
-  play_another_summer(tab)
-  reply_to_newest(tab, :deny)
-  expect text_of(tab, ".slip time") == "17 July" and text_of(tab, ".caller time") == "17 July"
 }

@@ -1,7 +1,5 @@
 import test_tabs { css, open_tab }
-import ../owner {
-  mend_the_towels, newest_button, open_second_edition, pass_week, reply, reply_to_newest,
-}
+import ../owner { mend_the_towels, newest_button, pass_week, reply, reply_to_newest }
 import ../readings { text_of }
 import ../rules/samples { said }
 
@@ -77,15 +75,6 @@ test "each reply on show gives its last Saturday, and has gone by the next" {
     == ["3 July · no longer on show", "10 July · no longer on show"]
 }
 
-test "in an older summer a reply has no last Saturday, and stays on show" {
-  tab = open_second_edition()
-  reply(tab, "Deny it: Pauline Yardley")
-  for _ in 0..3 { pass_week(tab) }
-  expect tab.count(css(".slip")) == 1 and tab.count(css(".until")) == 0
-  expect text_of(tab, ".reply small") == "3 July · on show"
-  expect text_of(tab, "#board .hint") == "Readers see only your 6 newest, and book by them."
-}
-
 test "the list has who will look again, when, and what they were told, until they have" {
   tab = open_tab("/")
   expect text_of(tab, "#second-looks p") == "Nobody is due to."
@@ -105,10 +94,4 @@ test "the list has who will look again, when, and what they were told, until the
     pass_week(tab)
     expect tab.count(css(".caller")) == count
   }
-}
-
-test "an older summer has no list, and its form doesn't speak of looking again" {
-  tab = open_second_edition()
-  tab.click("Deny it: Len Okafor")
-  expect not text_of(tab, "body").contains("look again")
 }

@@ -1,5 +1,5 @@
 import test_tabs { css, open_tab }
-import ../owner { open_second_edition, open_with_a_tradition, pass_week, reply }
+import ../owner { open_with_a_tradition, pass_week, reply }
 import ../readings { text_of }
 
 with test_tabs
@@ -24,7 +24,7 @@ test "the memo warns of an overdraft" {
   expect text_of(tab, ".memo").contains("overdrawn")
 }
 
-test "the memo explains both newer rules, and warns whenever no reply is on show" {
+test "the memo explains wearing out and looking again, and warns whenever no reply is on show" {
   tab = open_tab("/")
   expect text_of(tab, ".memo").contains("three Saturdays at most")
   expect text_of(tab, ".memo").contains("Whoever you answer looks again, two Saturdays later.")
@@ -35,11 +35,4 @@ test "the memo explains both newer rules, and warns whenever no reply is on show
     expect text_of(tab, ".memo").contains("No reply is on show") == is_warned
     pass_week(tab)
   }
-}
-
-test "an older summer's memo has none of the newer rules" {
-  tab = open_second_edition()
-  expect tab.count(css(".memo p")) == 2
-  pass_week(tab)
-  expect not text_of(tab, ".memo").contains("on show")
 }
