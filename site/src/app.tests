@@ -196,14 +196,6 @@ test "nothing that the owner does, in either of two tabs, changes a review that'
   expect (later_words[..words.size], later_scores[..8]) == (words, scores)
 }
 
-test "the game goes on when the browser can't save it" {
-  tab = open_tab("/")
-  tab.set_storage_full(true)
-  open_with_a_tradition(tab)
-  pass_week(tab)
-  expect text_of(tab, "#date") == "10 July" and tab.count(css(".reply")) == 3
-}
-
 test "clicking at random breaks nothing" {
   set_time_limit(120s)
   open_tab("/").run_random_steps(120)

@@ -19,23 +19,6 @@ test "a reply is posted in the words that its form showed" {
     and tab.is_visible("Apologize: Gareth Zielinski")
 }
 
-test "a tradition needs a name, and keeps it for the next reply" {
-  tab = open_tab("/")
-  tab.click("Call it a tradition: Pauline Yardley")
-  tab.type("Name it", "   ")
-  expect tab.is_disabled("Post reply")
-  tab.press("enter")
-  expect tab.count(css(".reply")) == 0
-  tab.type("Name it", " The Scramble ")
-  tab.click("Deny it")
-  tab.click("Call it a tradition")
-  tab.click("Post reply")
-  expect text_of(tab, ".reply em") == "The Scramble"
-  tab.click("Call it a tradition: Gareth Zielinski")
-  expect text_of(tab, "#composer .letter")
-    .starts_with("Dear Gareth, The Scramble is not for everyone.")
-}
-
 test "a draft that's canceled, or left for another, posts nothing" {
   tab = open_tab("/")
   tab.click("Apologize: Pauline Yardley")
@@ -154,34 +137,4 @@ test "a name that's canceled doesn't come back" {
   tab.click("Cancel")
   tab.click("Call it a tradition: Pauline Yardley")
   expect tab.value("Name it") == "The Dawn Towel Dash"
-}
-
-test "the next tradition starts with the new name, even if the renamed reply was taken back" {
-  tab = open_tab("/")
-  reply(tab, "Call it a tradition: Len Okafor")
-  owner.rename(tab, "Len Okafor", "Towelgate")
-  tab.click("Take back the reply to Len Okafor")
-  pass_week(tab)
-  tab.click("Call it a tradition: Pauline Yardley")
-  expect tab.value("Name it") == "Towelgate"
-  tab.click("the pipes")
-  expect tab.value("Name it") == "The Midnight Lament"
-}
-
-test "a draft takes up a new name, unless it's showing a name of its own" {
-  (typed, meanwhile, expected) = each(
-    ("", "Reword", "Towelgate"),
-    ("The Scramble", "Reword", "The Scramble"),
-    ("The Scramble", "the pipes", "Towelgate"),
-    ("The Scramble", "Deny it", "Towelgate"),
-  )
-  tab = open_tab("/")
-  reply(tab, "Call it a tradition: Len Okafor")
-  tab.click("Call it a tradition: Pauline Yardley")
-  if typed != "" { tab.type("Name it", typed) }
-  tab.click(meanwhile)
-  owner.rename(tab, "Len Okafor", "Towelgate")
-  if meanwhile == "the pipes" { expect tab.value("Name it") == "The Midnight Lament" }
-  for press in ["the towels", "Call it a tradition", "Post reply"] { tab.click(press) }
-  expect text_of(tab, ".slip q") == "{expected} | Towelgate"
 }

@@ -1,11 +1,11 @@
+// Saving, above all when another tab has moved on.
 import json
 import test_tabs { css, open_tab }
 import ./owner {
-  open_in_week_two, open_save, pass_week, play_another_summer, store_save, wait_for_autumn,
-  ways_to_save,
+  open_in_week_two, open_save, open_with_a_tradition, pass_week, play_another_summer, store_save,
+  wait_for_autumn, ways_to_save,
 }
-import ./readings { save_of }
-import ./rules/editions { newest_edition }
+import ./readings { save_of, text_of }
 
 with test_tabs
 
@@ -52,32 +52,6 @@ test "in a later summer, every press is saved, and none loses a plaque or an ear
     or (after.seed == before.seed and after.past[0] == before.past[0])
 }
 
-test "no press changes a save that can't be read, even in a tab that hasn't heard of it" {
-  set_time_limit(120s)
-  (presses, is_heard) = (each(ways_to_save), each(true, false))
-  tab = open_in_week_two()
-  for press in presses[..presses.size - 1] { tab.click(press) }
-  later = save_of(tab).replace(json.encode(newest_edition), `"later"`)
-  store_save(tab, later, is_heard: is_heard)
-  tab.click(presses[presses.size - 1])
-  expect save_of(tab) == later and tab.count(css("main [role=alert]")) == 1
-}
-
-test "a move replaces a save just when it can be read" (
-  moves: [Move; 2],
-  at: u16,
-  damage: Text,
-  is_cut: Bool,
-) {
-  set_time_limit(120s)
-  whole = `{"seed":77,"edition":"third","won":["honest"],"today":` + json.encode(moves) + "}"
-  kept = whole.first_bytes(at % (whole.size + 1))
-  save = kept + damage + if is_cut { "" } else { whole[kept.size..] }
-  tab = open_save(save)
-  tab.click("Take bookings")
-  expect (save_of(tab) != save) == (json.try_decode<Diary>(save) is not none)
-}
-
 test "a tab that still shows autumn doesn't erase the summer that has begun since" {
   tab = open_tab("/")
   pass_week(tab)
@@ -96,4 +70,12 @@ test "a report or a draft doesn't carry over into another summer" {
   expect tab.count(css(left_open)) == 1
   store_save(tab, moved_on(save_of(tab), :other_summer))
   expect tab.count(css(left_open)) == 0
+}
+
+test "the game goes on when the browser can't save it" {
+  tab = open_tab("/")
+  tab.set_storage_full(true)
+  open_with_a_tradition(tab)
+  pass_week(tab)
+  expect text_of(tab, "#date") == "10 July" and tab.count(css(".reply")) == 3
 }

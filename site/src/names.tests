@@ -1,6 +1,6 @@
-// What becomes of a name that's pasted, into Rename or into the reply form.
+// The rules for a tradition's name, which are the same in Rename and in the reply form.
 import test_tabs { BrowserTab, css, open_tab }
-import ./owner { pass_week, rename_button, reply, store_save }
+import ./owner { pass_week, rename, rename_button, reply, store_save }
 import ./readings { save_of, text_of }
 import ./rules/samples { Letter, Space }
 
@@ -66,6 +66,56 @@ test "both forms take 32 letters of any kind whole, and refuse 33" {
   } else {
     expect_too_long(form, spaces + name + letter.text, 33)
   }
+}
+
+test "a tradition needs a name, and keeps it for the next reply" {
+  tab = open_tab("/")
+  tab.click("Call it a tradition: Pauline Yardley")
+  tab.type("Name it", "   ")
+  expect tab.is_disabled("Post reply")
+  tab.press("enter")
+  expect tab.count(css(".reply")) == 0
+  tab.type("Name it", " The Scramble ")
+  tab.click("Deny it")
+  tab.click("Call it a tradition")
+  tab.click("Post reply")
+  expect text_of(tab, ".reply em") == "The Scramble"
+  tab.click("Call it a tradition: Gareth Zielinski")
+  expect text_of(tab, "#composer .letter")
+    .starts_with("Dear Gareth, The Scramble is not for everyone.")
+}
+
+fn expect_name(tab: BrowserTab, name: Str) {
+  expect text_of(tab, ".sign, .reply em, .slip q") == "{name} | {name} | {name}"
+}
+
+test "Rename trims a name, refuses a blank or long one, and shows markup as it was typed" {
+  tab = open_tab("/")
+  reply(tab, "Call it a tradition: Len Okafor")
+  rename(tab, "Len Okafor", " Towelgate ")
+  expect_name(tab, "Towelgate")
+
+  tab.click(rename_button("Len Okafor"))
+  expect tab.value("New name") == "Towelgate"
+  tab.type("New name", "   ")
+  expect tab.is_disabled("Save")
+  tab.press("enter")
+  tab.click("Cancel")
+  expect_name(tab, "Towelgate")
+
+  rename(tab, "Len Okafor", longest)
+  expect_name(tab, longest)
+  tab.click(rename_button("Len Okafor"))
+  tab.type("New name", "{longest}s")
+  expect tab.value("New name") == "{longest}s" and tab.is_disabled("Save")
+  tab.click("Cancel")
+
+  rename(tab, "Len Okafor", "<b>*Dash*</b>")
+  expect_name(tab, "<b>*Dash*</b>")
+  tab.click(rename_button("Len Okafor"))
+  tab.type("New name", "Oops")
+  tab.click("Cancel")
+  expect_name(tab, "<b>*Dash*</b>")
 }
 
 test "a name that an earlier version saved with wide spaces at its ends keeps them" {

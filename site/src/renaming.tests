@@ -1,4 +1,4 @@
-// Whole games, played on the page, in which a tradition is renamed.
+// What a renaming changes, and what it leaves alone.
 import test_tabs { BrowserTab, css, open_tab }
 import ./owner {
   answer_the_three, pass_week, rename, rename_button, reply, reply_about, wait_for_autumn,
@@ -72,40 +72,6 @@ test "only traditions have Rename, which needs no reply left and touches only it
   expect text_of(tab, "{card("Gareth Zielinski")} .letter") == apology
 }
 
-fn expect_name(tab: BrowserTab, name: Str) {
-  expect text_of(tab, ".sign, .reply em, .slip q") == "{name} | {name} | {name}"
-}
-
-test "a new name follows the usual rules" {
-  tab = open_tab("/")
-  reply(tab, "Call it a tradition: Len Okafor")
-  rename(tab, "Len Okafor", " Towelgate ")
-  expect_name(tab, "Towelgate")
-
-  tab.click(rename_button("Len Okafor"))
-  expect tab.value("New name") == "Towelgate"
-  tab.type("New name", "   ")
-  expect tab.is_disabled("Save")
-  tab.press("enter")
-  tab.click("Cancel")
-  expect_name(tab, "Towelgate")
-
-  longest = "The Great Sandling Towel Tourney"
-  rename(tab, "Len Okafor", longest)
-  expect_name(tab, longest)
-  tab.click(rename_button("Len Okafor"))
-  tab.type("New name", "{longest}s")
-  expect tab.value("New name") == "{longest}s" and tab.is_disabled("Save")
-  tab.click("Cancel")
-
-  rename(tab, "Len Okafor", "<b>*Dash*</b>")
-  expect_name(tab, "<b>*Dash*</b>")
-  tab.click(rename_button("Len Okafor"))
-  tab.type("New name", "Oops")
-  tab.click("Cancel")
-  expect_name(tab, "<b>*Dash*</b>")
-}
-
 test "guests quote the new name, and the summer ends as it would have" {
   set_time_limit(120s)
   tab = open_tab("/")
@@ -170,4 +136,58 @@ test "a reply that has worn out is renamed too, and a guest who read it again ke
   expect quotes(tab, "Pauline Yardley, second stay", "The Colonel")
   tab.click("Verified stay: Pauline Yardley, second stay")
   expect text_of(tab, ".remembered").contains("That was The Colonel,")
+}
+
+test "taking back a renamed reply doesn't take back the renaming" {
+  tab = open_tab("/")
+  reply(tab, "Call it a tradition: Len Okafor")
+  pass_week(tab)
+  reply(tab, "Call it a tradition: Gareth Zielinski")
+  rename(tab, "Gareth Zielinski", "Towelgate")
+  expect not tab.is_visible("Take back the reply to Len Okafor")
+  tab.click("Take back the reply to Gareth Zielinski")
+  expect text_of(tab, ".reply em") == "Towelgate" and text_of(tab, "#replies-left") == "3 of 3"
+}
+
+test "the next tradition starts with the new name, even if the renamed reply was taken back" {
+  tab = open_tab("/")
+  reply(tab, "Call it a tradition: Len Okafor")
+  rename(tab, "Len Okafor", "Towelgate")
+  tab.click("Take back the reply to Len Okafor")
+  pass_week(tab)
+  tab.click("Call it a tradition: Pauline Yardley")
+  expect tab.value("Name it") == "Towelgate"
+  tab.click("the pipes")
+  expect tab.value("Name it") == "The Midnight Lament"
+}
+
+test "a draft takes up a new name, unless it's showing a name of its own" {
+  (typed, meanwhile, expected) = each(
+    ("", "Reword", "Towelgate"),
+    ("The Scramble", "Reword", "The Scramble"),
+    ("The Scramble", "the pipes", "Towelgate"),
+    ("The Scramble", "Deny it", "Towelgate"),
+  )
+  tab = open_tab("/")
+  reply(tab, "Call it a tradition: Len Okafor")
+  tab.click("Call it a tradition: Pauline Yardley")
+  if typed != "" { tab.type("Name it", typed) }
+  tab.click(meanwhile)
+  rename(tab, "Len Okafor", "Towelgate")
+  if meanwhile == "the pipes" { expect tab.value("Name it") == "The Midnight Lament" }
+  for press in ["the towels", "Call it a tradition", "Post reply"] { tab.click(press) }
+  expect text_of(tab, ".slip q") == "{expected} | Towelgate"
+}
+
+test "two tabs can rename at once, and each subject keeps the last name that was saved" {
+  (tab, other) = (open_tab("/"), open_tab("/"))
+  reply(tab, "Call it a tradition: Len Okafor")
+  reply_about(tab, "Call it a tradition: Pauline Yardley", "the pipes")
+  tab.click(rename_button("Len Okafor"))
+  tab.type("New name", "Towelgate")
+  rename(other, "Len Okafor", "The Scramble")
+  rename(other, "Pauline Yardley", "The Colonel")
+  tab.click("Save")
+  expect text_of(tab, ".slip q") == "The Colonel | Towelgate"
+  expect text_of(other, ".slip q") == "The Colonel | Towelgate"
 }

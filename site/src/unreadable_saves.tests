@@ -1,9 +1,13 @@
 // What the page does with a save that it can't read.
+import json
 import test_tabs { BrowserTab, css, open_tab }
 import ./owner {
-  open_save, pass_week, rename_button, reply, reply_to_newest, start_afresh, store_save,
+  open_in_week_two, open_save, pass_week, rename_button, reply, reply_to_newest, start_afresh,
+  store_save, ways_to_save,
 }
 import ./readings { save_of, text_of }
+import ./rules/diary { Diary, Move }
+import ./rules/editions { newest_edition }
 
 with test_tabs
 
@@ -113,4 +117,30 @@ test "a reply that's being written outlasts a spell of being unable to post it" 
   store_save(tab, readable)
   tab.click("Post reply")
   expect tab.count(css(".reply")) == 1
+}
+
+test "no press changes a save that can't be read, even in a tab that hasn't heard of it" {
+  set_time_limit(120s)
+  (presses, is_heard) = (each(ways_to_save), each(true, false))
+  tab = open_in_week_two()
+  for press in presses[..presses.size - 1] { tab.click(press) }
+  later = save_of(tab).replace(json.encode(newest_edition), `"later"`)
+  store_save(tab, later, is_heard: is_heard)
+  tab.click(presses[presses.size - 1])
+  expect save_of(tab) == later and tab.count(css("main [role=alert]")) == 1
+}
+
+test "a move replaces a save just when it can be read" (
+  moves: [Move; 2],
+  at: u16,
+  damage: Text,
+  is_cut: Bool,
+) {
+  set_time_limit(120s)
+  whole = `{"seed":77,"edition":"third","won":["honest"],"today":` + json.encode(moves) + "}"
+  kept = whole.first_bytes(at % (whole.size + 1))
+  save = kept + damage + if is_cut { "" } else { whole[kept.size..] }
+  tab = open_save(save)
+  tab.click("Take bookings")
+  expect (save_of(tab) != save) == (json.try_decode<Diary>(save) is not none)
 }

@@ -3,7 +3,7 @@ import ./players { Step, play_always, play_steps }
 import ./replies { Stance }
 import ./season { Season }
 
-// This follows each reply to its guest, by the ticket's words, and shares no code with
+// This follows each reply to its guest, by the README's rules, and shares no code with
 // `looking_again`.
 fn expect_returns_to_follow_replies(season: Season) {
   first_reviews = season.reviews().filter(review => review.stay.guest.memory is none)

@@ -91,7 +91,7 @@ test "silence empties the hotel, and lying fills it with unhappy people" {
     old_liar = play_always(seed, :deny, edition: :second)
     expect old_liar.till() > 3000 and (old_liar.rating() else 0) < 20
 
-    // The hotel is still full, but the refunds now take much of the profit.
+    // Where guests come back, the hotel is full too, but their refunds take much of the profit.
     liar = play_always(seed, :deny)
     expect liar.till() + liar.weeks.sum(week => week.refunds()) > 3000
     expect liar.till() < old_liar.till() - 1000 and (liar.rating() else 0) < 20
