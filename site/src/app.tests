@@ -1,9 +1,11 @@
 import test_tabs { BrowserTab, css, open_tab, wait }
 import ./owner {
-  open_with_a_tradition, pass_week, rename_button, reply, reply_to_newest, store_save,
-  wait_for_autumn,
+  answer_the_three, open_with_a_tradition, pass_week, rename_button, reply, reply_to_newest,
+  store_save, wait_for_autumn,
 }
-import ./readings { beloved, card, is_in_sight, near_the_sea, newest_authors, stars_on, text_of }
+import ./readings {
+  beloved, card, is_in_sight, near_the_sea, newest_authors, standing, stars_on, text_of,
+}
 import ./rules/replies { Stance }
 
 with test_tabs
@@ -20,6 +22,29 @@ test "the season opens on four furious reviews" {
   expect tab.count(css(".tally li:nth-child(4) .meter > [style*='75%']")) == 1
   expect tab.count(css(".remark")) == 6 and tab.count(css(".remark.glad")) == 1
   expect tab.texts(css("#rank")) == ["No. 8 of 9 places to stay in Sandling-on-Sea"]
+}
+
+test "the first week plays just as the README shows it" {
+  tab = open_tab("/")
+  answer_the_three(tab, :tradition)
+  tab.click("Take bookings")
+  expect text_of(tab, ".report h2") == "52 people read your page, and 12 wanted your 10 rooms"
+  expect text_of(tab, ".report dt") == "Takings | Bills | Profit | Rating"
+  expect text_of(tab, ".report dd") == "£1,000 | £700 | £300 | 1.8 → 2.8"
+  tab.click("Read the reviews")
+  expect standing(tab) == ["2.8", "£900"]
+  ingrid = card("Ingrid Vance")
+  expect stars_on(tab, ingrid) == 4 and text_of(tab, "{ingrid} h4") == "The Wimbledon of towels"
+
+  tab.click("Repairs")
+  expect text_of(tab, ".job:has(.warning) b") == "Hire a night porter"
+  expect text_of(tab, ".job .warning") == "Guests are being told that this is a tradition."
+
+  tab.click("Guests")
+  tab.click("Guest")
+  guests = tab.texts(css(".register tbody td:first-child"))
+  expect guests.size == 14 and guests == guests.sorted()
+  expect (guests[0], guests[13]) == ("Gareth Zielinski", "Siobhan Prosser")
 }
 
 test "the listing changes to suit the guests who have come to love the place" {

@@ -68,6 +68,19 @@ test "both forms take 32 letters of any kind whole, and refuse 33" {
   }
 }
 
+test "both forms say that a blank name won't do" {
+  advice = "A tradition needs a name, of up to 32 letters."
+  tab = open_tab("/")
+  reply(tab, "Call it a tradition: Len Okafor")
+  tab.click("Call it a tradition: Gareth Zielinski")
+  tab.type("Name it", "   ")
+  expect text_of(tab, "#composer .paper") == advice
+  tab.click("Cancel")
+  tab.click(rename_button("Len Okafor"))
+  tab.type("New name", "")
+  expect text_of(tab, "#rename .muted") == advice and tab.is_disabled("Save")
+}
+
 test "a tradition needs a name, and keeps it for the next reply" {
   tab = open_tab("/")
   tab.click("Call it a tradition: Pauline Yardley")

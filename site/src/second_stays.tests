@@ -67,6 +67,26 @@ test "three guests whose promise was kept come back, pay, and give five stars" {
   expect text_of(tab, "#review-count") == "19 reviews" and standing(tab) == ["3.4", "£700"]
 }
 
+test "the same line has one wording in a second review, and another in a first" {
+  tab = open_tab("/")
+  answer_the_three(tab, :promise)
+  pass_week(tab)
+  mend_the_towels(tab)
+  for _ in 0..2 { pass_week(tab) }
+  (len, nigel) = (second_card("Len Okafor"), card("Nigel Kowalski"))
+  expect newest_authors(tab).has("Nigel Kowalski")
+  expect text_of(tab, "{len} h4") == "They actually fixed it"
+  expect text_of(tab, "{nigel} h4") == "Well, I never"
+  expect text_of(tab, "{len} .opening")
+    == "Last time I was here, the towels had a nicer holiday than I did. This stay was better. I have had to throw away a whole speech."
+
+  incident = "You can just walk up to a lounger and sit on it. Anyone can."
+  (second, first) = (tab.texts(css("{len} .remark")), tab.texts(css("{nigel} .remark")))
+  expect second.size == 1
+    and second[0].ends_with("{incident} They kept their word. I may frame it.")
+  expect first[0] == second[0].replace(". I may frame it.", ", which I did not see coming.")
+}
+
 test "a guest remembers a promise that's no longer on show, which nobody else has read" {
   tab = open_tab("/")
   reply(tab, "Promise a fix: Gareth Zielinski")

@@ -82,6 +82,16 @@ test "a damaged save is given up only after a yes, and a copy of it is kept" {
   expect tab.count(css(".reply")) == 1 and tab.stored(:local, "diary.unread") == damaged
 }
 
+test "while the storage is full, starting afresh says that it couldn't save, and changes nothing" {
+  tab = open_save(cut_short)
+  tab.set_storage_full(true)
+  start_afresh(tab)
+  expect tab.has_text(css("body"), "Your changes couldn't be saved on this device.")
+  expect has_notice(tab) and save_of(tab) == cut_short
+  tab.click("Take bookings")
+  expect text_of(tab, "#date") == "3 July" and save_of(tab) == cut_short
+}
+
 test "starting afresh keeps nothing of the summer that an open tab last read" {
   (tab, other) = (open_save(readable), open_tab("/"))
   tab.click("Deny it: Len Okafor")

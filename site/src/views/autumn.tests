@@ -1,9 +1,9 @@
 import test_tabs { css, open_tab }
 import ../owner {
-  open_save, open_second_edition, open_with_a_tradition, play_another_summer, store_save,
+  open_save, open_second_edition, open_with_a_tradition, pass_week, play_another_summer, store_save,
   wait_for_autumn,
 }
-import ../readings { beloved, flats, near_the_sea, plaque, text_of }
+import ../readings { beloved, flats, near_the_sea, plaque, standing, text_of }
 import ../rules/editions { Edition }
 
 with test_tabs
@@ -24,6 +24,27 @@ test "a summer of proud towels ends in a plaque, and nothing more can be done" {
   tab.click("Copy your result")
   expect tab.copied()
     == "I answered the reviews of the Hotel Splendide, and by autumn it had {text_of(tab, "#rating")} stars: “{plaque(tab)}”."
+}
+
+test "a silent summer ends at the bank, and a reload closes its last report" {
+  set_time_limit(120s)
+  tab = open_tab("/")
+  for _ in 0..11 { pass_week(tab) }
+  expect text_of(tab, "#date") == "18 September"
+  expect text_of(tab, ".memo").ends_with("This is the last week of the season.")
+  tab.click("Deny it: Len Okafor")
+  expect text_of(tab, ".second-look") == "Len won't look again, as it's too late in the season."
+  for press in ["Cancel", "Take bookings"] { tab.click(press) }
+  expect tab.count(css(".report")) == 1
+
+  tab.reload()
+  expect tab.count(css(".report")) == 0
+  expect plaque(tab) == flats and standing(tab) == ["1.5", "−£2,500"]
+  hints = tab.texts(css(".shelf li:not(.won)"))
+  expect text_of(tab, ".won") == flats and hints.size == 11
+  expect hints[0] == "Be proud of the towels."
+  tab.click("So who was putting out the towels?")
+  expect text_of(tab, ".ending details p").starts_with("Mrs Abernathy, 94")
 }
 
 test "plaques are kept from summer to summer, and each is counted once" {

@@ -3,7 +3,7 @@ import test_tabs { BrowserTab, css, open_tab }
 import ../owner {
   answer_the_three, open_save, open_with_a_tradition, pass_week, reply, reply_about,
 }
-import ../readings { card, second_card, stars_on, text_of }
+import ../readings { card, second_card, standing, stars_on, text_of }
 import ../rules/diary { Diary }
 import ../rules/replies { Answer, Stance }
 import ../rules/reviews { Remark }
@@ -35,6 +35,18 @@ test "a guest goes by the newest reply that they read, though an older one made 
   expect stars_on(tab, card("Yvonne Nuttall")) == 3
   expect text_of(tab, ".receipt p").ends_with("Fell for “a free lounger for every guest”.")
   expect tab.texts(css(".receipt li span")).any(line => line.starts_with("Towels: was warned,"))
+}
+
+test "a guest with nothing to mention says only that they came, and can't be answered" {
+  tab = open_save(`{"seed":2,"edition":"third","past":[[],[]],"today":[],"won":[]}`)
+  expect text_of(tab, "#date") == "17 July" and tab.count(css(".review")) == 10
+  expect standing(tab) == ["1.8", "£0"]
+  winifred = card("Winifred Okafor")
+  expect stars_on(tab, winifred) == 3 and text_of(tab, "{winifred} h4") == "Fine"
+  expect text_of(tab, "{winifred} p") == "I arrived, and some days later I left."
+  tab.click("Verified stay: Winifred Okafor")
+  expect text_of(tab, "{winifred} .receipt") == "Booked on 3 July, with 0 replies on show."
+  expect text_of(tab, ".review:not(:has(.stances)) .author b") == "Winifred Okafor"
 }
 
 test "a filter leaves the reviews that mention its subject, until the next week" {

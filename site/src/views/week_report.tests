@@ -1,6 +1,6 @@
 import test_tabs { css, open_tab, wait }
 import ../owner { open_with_a_tradition, pass_week, reply, reply_to_newest, start_new_summer }
-import ../readings { guests_reported, is_in_sight, text_of }
+import ../readings { guests_reported, is_in_sight, standing, text_of }
 import ../rules/booking { would_book }
 import ../rules/diary { Diary }
 import ../rules/samples { said }
@@ -65,6 +65,20 @@ test "a thin week is reported as a loss" {
   guests = guests_reported(tab)
   expect tab.texts(css(".report dt"))[2] == "Loss"
   expect tab.texts(css(".report dd"))[2] == "£{700 - 100 * guests}"
+}
+
+test "a week in which nobody books has only the bills, and no reviews" {
+  tab = open_tab("/")
+  for name in ["Len Okafor", "Rosalind Pickering"] { reply(tab, "Deny it: {name}") }
+  reply(tab, "Call it a tradition: Gareth Zielinski")
+  tab.click("Take bookings")
+  expect text_of(tab, ".report h2") == "52 people read your page, and nobody booked"
+  expect text_of(tab, ".report dt") == "Takings | Bills | Loss | Rating"
+  expect text_of(tab, ".report dd") == "£0 | £700 | £700 | 1.8 → 1.8"
+  tab.click("Read the reviews")
+  expect standing(tab) == ["1.8", "−£100"]
+  expect text_of(tab, ".feed section:first-of-type > *")
+    == "Posted 10 July | Nobody stayed, so nobody complained."
 }
 
 test "a full week's report counts those who were too late" {
