@@ -150,11 +150,11 @@ times.**
   for.
 - Only tested: that a review's words stay the same, that a press asks for the day that the page was
   showing, and that the page saves just what these rules allow. All saving goes through `record` or
-  `start_afresh` in game.stet, which the compiler checks.
+  `replace_unreadable_save` in game.stet, which the compiler checks.
 
 **Nothing replaces a summer, finished or not, or a save that can't be read, without your yes.**
 - Proved: nothing on the page starts a new summer, or starts afresh, without a yes to a question. No
-  other press is saved unless `can_read_save`, in game.stet, has passed the save since that press.
+  other press is saved unless `check_save_or_warn`, in game.stet, has passed the save since that press.
 - Only tested: that this function answers rightly, even in a tab that missed the news of a save,
   what each question says, and that a yes gives up no save but the one that was asked about.
 

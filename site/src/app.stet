@@ -11,12 +11,12 @@ import ./views/top_bar { TopBar }
 import ./views/week_report { WeekReport }
 
 // The save changes only through these. The first should do no more to it than call `Diary.apply`.
-claim never uses Storage.set except [game.record, game.start_afresh]
+claim never uses Storage.set except [game.record, game.replace_unreadable_save]
 
 // No move is saved unless the page has found that it can read the save, and a save that it can't is
 // given up only if the owner has been asked.
-claim before game.record(_, _) { game.can_read_save returned true }
-claim before game.start_afresh(_, _) { dialog.confirm returned true }
+claim before game.record(_, _) { game.check_save_or_warn returned true }
+claim before game.replace_unreadable_save(_, _) { dialog.confirm returned true }
 
 // A summer, finished or not, is replaced only if the owner has been asked. If this is broken,
 // `stet prove` searches for minutes in the view that's at fault, and names it as it goes.

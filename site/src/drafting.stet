@@ -84,7 +84,8 @@ pub fn reword() {
   if edit @started is some(open) { open.wording += 1 }
 }
 
-pub fn rename(name: Str) {
+// Keeps what is in the name field. It renames no tradition that has been posted.
+pub fn type_name(name: Str) {
   if edit @started is some(open) {
     open.name = name
     @typed_names[open.quirk] = name

@@ -27,8 +27,8 @@ pub fn unreadable_text() -> Text? {
   if @saved.is_unreadable { Storage.get(:local, save_key) } else { none }
 }
 
-// If it can't, this also tells the owner.
-pub fn can_read_save() -> Bool {
+// Returns whether the save can be read. If it can't, a toast says that the press did nothing.
+pub fn check_save_or_warn() -> Bool {
   if unreadable_text() is none { return true }
   toasts.show(
     "This page can't read your saved game, so that wasn't done. Try reloading.",
@@ -39,7 +39,9 @@ pub fn can_read_save() -> Bool {
 
 // Another tab may have got there first, so a change can be refused even though its button was
 // offered. Code that asks a question first has to note the Saturday before it waits.
-pub fn apply(change: Change, seen: Saturday) -> Bool { can_read_save() and record(change, seen) }
+pub fn apply(change: Change, seen: Saturday) -> Bool {
+  check_save_or_warn() and record(change, seen)
+}
 
 // By itself, this would go on from the last save that could be read, and write over one that can't.
 fn record(change: Change, seen: Saturday) -> Bool {
@@ -51,9 +53,10 @@ fn record(change: Change, seen: Saturday) -> Bool {
   true
 }
 
-// `given_up` is the unreadable text that the owner agreed to lose. Another tab may have replaced it
-// while they were being asked. The slot keeps a copy of it under "diary.unread".
-pub fn start_afresh(given_up: Str, seed: u32) -> Bool {
+// Begins a new summer with no plaques. `given_up` is the unreadable text that the owner agreed to
+// lose. Another tab may have replaced it while they were being asked. The slot keeps a copy of it
+// under "diary.unread".
+pub fn replace_unreadable_save(given_up: Str, seed: u32) -> Bool {
   if unreadable_text() != given_up {
     toasts.show(excuse(:moved_on), kind: :warning)
     return false

@@ -68,10 +68,10 @@ pub fn Diary.saturday(self) -> Saturday { Saturday { seed: @seed, day: @past.siz
 // `seen` is the Saturday that the page showed when the owner asked for the change. Another tab may
 // have moved on since, and then the change is refused.
 pub fn Diary.apply(edit self, change: Change, seen: Saturday) {
-  spec is_current = seen.seed == old @seed and seen.day == old @past.size + 1
+  spec is_same_saturday = seen.seed == old @seed and seen.day == old @past.size + 1
   spec is_allowed = if change is :make(move) { allows((old self).replay(), move) } else { true }
 
-  claim succeeds == (is_current and is_allowed)
+  claim succeeds == (is_same_saturday and is_allowed)
   claim if fails { identical(self, old self) }
   claim change is :start_over(_) or keeps_history((old self).replay(), @replay())
   claim change is :start_over(_) | :make(:rename(_, _)) | :take_back(:rename(_, _))

@@ -143,16 +143,20 @@ pub proof fn on_show_when_posted(day: Size, at: Int, replies: [Reply], edition: 
   (older, newer) = (replies[..at], replies[at..])
   prove replies == older + newer
   proof count_join(older, newer, reply => reply.day == day)
-  proof filter_join(older, newer, reply => is_current(reply, day, edition))
-  proof count_same(newer, reply => is_current(reply, day, edition), reply => reply.day == day)
-  kept = newer.filter(reply => is_current(reply, day, edition))
+  proof filter_join(older, newer, reply => is_posted_and_unworn(reply, day, edition))
+  proof count_same(
+    newer,
+    reply => is_posted_and_unworn(reply, day, edition),
+    reply => reply.day == day,
+  )
+  kept = newer.filter(reply => is_posted_and_unworn(reply, day, edition))
   prove 1 <= kept.size <= board_size and kept[0] == replies[at]
-  current = replies.filter(reply => is_current(reply, day, edition))
+  current = replies.filter(reply => is_posted_and_unworn(reply, day, edition))
   prove current[current.size - kept.size] == replies[at]
   shown = visible_on(day, replies, edition)
   prove shown[shown.size - kept.size] == replies[at]
 }
 
-spec fn is_current(reply: Reply, day: Int, edition: Edition) -> Bool {
+spec fn is_posted_and_unworn(reply: Reply, day: Int, edition: Edition) -> Bool {
   reply.day <= day and (edition is :first | :second or day - reply.day < saturdays_on_show)
 }

@@ -36,7 +36,7 @@ pub view Composer(draft: Draft, review: Review) {
           aria-invalid={@answer is none}
           autocomplete="off"
           value={draft.name}
-          on.input={drafting.rename(value)}
+          on.input={drafting.type_name(value)}
         />
       </label>
     }

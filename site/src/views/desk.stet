@@ -33,7 +33,7 @@ task follow_width {
 }
 
 // The focus goes to the reviews too, so a key that's held down doesn't pass week after week.
-pub action start_afresh() {
+pub action return_to_reviews() {
   restart if running
 
   @chosen = :reviews

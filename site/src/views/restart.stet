@@ -8,7 +8,7 @@ pub action new_summer() {
   skip if running
 
   seen = game.saturday
-  if not game.can_read_save() { return }
+  if not game.check_save_or_warn() { return }
   is_sure = await dialog.confirm(
     "Start a new summer?",
     detail: "This summer's replies and reviews will be lost. You keep your plaques.",
@@ -28,14 +28,14 @@ action give_up_save() {
     accept: "Lose them",
     is_destructive: true,
   )
-  if is_sure and game.start_afresh(text, random_seed()) { clear_desk() }
+  if is_sure and game.replace_unreadable_save(text, random_seed()) { clear_desk() }
 }
 
 fn random_seed() -> u32 { u32(Random.below(1_000_000_000)) }
 
 fn clear_desk() {
   drafting.discard()
-  desk.start_afresh()
+  desk.return_to_reviews()
 }
 
 pub view UnreadableNotice() {

@@ -23,7 +23,7 @@ pub action take_bookings() {
   skip if running
 
   seen = game.saturday
-  if not game.can_read_save() { return }
+  if not game.check_save_or_warn() { return }
   if drafting.draft is not none {
     if not await may_discard_draft() { return desk.show_draft() }
     drafting.discard()
@@ -48,7 +48,7 @@ fn may_discard_draft() -> Bool {
 
 fn close() {
   @reported = none
-  desk.start_afresh()
+  desk.return_to_reviews()
 }
 
 pub view WeekReport() {
