@@ -1,9 +1,9 @@
 // A whole summer at the hotel, and the four things that its owner can do.
-import random
 import ./editions { Edition, newest_edition }
-import ./guests { Guest, Tastes, Tribe, random_guest, random_tribe }
+import ./guests { Guest }
 import ./quirks { Quirk }
-import ./rating { Stars, Tenths, is_rounded_average }
+import ./rating { Tenths, is_rounded_average }
+import ./readers { first_guests, first_id, ids_a_week, readers_on }
 import ./replies { Answer, Name, Reply, alike_on_show, are_alike, on_show_when_posted, visible_on }
 import ./reputation { reputation_of }
 import ./returns { is_back_from, looking_again, was_answered_for }
@@ -14,9 +14,6 @@ import ./week { Week }
 pub const weeks_to_play = 12
 pub const replies_a_day = 3
 pub const opening_till = 600
-
-// Each week's readers are numbered from their own block of this many ids.
-const ids_a_week = 101
 
 pub type Refusal =
   | season_over
@@ -295,120 +292,4 @@ pub fn Season.run_week(edit self) {
   }
 
   @weeks.push(Week(@today(), @visible(), @mended, readers, returning: returning))
-}
-
-// The same people come by on the same day, in the same order, whatever the owner has done.
-fn readers_on(seed: u32, day: Size, count: Int) -> List<Guest> {
-  claim result.size == max(0, count)
-  claim every place, reader in result {
-    reader.id == first_id(seed, day) + place and reader.memory is none
-  }
-
-  var rng = random.stream(seed, day), readers = List<Guest>()
-  for position in 0..count {
-    tribe = random_tribe(edit rng)
-    readers.push(random_guest(first_id(seed, day) + position, tribe, edit rng))
-  }
-
-  readers
-}
-
-// The season opens with guests who would have booked anything, and who loathe the towels.
-fn first_guests(seed: u32) -> List<Guest> {
-  var rng = random.stream(seed, 0), guests = List<Guest>()
-  for position, tribe in [
-    Tribe.bargain_hunters,
-    Tribe.families,
-    Tribe.sunseekers,
-    Tribe.sunseekers,
-  ] {
-    var guest = random_guest(first_id(seed, 0) + position, tribe, edit rng)
-    guest.tastes.reluctance = 0
-    guest.tastes.feelings[Int(Quirk.towels)] = :loathes
-    guest.stumbles_on = if position % 2 == 0 { [:towels, :pipes] } else { [:towels] }
-    guests.push(guest)
-  }
-
-  guests
-}
-
-// Guests are named after their ids, so each season starts them from a different number.
-fn first_id(seed: u32, day: Size) -> Int { Int(seed) % 10_000 + day * ids_a_week }
-
-// Replies and the register find a guest by id, so no two of a season's first stays can share one,
-// and nor can two second stays. So nobody stays three times.
-pub proof fn guests_have_their_own_ids(season: Season) {
-  claim every day, week in season.weeks {
-    every other_day, other_week in season.weeks {
-      every room, stay in week.stays {
-        every other_room, other in other_week.stays {
-          (stay.guest.id == other.guest.id
-              and stay.guest.is_returning() == other.guest.is_returning())
-            == (day == other_day and room == other_room)
-        }
-      }
-    }
-  }
-
-  memories_are_of_replies(season)
-  ids_date_from_first_stays(season)
-}
-
-// Whatever name a guest remembers, the rest of the reply is one of the season's.
-proof fn memories_are_of_replies(season: Season) {
-  claim every day, week in season.weeks {
-    every guest in week.returning {
-      any reply in season.replies { reply.answer.review == guest.id and reply.day + 2 == day }
-    }
-  }
-
-  prove every week in season.weeks {
-    every shown in week.visible {
-      any reply in season.replies {
-        reply.answer.review == shown.answer.review and reply.day == shown.day
-      }
-    }
-  }
-}
-
-// Nobody stays twice unless their review was answered two Saturdays before.
-pub proof fn second_stays_follow_replies(season: Season) {
-  claim every day, week in season.weeks {
-    every earlier_week in season.weeks[..day] {
-      every stay in week.stays {
-        every earlier in earlier_week.stays {
-          stay.guest.id != earlier.guest.id or any reply in season.replies {
-            reply.answer.review == stay.guest.id and reply.day + 2 == day
-          }
-        }
-      }
-    }
-  }
-
-  memories_are_of_replies(season)
-  ids_date_from_first_stays(season)
-}
-
-// A guest's id is from the block of the week in which they first stayed.
-pub proof fn ids_date_from_first_stays(season: Season) {
-  claim every day, week in season.weeks {
-    every stay in week.stays {
-      first_day = stay.guest.memory?.day else day
-      0 <= first_day <= day
-        and 0 <= stay.guest.id - Int(season.seed) % 10_000 - first_day * ids_a_week < ids_a_week
-    }
-  }
-
-  claim every week in season.weeks {
-    every stay in week.stays {
-      not stay.guest.is_returning() or week.returning.has(stay.guest)
-    }
-  }
-
-  prove every day, week in season.weeks {
-    every stay in week.stays {
-      stay.guest.is_returning()
-        or 0 <= stay.guest.id - Int(season.seed) % 10_000 - day * ids_a_week < ids_a_week
-    }
-  }
 }

@@ -1,8 +1,9 @@
 // What the page calls things.
+import ../rules/guest_ids { ids_date_from_first_stays }
 import ../rules/guests { Guest, Tribe }
 import ../rules/quirks { Quirk }
 import ../rules/replies { Stance, letters_in, max_name_length }
-import ../rules/season { Season, ids_date_from_first_stays }
+import ../rules/season { Season }
 
 pub const hotel = "Hotel Splendide"
 pub const town = "Sandling-on-Sea"
