@@ -17,7 +17,7 @@ fn expect_returns_to_follow_replies(season: Season) {
       }
     }
 
-    expect week.returning == expected
+    expect week.returning == expected and season.due_on(day) == expected
     back = expected.filter(guest => would_book(guest.tastes, week.visible))
     authors = week.reviews.map(review => review.stay.guest)
     expect authors[..back.size] == back and authors[back.size..].all(it => it.memory is none)

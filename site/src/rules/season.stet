@@ -1,4 +1,6 @@
-// A whole summer at the hotel, and the four things that its owner can do.
+// A whole summer at the hotel, and the four things that its owner can do. To follow a week, start
+// at `Season.new` and read down. Each `proof` line names a lemma in lemmas/season.stet, and never
+// runs.
 import ./editions { Edition, newest_edition }
 import ./guests { Guest }
 import ./quirks { Quirk }
@@ -10,6 +12,8 @@ import ./returns { is_back_from, looking_again, was_answered_for }
 import ./reviews { Review }
 import ./town
 import ./week { Week }
+
+part lemmas/season
 
 pub const weeks_to_play = 12
 pub const replies_a_day = 3
@@ -106,95 +110,7 @@ pub fn Season.today(self) -> Int { @weeks.size }
 
 pub fn Season.is_over(self) -> Bool { @today() > weeks_to_play }
 
-// Every review that has been posted, oldest first.
-pub fn Season.reviews(self) -> List<Review> { @weeks.flat_map(week => week.reviews) }
-
-pub fn Season.rating(self) -> Tenths? {
-  spec posted = @reviews().map(review => review.stars)
-  claim (result is none) == posted.is_empty()
-  claim if result is some(tenths) { is_rounded_average(tenths, posted) }
-
-  rating_of(@weeks)
-}
-
-// The rating as it stood when the last of these weeks was over.
-pub fn rating_of(weeks: [Week]) -> Tenths? {
-  spec posted = weeks.flat_map(week => week.reviews).map(review => review.stars)
-  claim (result is none) == posted.is_empty()
-  claim if result is some(tenths) { is_rounded_average(tenths, posted) }
-
-  rating.average(weeks.flat_map(week => week.reviews).map(review => review.stars))
-}
-
-pub fn Season.rank(self) -> Int { town.rank(@rating()) }
-
-pub fn Season.visible(self) -> List<Reply> { visible_on(@today(), @replies, @edition) }
-
-// Those who look again on `day`, going by the replies so far.
-pub fn Season.due_on(self, day: Int) -> List<Guest> {
-  looking_again(day, @replies, @reviews(), @edition)
-}
-
-// A reply as its own guest knows it today. They can read a new name only if it's still on show, and
-// otherwise they remember it from the day that it was posted.
-fn Season.as_last_read(self, reply: Reply) -> Reply {
-  require @replies.has(reply)
-  claim never panics
-  claim result.unnamed() == reply.unnamed()
-  claim if @visible().has(reply) { result == reply } else { @weeks[reply.day].visible.has(result) }
-
-  spec at = @replies.find(reply) else 0
-  proof on_show_when_posted(reply.day, at, @replies, @edition)
-  if @visible().has(reply) { return reply }
-  prove reply.day < @weeks.size
-  prove visible_on(reply.day, @replies, @edition).map(it => it.unnamed()).has(reply.unnamed())
-  prove any it in @weeks[reply.day].visible { it.unnamed() == reply.unnamed() }
-  prove every at_week, it in @weeks[reply.day].visible {
-    it.unnamed() == visible_on(reply.day, @replies, @edition)[at_week].unnamed()
-  }
-
-  prove every it in @replies { it.answer.review != reply.answer.review or it == reply }
-  prove every it in @weeks[reply.day].visible {
-    it.answer.review != reply.answer.review or it.unnamed() == reply.unnamed()
-  }
-
-  @weeks[reply.day].visible.first_where(it => it.answer.review == reply.answer.review)
-    else panic("a reply is on show on the day that it's posted")
-}
-
-pub fn Season.reply_to(self, review: Int) -> Reply? {
-  @replies.first_where(reply => reply.answer.review == review)
-}
-
-pub fn Season.replies_left(self) -> Int {
-  if @is_over() {
-    0
-  } else {
-    replies_a_day - @replies.count(reply => reply.day == @today())
-  }
-}
-
-// It's negative when the hotel is overdrawn.
-pub fn Season.till(self) -> Int {
-  traded = @weeks.sum(week => if week.day == 0 { 0 } else { week.profit() })
-  opening_till + traded - @mended.sum(quirk => quirk.repair_cost)
-}
-
-// The owner learns of a fault only when a review mentions it.
-pub fn Season.knows_of(self, quirk: Quirk) -> Bool {
-  @weeks.any(week => week.reviews.any(review => review.mentions(quirk)))
-}
-
-pub spec fn Season.allows_reply(self, answer: Answer) -> Bool {
-  is_open = @weeks.size <= weeks_to_play
-  is_unanswered = every reply in @replies { reply.answer.review != answer.review }
-  has_one_left = @replies.count(reply => reply.day == @weeks.size) < replies_a_day
-  is_mentioned = any review in @reviews() {
-    review.id() == answer.review and review.mentions(answer.quirk)
-  }
-
-  is_open and is_unanswered and has_one_left and is_mentioned
-}
+// On a Saturday, the owner replies, repairs and renames, in any order.
 
 pub fn Season.reply(edit self, answer: Answer) {
   claim succeeds == (old self).allows_reply(answer)
@@ -210,10 +126,6 @@ pub fn Season.reply(edit self, answer: Answer) {
   }
 
   @replies.push(Reply { day: @today(), answer })
-}
-
-pub spec fn Season.allows_repair(self, quirk: Quirk) -> Bool {
-  not @is_over() and not @mended.has(quirk) and @knows_of(quirk) and @till() >= quirk.repair_cost
 }
 
 pub fn Season.repair(edit self, quirk: Quirk) {
@@ -254,14 +166,13 @@ pub fn Season.rename(edit self, quirk: Quirk, name: Name) {
 
   if @is_over() { fail Refusal.season_over }
   @replies = @replies.map(reply => reply.renamed(quirk, name))
-  prove every day in 0..@weeks.size {
-    are_alike(visible_on(day, @replies, @edition), visible_on(day, old @replies, @edition))
-  } by {
-    alike_on_show(day, @replies, old @replies, @edition)
-  }
+  proof alike_on_every_day(@replies, old @replies, @edition)
 }
 
-// The rating sets how many people look at the page. It has no say in what any of them decides.
+// Then the owner takes bookings, and a week goes by.
+
+// Gathers the day's readers, and leaves who books, stays and reviews to `Week.new`. The rating sets
+// how many new people look at the page. It has no say in what any of them decides.
 pub fn Season.run_week(edit self) {
   claim fails == old @is_over()
   claim if succeeds {
@@ -280,16 +191,96 @@ pub fn Season.run_week(edit self) {
 
   if @is_over() { fail Refusal.season_over }
   readers = readers_on(@seed, @today(), town.readers_at(@rank()))
+
+  // What a guest remembers goes into their review, so it has to have a name that they could read.
   returning = looking_again(@today(), @replies.map(it => @as_last_read(it)), @reviews(), @edition)
-  prove every review in @reviews() {
-    0 <= review.stay.day < @weeks.size and @weeks[review.stay.day].reviews.has(review)
-  }
-
-  prove every guest in returning {
-    guest.memory is some(memory)
-      and 0 <= memory.day < @weeks.size
-      and any review in @weeks[memory.day].reviews { is_back_from(guest, review) }
-  }
-
+  proof memories_are_of_past_weeks(self, returning)
   @weeks.push(Week(@today(), @visible(), @mended, readers, returning: returning))
+}
+
+// A reply as its own guest knows it today. They can read a new name only if it's still on show, and
+// otherwise they remember it from the day that it was posted.
+fn Season.as_last_read(self, reply: Reply) -> Reply {
+  require @replies.has(reply)
+  claim never panics
+  claim result.unnamed() == reply.unnamed()
+  claim if @visible().has(reply) { result == reply } else { @weeks[reply.day].visible.has(result) }
+
+  proof was_read_on_its_day(self, reply)
+  if @visible().has(reply) { return reply }
+  @weeks[reply.day].visible.first_where(it => it.answer.review == reply.answer.review)
+    else panic("a reply is on show on the day that it's posted")
+}
+
+// Those who are due to look again on `day`, for the owner's list. `run_week` finds the same people,
+// but gives each their reply as they last read it. That isn't settled until their day comes, and
+// the owner knows every renaming, so here each reply has its present name.
+pub fn Season.due_on(self, day: Int) -> List<Guest> {
+  looking_again(day, @replies, @reviews(), @edition)
+}
+
+// The rest only reads a season.
+
+pub fn Season.visible(self) -> List<Reply> { visible_on(@today(), @replies, @edition) }
+
+// Every review that has been posted, oldest first.
+pub fn Season.reviews(self) -> List<Review> { @weeks.flat_map(week => week.reviews) }
+
+pub fn Season.rating(self) -> Tenths? {
+  spec posted = @reviews().map(review => review.stars)
+  claim (result is none) == posted.is_empty()
+  claim if result is some(tenths) { is_rounded_average(tenths, posted) }
+
+  rating_of(@weeks)
+}
+
+// The rating as it stood when the last of these weeks was over.
+pub fn rating_of(weeks: [Week]) -> Tenths? {
+  spec posted = weeks.flat_map(week => week.reviews).map(review => review.stars)
+  claim (result is none) == posted.is_empty()
+  claim if result is some(tenths) { is_rounded_average(tenths, posted) }
+
+  rating.average(weeks.flat_map(week => week.reviews).map(review => review.stars))
+}
+
+pub fn Season.rank(self) -> Int { town.rank(@rating()) }
+
+// It's negative when the hotel is overdrawn.
+pub fn Season.till(self) -> Int {
+  traded = @weeks.sum(week => if week.day == 0 { 0 } else { week.profit() })
+  opening_till + traded - @mended.sum(quirk => quirk.repair_cost)
+}
+
+pub fn Season.reply_to(self, review: Int) -> Reply? {
+  @replies.first_where(reply => reply.answer.review == review)
+}
+
+pub fn Season.replies_left(self) -> Int {
+  if @is_over() {
+    0
+  } else {
+    replies_a_day - @replies.count(reply => reply.day == @today())
+  }
+}
+
+// The owner learns of a fault only when a review mentions it.
+pub fn Season.knows_of(self, quirk: Quirk) -> Bool {
+  @weeks.any(week => week.reviews.any(review => review.mentions(quirk)))
+}
+
+// These say when a move is allowed. They are for the claims, so the code above never calls them.
+
+pub spec fn Season.allows_reply(self, answer: Answer) -> Bool {
+  is_open = @weeks.size <= weeks_to_play
+  is_unanswered = every reply in @replies { reply.answer.review != answer.review }
+  has_one_left = @replies.count(reply => reply.day == @weeks.size) < replies_a_day
+  is_mentioned = any review in @reviews() {
+    review.id() == answer.review and review.mentions(answer.quirk)
+  }
+
+  is_open and is_unanswered and has_one_left and is_mentioned
+}
+
+pub spec fn Season.allows_repair(self, quirk: Quirk) -> Bool {
+  not @is_over() and not @mended.has(quirk) and @knows_of(quirk) and @till() >= quirk.repair_cost
 }
