@@ -1,11 +1,14 @@
 // The saved game. It holds only what the owner did, and the season is replayed from that, so no
-// save can hold a review without a guest, or a rating that doesn't match its scores.
+// save can hold a review without a guest, or a rating that doesn't match its scores. Each
+// `proof` line names a lemma in lemmas/diary.stet, and never runs.
 import json { Json }
 import ./editions { Edition, newest_edition }
 import ./quirks { Quirk }
 import ./replies { Answer, Name, Reply, are_alike }
 import ./reputation { Reputation, reputation_of }
 import ./season { Refusal, Season, weeks_to_play }
+
+part lemmas/diary
 
 pub type Move = reply(Answer) | repair(Quirk) | rename(quirk: Quirk, name: Name)
 
@@ -41,22 +44,6 @@ pub type Diary {
 pub Move is Json
 pub Diary is Json
 
-// Whether every week that had gone by still has the same readers, guests, reviews and scores, and
-// every earlier day has the same replies. A tradition may have a new name, but the weeks keep the
-// one that their guests read.
-spec fn keeps_history(before: Season, after: Season) -> Bool {
-  before.weeks.is_prefix_of(after.weeks)
-    and are_alike(posted_before(before.today(), after), posted_before(before.today(), before))
-}
-
-spec fn keeps_names(before: Season, after: Season) -> Bool {
-  posted_before(before.today(), after) == posted_before(before.today(), before)
-}
-
-spec fn posted_before(day: Int, season: Season) -> [Reply] {
-  season.replies.filter(reply => reply.day < day)
-}
-
 pub fn Diary.new(seed: u32 = first_seed) -> Diary {
   claim result.edition == newest_edition
 
@@ -64,6 +51,68 @@ pub fn Diary.new(seed: u32 = first_seed) -> Diary {
 }
 
 pub fn Diary.saturday(self) -> Saturday { Saturday { seed: @seed, day: @past.size + 1 } }
+
+// A replay makes each past day's moves and runs its week, and then makes today's moves.
+
+pub fn Diary.replay(self) -> Season {
+  // Every save replays to some season, even one that was edited by hand.
+  claim never panics
+  claim terminates
+
+  claim result.edition == @edition
+
+  after_moves(morning(@seed, @edition, @past), @today)
+}
+
+// The season as the owner finds it once these days have gone by, and before any move.
+fn morning(seed: u32, edition: Edition, past: [List<Move>]) -> Season {
+  var season = Season(seed, edition: edition)
+  for moves in past { season = after_week(after_moves(season, moves)) }
+  season
+}
+
+fn after_moves(take season: Season, moves: [Move]) -> Season {
+  claim result.edition == season.edition
+
+  var next = season
+  for move in moves { next = after_move(next, move) }
+  next
+}
+
+// Only a save that was edited by hand has a move that the rules refuse, and that move is skipped.
+fn after_move(take season: Season, move: Move) -> Season {
+  claim result.weeks == season.weeks and result.edition == season.edition
+  claim posted_before(season.today(), result)
+    == after_renaming(posted_before(season.today(), season), move, season.is_over())
+  claim are_alike(posted_before(season.today(), result), posted_before(season.today(), season))
+
+  var next = season
+  _ = make(edit next, move) catch _ {}
+  next
+}
+
+fn make(edit season: Season, move: Move) {
+  claim succeeds == allows(old season, move)
+
+  match move {
+    :reply(answer) => season.reply(answer)
+    :repair(quirk) => season.repair(quirk)
+    :rename(quirk, name) => season.rename(quirk, name)
+  }
+}
+
+// Once the season is over, a day changes nothing.
+fn after_week(take season: Season) -> Season {
+  claim has_ended_day(season, result)
+    and keeps_history(season, result)
+    and keeps_names(season, result)
+
+  var next = season
+  _ = next.run_week() catch _ {}
+  next
+}
+
+// Every change to the diary comes through `apply`.
 
 // `seen` is the Saturday that the page showed when the owner asked for the change. Another tab may
 // have moved on since, and then the change is refused.
@@ -101,62 +150,98 @@ pub fn Diary.apply(edit self, change: Change, seen: Saturday) {
   }
 }
 
-pub fn Diary.replay(self) -> Season {
-  // Every save replays to some season, even one that was edited by hand.
-  claim never panics
-  claim terminates
+// Fails if the rules refuse the move.
+fn Diary.record(edit self, move: Move) {
+  claim succeeds == allows((old self).replay(), move)
+  claim if fails { identical(self, old self) }
 
-  claim result.edition == @edition
+  // A move that's recorded shows in the replay, and has no effect on any guest until the day ends.
+  claim @replay().weeks == (old self).replay().weeks
+  claim if succeeds { has_just_made(move, (old self).replay(), @replay()) }
+  claim move is :rename(_, _) or keeps_names((old self).replay(), @replay())
 
-  after_moves(morning(@seed, @edition, @past), @today)
+  var season = @replay()
+  make(edit season, move)
+  @today.push(move)
+  proof one_more_move(morning(@seed, @edition, @past), old @today, @today)
 }
 
-// The season as the owner finds it once these days have gone by, and before any move.
-fn morning(seed: u32, edition: Edition, past: [List<Move>]) -> Season {
-  var season = Season(seed, edition: edition)
-  for moves in past { season = after_week(after_moves(season, moves)) }
-  season
+// No guest has seen today's moves yet, so those can be taken back. Earlier ones can't.
+fn Diary.take_back(edit self, move: Move) {
+  // The other moves keep their order, since the newest reply on a subject is the one that counts.
+  claim @today == (old @today).filter(other => other != move)
+  claim @seed == old @seed and @past == old @past
+  claim @replay().weeks == (old self).replay().weeks
+  claim move is :rename(_, _) or keeps_names((old self).replay(), @replay())
+
+  @today.retain(other => other != move)
+
+  // Both replays start from the same morning, and neither list of moves reaches behind it.
+  proof moves_only_change_today(morning(@seed, @edition, @past), old @today)
+  proof moves_only_change_today(morning(@seed, @edition, @past), @today)
+
+  // The names of earlier replies come from the renamings alone, which are still there.
+  proof names_outlast_take_back(morning(@seed, @edition, @past), old @today, move)
 }
 
-// Once the season is over, a day changes nothing.
-fn after_week(take season: Season) -> Season {
-  claim has_ended_day(season, result)
-    and keeps_history(season, result)
-    and keeps_names(season, result)
+// Today's moves join the past, so the next replay runs their week. In autumn, this does nothing.
+fn Diary.end_day(edit self) {
+  claim has_ended_day((old self).replay(), @replay())
 
-  var next = season
-  _ = next.run_week() catch _ {}
-  next
+  proof days_tell_the_date(self)
+  if @past.size >= weeks_to_play { return }
+  @past.push(replace(edit @today, []))
+  proof ending_a_day_runs_its_week(old self, self)
 }
 
-fn after_moves(take season: Season, moves: [Move]) -> Season {
-  claim result.edition == season.edition
+fn Diary.start_over(edit self, seed: u32) {
+  claim every plaque in old @won { @won.has(plaque) }
+  claim @won == (old self).plaques() and @past.is_empty() and @today.is_empty()
 
-  var next = season
-  for move in moves { next = after_move(next, move) }
-  next
+  self = Diary { seed, edition: newest_edition, won: @plaques() }
 }
 
-// Only a save that was edited by hand has a move that the rules refuse, and that move is skipped.
-fn after_move(take season: Season, move: Move) -> Season {
-  claim result.weeks == season.weeks and result.edition == season.edition
-  claim posted_before(season.today(), result)
-    == after_renaming(posted_before(season.today(), season), move, season.is_over())
-  claim are_alike(posted_before(season.today(), result), posted_before(season.today(), season))
+// The page also reads these from the diary.
 
-  var next = season
-  _ = make(edit next, move) catch _ {}
-  next
+// Every plaque that has been won, including this summer's once it's over.
+pub fn Diary.plaques(self) -> List<Reputation> {
+  claim every plaque in @won { result.has(plaque) }
+  claim not @replay().is_over() or result.has(reputation_of(@replay()))
+
+  played = @replay()
+  latest = reputation_of(played)
+  Reputation.all.filter(plaque => @won.has(plaque) or (played.is_over() and plaque == latest))
 }
 
-fn make(edit season: Season, move: Move) {
-  claim succeeds == allows(old season, move)
+// The last name that this summer's replies and renamings have given to a quirk.
+pub fn Diary.latest_name(self, quirk: Quirk) -> Name? {
+  (@past + [@today]).flat_map(moves => moves.filter_map(move => name_given(move, quirk))).last()
+}
 
+fn name_given(move: Move, subject: Quirk) -> Name? {
   match move {
-    :reply(answer) => season.reply(answer)
-    :repair(quirk) => season.repair(quirk)
-    :rename(quirk, name) => season.rename(quirk, name)
+    :reply(answer) if answer.quirk == subject => answer.name
+    :rename(quirk, name) if quirk == subject => name
+    else => none
   }
+}
+
+// The rest defines the words that the claims use. The code above never calls it.
+
+// Whether every week that had gone by still has the same readers, guests, reviews and scores, and
+// every earlier day has the same replies. A tradition may have a new name, but the weeks keep the
+// one that their guests read.
+spec fn keeps_history(before: Season, after: Season) -> Bool {
+  before.weeks.is_prefix_of(after.weeks)
+    and are_alike(posted_before(before.today(), after), posted_before(before.today(), before))
+}
+
+spec fn keeps_names(before: Season, after: Season) -> Bool {
+  posted_before(before.today(), after) == posted_before(before.today(), before)
+}
+
+spec fn posted_before(day: Int, season: Season) -> [Reply] {
+  season.replies.filter(reply => reply.day < day)
 }
 
 // What a move does to the replies of earlier days.
@@ -195,177 +280,4 @@ spec fn has_ended_day(before: Season, after: Season) -> Bool {
       after.today() == before.today() + 1
         and after.weeks[before.today()].visible == before.visible()
     }
-}
-
-// Fails if the rules refuse the move.
-fn Diary.record(edit self, move: Move) {
-  claim succeeds == allows((old self).replay(), move)
-  claim if fails { identical(self, old self) }
-
-  // A move that's recorded shows in the replay, and has no effect on any guest until the day ends.
-  claim @replay().weeks == (old self).replay().weeks
-  claim if succeeds { has_just_made(move, (old self).replay(), @replay()) }
-  claim move is :rename(_, _) or keeps_names((old self).replay(), @replay())
-
-  var season = @replay()
-  make(edit season, move)
-  @today.push(move)
-  proof one_more_move(morning(@seed, @edition, @past), old @today, @today)
-}
-
-// No guest has seen today's moves yet, so those can be taken back. Earlier ones can't.
-fn Diary.take_back(edit self, move: Move) {
-  // The other moves keep their order, since the newest reply on a subject is the one that counts.
-  claim @today == (old @today).filter(other => other != move)
-  claim @seed == old @seed and @past == old @past
-  claim @replay().weeks == (old self).replay().weeks
-  claim move is :rename(_, _) or keeps_names((old self).replay(), @replay())
-
-  @today.retain(other => other != move)
-
-  // Both replays start from the same morning, and neither list of moves reaches behind it.
-  proof moves_only_change_today(morning(@seed, @edition, @past), old @today)
-  proof moves_only_change_today(morning(@seed, @edition, @past), @today)
-
-  // The names of earlier replies come from the renamings alone, which are still there.
-  proof names_outlast_take_back(morning(@seed, @edition, @past), old @today, move)
-}
-
-fn Diary.end_day(edit self) {
-  claim has_ended_day((old self).replay(), @replay())
-
-  proof moves_only_change_today(morning(@seed, @edition, @past), @today)
-  proof each_day_is_a_week(@seed, @edition, @past)
-  if @past.size >= weeks_to_play { return }
-  @past.push(replace(edit @today, []))
-  proof one_more_day(@seed, @edition, old @past, @past)
-  prove @replay() == after_week((old self).replay())
-  prove (old self).replay().weeks.is_prefix_of(after_week((old self).replay()).weeks)
-  prove @replay().replies == (old self).replay().replies
-  prove keeps_names((old self).replay(), @replay())
-  prove keeps_history((old self).replay(), @replay())
-}
-
-// The last name that this summer's replies and renamings have given to a quirk.
-pub fn Diary.latest_name(self, quirk: Quirk) -> Name? {
-  (@past + [@today]).flat_map(moves => moves.filter_map(move => name_given(move, quirk))).last()
-}
-
-fn name_given(move: Move, subject: Quirk) -> Name? {
-  match move {
-    :reply(answer) if answer.quirk == subject => answer.name
-    :rename(quirk, name) if quirk == subject => name
-    else => none
-  }
-}
-
-// Every plaque that has been won, including this summer's once it's over.
-pub fn Diary.plaques(self) -> List<Reputation> {
-  claim every plaque in @won { result.has(plaque) }
-  claim not @replay().is_over() or result.has(reputation_of(@replay()))
-
-  played = @replay()
-  latest = reputation_of(played)
-  Reputation.all.filter(plaque => @won.has(plaque) or (played.is_over() and plaque == latest))
-}
-
-fn Diary.start_over(edit self, seed: u32) {
-  claim every plaque in old @won { @won.has(plaque) }
-  claim @won == (old self).plaques() and @past.is_empty() and @today.is_empty()
-
-  self = Diary { seed, edition: newest_edition, won: @plaques() }
-}
-
-// The lemmas below follow the replay's two loops, for the claims above.
-
-proof fn one_more_day(seed: u32, edition: Edition, past: [List<Move>], longer: [List<Move>]) {
-  require longer.size == past.size + 1 and past.is_prefix_of(longer)
-  claim morning(seed, edition, longer)
-    == after_week(after_moves(morning(seed, edition, past), longer[past.size]))
-}
-
-proof fn one_more_move(season: Season, moves: [Move], longer: [Move]) {
-  require longer.size == moves.size + 1 and moves.is_prefix_of(longer)
-  claim after_moves(season, longer) == after_move(after_moves(season, moves), longer[moves.size])
-}
-
-proof fn moves_only_change_today(season: Season, moves: [Move]) {
-  claim if after_moves(season, moves) returns after {
-    after.weeks == season.weeks
-      and are_alike(posted_before(season.today(), after), posted_before(season.today(), season))
-  } by {
-    prove every n in 0..=moves.size {
-      if after_moves.given(season, moves).reaches(n) {
-        after_moves.given(season, moves).after(n).next.weeks == season.weeks
-          and are_alike(
-            posted_before(season.today(), after_moves.given(season, moves).after(n).next),
-            posted_before(season.today(), season),
-          )
-      }
-    }
-  }
-}
-
-spec fn after_renamings(replies: [Reply], moves: [Move], is_over: Bool) -> [Reply] {
-  last = moves.last() else return replies
-  after_renaming(after_renamings(replies, moves[..moves.size - 1], is_over), last, is_over)
-}
-
-proof fn only_renamings_reach_back(season: Season, moves: [Move]) {
-  spec earlier = posted_before(season.today(), season)
-  claim if after_moves(season, moves) returns after {
-    posted_before(season.today(), after) == after_renamings(earlier, moves, season.is_over())
-  } by {
-    prove every n in 0..=moves.size {
-      if after_moves.given(season, moves).reaches(n) {
-        after_moves.given(season, moves).after(n).next.weeks == season.weeks
-          and posted_before(season.today(), after_moves.given(season, moves).after(n).next)
-            == after_renamings(earlier, moves[..n], season.is_over())
-      }
-    }
-  }
-}
-
-proof fn renamings_are_kept(replies: [Reply], moves: [Move], taken: Move, is_over: Bool) {
-  claim taken is :rename(_, _)
-    or after_renamings(replies, moves.filter(move => move != taken), is_over)
-      == after_renamings(replies, moves, is_over)
-
-  if not moves.is_empty() {
-    renamings_are_kept(replies, moves[..moves.size - 1], taken, is_over)
-  }
-}
-
-proof fn names_outlast_take_back(season: Season, moves: [Move], taken: Move) {
-  claim if after_moves(season, moves) returns before {
-    if after_moves(season, moves.filter(move => move != taken)) returns after {
-      taken is :rename(_, _)
-        or posted_before(season.today(), after) == posted_before(season.today(), before)
-    }
-  }
-
-  // Both lists of moves act on earlier replies by their renamings alone, and have the same ones.
-  only_renamings_reach_back(season, moves)
-  only_renamings_reach_back(season, moves.filter(move => move != taken))
-  renamings_are_kept(posted_before(season.today(), season), moves, taken, season.is_over())
-}
-
-proof fn each_day_is_a_week(seed: u32, edition: Edition, past: [List<Move>]) {
-  claim if morning(seed, edition, past) returns season {
-    season.today() == min(past.size, weeks_to_play) + 1
-  }
-
-  prove every n in 0..=past.size {
-    if morning.given(seed, edition, past).reaches(n) {
-      morning.given(seed, edition, past).after(n).season.today() == min(n, weeks_to_play) + 1
-    }
-  } by {
-    if n > 0 and morning.given(seed, edition, past).reaches(n - 1) {
-      moves_only_change_today(morning.given(seed, edition, past).after(n - 1).season, past[n - 1])
-    }
-  }
-
-  prove if morning(seed, edition, past) returns last {
-    last == morning.given(seed, edition, past).after(past.size).season
-  }
 }
