@@ -1,7 +1,7 @@
 // The game in progress. Only the diary is saved, and everything else follows from it.
 import storage
 import widgets/toasts
-import ./rules/diary { Change, Diary, Move, Saturday }
+import ./rules/diary { Change, Diary, Move, MovedOn, Saturday }
 import ./rules/quirks { Quirk }
 import ./rules/replies { Name }
 import ./rules/reputation { reputation_of }
@@ -45,8 +45,13 @@ pub fn apply(change: Change, seen: Saturday) -> Bool {
 
 // By itself, this would go on from the last save that could be read, and write over one that can't.
 fn record(change: Change, seen: Saturday) -> Bool {
-  @saved.change(it => it.apply(change, seen)) catch refusal {
-    toasts.show(excuse(refusal), kind: :warning)
+  @saved.change(it => it.apply(change, seen)) catch failure {
+    message = match failure {
+      Refusal(refusal) => excuse(refusal)
+      MovedOn(_) => moved_on_excuse
+    }
+
+    toasts.show(message, kind: :warning)
     return false
   }
 
@@ -58,13 +63,15 @@ fn record(change: Change, seen: Saturday) -> Bool {
 // under "diary.unread".
 pub fn replace_unreadable_save(given_up: Str, seed: u32) -> Bool {
   if unreadable_text() != given_up {
-    toasts.show(excuse(:moved_on), kind: :warning)
+    toasts.show(moved_on_excuse, kind: :warning)
     return false
   }
 
   @saved.set(Diary(seed: seed))
   true
 }
+
+const moved_on_excuse = "The game has moved on in another tab, so that wasn't done."
 
 table excuse(refusal: Refusal) -> Str {
   :season_over      => "The hotel has closed for the winter."
@@ -73,7 +80,6 @@ table excuse(refusal: Refusal) -> Str {
   :not_mentioned    => "That review doesn't mention it."
   :not_faulty       => "There is nothing there to mend."
   :cannot_afford    => "There isn't enough in the till."
-  :moved_on         => "The game has moved on in another tab, so that wasn't done."
 }
 
 pub fn make(move: Move) -> Bool { apply(:make(move), @saturday) }

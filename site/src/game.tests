@@ -2,8 +2,8 @@
 import json
 import test_tabs { css, open_tab }
 import ./owner {
-  open_in_week_two, open_save, open_with_a_tradition, pass_week, play_another_summer, store_save,
-  wait_for_autumn, ways_to_save,
+  open_in_week_two, open_save, open_with_a_tradition, pass_week, play_another_summer, reply,
+  store_save, wait_for_autumn, ways_to_save,
 }
 import ./readings { save_of, text_of }
 
@@ -37,6 +37,16 @@ test "a press changes only the Saturday that the owner was looking at" {
 
   // The tab has caught up, so the owner can carry on.
   expect tab.texts(css("#date, #till, .tally")) == open_tab("/").texts(css("#date, #till, .tally"))
+}
+
+test "a move that the rules refuse, since another tab got there first, says why" {
+  tab = open_in_week_two()
+  other = open_save(save_of(tab), browser: "elsewhere")
+  reply(other, "Deny it: Rosalind Pickering")
+  store_save(tab, save_of(other), is_heard: false)
+  reply(tab, "Apologize: Rosalind Pickering")
+  expect tab.has_text(css("body"), "That review already has a reply.")
+  expect save_of(tab) == save_of(other)
 }
 
 // No claim covers the closure that saves, which could put any diary in place of the saved one.

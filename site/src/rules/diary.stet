@@ -6,7 +6,7 @@ import ./editions { Edition, newest_edition }
 import ./quirks { Quirk }
 import ./replies { Answer, Name, Reply, are_alike }
 import ./reputation { Reputation, reputation_of }
-import ./season { Refusal, Season, weeks_to_play }
+import ./season { Season, weeks_to_play }
 
 part lemmas/diary
 
@@ -17,6 +17,9 @@ pub type Change = make(Move) | take_back(Move) | end_day | start_over(seed: u32)
 
 // One day of one summer. Each summer has its own seed.
 pub data Saturday { seed: u32, day: Int }
+
+// The save is no longer at the Saturday for which a change was asked.
+pub data MovedOn {}
 
 // Everyone's first summer has the same readers.
 const first_seed: u32 = 1959
@@ -141,7 +144,7 @@ pub fn Diary.apply(edit self, change: Change, seen: Saturday) {
   // No change takes a plaque off the shelf.
   claim every plaque in old @won { @won.has(plaque) }
 
-  if seen != @saturday() { fail Refusal.moved_on }
+  if seen != @saturday() { fail MovedOn {} }
   match change {
     :make(move) => @record(move)
     :take_back(move) => @take_back(move)

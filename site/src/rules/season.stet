@@ -26,7 +26,6 @@ pub type Refusal =
   | not_mentioned
   | not_faulty
   | cannot_afford
-  | moved_on
 
 // Week 0 is over before the owner logs in, so there are reviews to answer on day 1.
 pub type Season {
