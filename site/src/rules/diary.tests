@@ -1,6 +1,6 @@
 import codec
 import sha256
-import ../words/labels
+import ../words/guest_names
 import ./players { play, play_always }
 import ./replies { Stance }
 
@@ -89,7 +89,7 @@ fn outline(season: Season) -> Text {
   for week in season.weeks {
     text.add("\n{week.readers.size} {week.mended.size}")
     for stay in week.stays {
-      text.add(" {labels.full_name(stay.guest)} {stay.guest.tribe.name}")
+      text.add(" {guest_names.full_name(stay.guest)} {stay.guest.tribe.name}")
     }
 
     for review in week.reviews {

@@ -5,6 +5,7 @@ import ../owner {
 }
 import ../readings { beloved, flats, near_the_sea, plaque, standing, text_of }
 import ../rules/editions { Edition }
+import ../words/amounts
 
 with test_tabs
 
@@ -17,7 +18,7 @@ test "a summer of proud towels ends in a plaque, and nothing more can be done" {
 
   // Each guest paid £100, except the four who came before the game began.
   guests = tab.texts(css(".totals dd"))[1].to_int() else panic("not a number")
-  expect text_of(tab, "#till") == labels.pounds(600 + 100 * (guests - 4) - 12 * 700)
+  expect text_of(tab, "#till") == amounts.pounds(600 + 100 * (guests - 4) - 12 * 700)
   expect text_of(tab, "#rank").starts_with(tab.texts(css(".totals dd"))[0])
   expect tab.texts(css(".totals dd"))[2..] == ["3", "0"]
 

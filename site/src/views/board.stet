@@ -5,6 +5,8 @@ import ../rules/guests { Tribe }
 import ../rules/replies { Reply, board_size, is_contradicted, saturdays_on_show }
 import ../rules/returns { saturdays_to_return }
 import ../rules/survey
+import ../words/calendar
+import ../words/guest_names
 import ../words/labels
 import ../words/letters
 import ./faces { Portrait }
@@ -55,7 +57,7 @@ view Slip(reply: Reply, visible: [Reply]) {
       }
     </div>
     if reply.last_day(game.season.edition) is some(day) {
-      <span class="until">"At most until " <time>{labels.date(day)}</time></span>
+      <span class="until">"At most until " <time>{calendar.date(day)}</time></span>
     }
   </li>
 }
@@ -86,13 +88,13 @@ pub view SecondLooks() {
         <li class="caller" data-stance={answer.stance.name}>
           <Portrait guest={guest}/>
           <div>
-            <b>{labels.full_name(guest)}</b>
+            <b>{guest_names.full_name(guest)}</b>
             <small>
               "{labels.noun(answer.stance)} about {labels.topic(answer.quirk)}: "
               <q>{letters.phrase(answer)}</q>
             </small>
           </div>
-          <time>{labels.date(day)}</time>
+          <time>{calendar.date(day)}</time>
         </li>
       }
     </ol>

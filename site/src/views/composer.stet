@@ -2,10 +2,12 @@
 import icons { Icon }
 import ../drafting { Draft }
 import ../game
-import ../rules/survey
 import ../rules/replies { Expectation, Stance, expectation }
 import ../rules/returns { second_look }
 import ../rules/reviews { Review }
+import ../rules/survey
+import ../words/calendar
+import ../words/guest_names
 import ../words/labels
 import ./marks { QuirkIcon, StanceIcon }
 import ./response { LetterText }
@@ -97,9 +99,9 @@ view Choices(draft: Draft, review: Review) {
 }
 
 fn prospect(review: Review) -> Text {
-  name = labels.first_name(review.stay.guest)
+  name = guest_names.first_name(review.stay.guest)
   match second_look(review, game.season.today(), game.season.edition) {
-    some(day) => "{name} will look again on {labels.date(day)}, and remember what you said."
+    some(day) => "{name} will look again on {calendar.date(day)}, and remember what you said."
     none if review.stay.guest.is_returning() => "{name} won't look again. Twice was plenty."
     none => "{name} won't look again, as it's too late in the season."
   }

@@ -3,6 +3,7 @@ import ../drafting
 import ../game
 import ../rules/quirks { Quirk }
 import ../rules/reviews { Review }
+import ../words/calendar
 import ../words/labels
 import ./marks { QuirkIcon }
 import ./review_card { ReviewCard }
@@ -28,7 +29,7 @@ pub view Feed() {
       posts = @shown.filter(post => post.review.stay.day == day)
       if posts.is_empty() and @subject is not none { continue }
       <section>
-        <h3>"Posted {labels.date(day + 1)}"</h3>
+        <h3>"Posted {calendar.date(day + 1)}"</h3>
         if posts.is_empty() { <p class="muted">"Nobody stayed, so nobody complained."</p> }
         for post in posts key post.review.id() {
           <ReviewCard post={post} on.show_first={show_review(post.review.stay.guest.id)}/>

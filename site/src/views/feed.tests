@@ -8,6 +8,7 @@ import ../rules/diary { Diary }
 import ../rules/replies { Answer, Stance }
 import ../rules/reviews { Remark }
 import ../rules/stays { Stay }
+import ../words/guest_names
 import ../words/posts
 
 with test_tabs
@@ -130,7 +131,7 @@ test "every card has its own review's words and score, and a receipt for its own
   var phrases_seen = Set<Text>()
   for post in posts.write_all(diary.replay().reviews()) {
     (review, its_card) = (post.review, "#review-{post.review.id()}")
-    name = labels.full_name(review.stay.guest)
+    name = guest_names.full_name(review.stay.guest)
     expect text_of(tab, "{its_card} .author b") == name
       and text_of(tab, "{its_card} h4") == post.title
     expect tab.texts(css("{its_card} .remark")) == post.paragraphs
@@ -139,7 +140,7 @@ test "every card has its own review's words and score, and a receipt for its own
       == (if review.stay.guest.memory is none { 0 } else { 1 })
     expect stars_on(tab, its_card) == review.stars
 
-    tab.click("Verified stay: {labels.reviewer(review.stay.guest)}")
+    tab.click("Verified stay: {guest_names.reviewer(review.stay.guest)}")
     lines = tab.texts(css("{its_card} .receipt li span"))
     expect lines.size == review.remarks.size
     expect tab.count(css("{its_card} .remembered")) == tab.count(css("{its_card} .second-stay"))

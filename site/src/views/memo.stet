@@ -3,6 +3,7 @@ import ../game
 import ../rules/quirks { Quirk }
 import ../rules/season { Season, weeks_to_play }
 import ../rules/week { room_rate }
+import ../words/amounts
 import ../words/labels
 
 pub view Memo() {
@@ -24,7 +25,7 @@ pub view Memo() {
       if game.season.edition.brings_guests_back() {
         <p class="rule">
           <b>"Whoever you answer looks again,"</b>
-          " two Saturdays later. If they book, they go looking for what you wrote about, and review you a second time. A lie or a broken promise can cost you their {labels.pounds(room_rate)}."
+          " two Saturdays later. If they book, they go looking for what you wrote about, and review you a second time. A lie or a broken promise can cost you their {amounts.pounds(room_rate)}."
         </p>
       }
     </div>

@@ -3,6 +3,9 @@ import icons { Icon }
 import ../rules/booking { best_reason }
 import ../rules/reviews { Review }
 import ../rules/week { room_rate }
+import ../words/amounts
+import ../words/calendar
+import ../words/guest_names
 import ../words/labels
 import ../words/letters
 import ../words/receipts
@@ -14,7 +17,7 @@ pub view Receipt(review: Review) {
   <button
     class="link"
     aria-expanded={@is_open}
-    aria-label="Verified stay: {labels.reviewer(@stay.guest)}"
+    aria-label="Verified stay: {guest_names.reviewer(@stay.guest)}"
     on.click={@is_open = not @is_open}
   >
     <Icon name={icons.badge_check}/>
@@ -24,7 +27,7 @@ pub view Receipt(review: Review) {
   if @is_open {
     <div class="receipt">
       <p>
-        "Booked on {labels.date(@stay.day)}, with {@stay.visible.size.with_noun("reply", "replies")} on show."
+        "Booked on {calendar.date(@stay.day)}, with {@stay.visible.size.with_noun("reply", "replies")} on show."
         if best_reason(@stay.guest.tastes, @stay.visible) is some(reply) {
           " Fell for “{letters.phrase(reply.answer)}”."
         }
@@ -32,8 +35,8 @@ pub view Receipt(review: Review) {
       if @stay.guest.memory is some(memory) {
         letter = letters.letter(memory.reply.answer)
         <p class="remembered">
-          "Remembered your reply of {labels.date(memory.reply.day)}, about {labels.topic(memory.reply.answer.quirk)}: "
-          "“Dear {labels.first_name(@stay.guest)}, {letter.before}{letter.phrase}{letter.after}”"
+          "Remembered your reply of {calendar.date(memory.reply.day)}, about {labels.topic(memory.reply.answer.quirk)}: "
+          "“Dear {guest_names.first_name(@stay.guest)}, {letter.before}{letter.phrase}{letter.after}”"
         </p>
       }
       <ul>
@@ -44,13 +47,13 @@ pub view Receipt(review: Review) {
               {receipts.account(remark, @stay)}
             </span>
             <b class="points" class.success={remark.points > 0} class.danger={remark.points < 0}>
-              {labels.signed(remark.points)}
+              {amounts.signed(remark.points)}
             </b>
           </li>
         }
       </ul>
       if @stay.is_refunded() {
-        <p class="refund">"Refunded {labels.pounds(room_rate)}."</p>
+        <p class="refund">"Refunded {amounts.pounds(room_rate)}."</p>
       }
     </div>
   }

@@ -7,6 +7,8 @@ import ../rules/rating { Stars }
 import ../rules/reviews { Review }
 import ../rules/stays { Stay }
 import ../rules/week { Week }
+import ../words/calendar
+import ../words/guest_names
 import ../words/labels
 import ../words/letters
 
@@ -19,7 +21,7 @@ fn entry_for(stay: Stay, week: Week) -> Entry {
     best_reason(stay.guest.tastes, stay.visible).map(reply => "“{letters.phrase(reply.answer)}”")
   review: read Review? = week.reviews.first_where(it => it.stay == stay)
   Entry {
-    guest: labels.full_name(stay.guest),
+    guest: guest_names.full_name(stay.guest),
     kind: labels.person(stay.guest.tribe),
     day: stay.day,
     is_second: stay.guest.is_returning(),
@@ -44,8 +46,8 @@ pub view Register() {
     <DataTable table={@table} label="Guest register">
       view cell(entry, field) {
         match field {
-          "day" if entry.is_second => "{labels.date(entry.day)} (second stay)"
-          "day" => "{labels.date(entry.day)}"
+          "day" if entry.is_second => "{calendar.date(entry.day)} (second stay)"
+          "day" => "{calendar.date(entry.day)}"
           else => "{@table.cell_text(entry, field)}"
         }
       }

@@ -6,6 +6,7 @@ import ../game
 import ../rules/diary { Saturday }
 import ../rules/quirks { Quirk }
 import ../rules/replies { Answer, name_from }
+import ../words/guest_names
 import ../words/labels
 import ../words/letters
 
@@ -20,7 +21,7 @@ pub view RenameButton(answer: Answer) {
 
   <button
     class="link"
-    aria-label="Rename the tradition in the reply to {labels.reviewer(post.review.stay.guest)}"
+    aria-label="Rename the tradition in the reply to {guest_names.reviewer(post.review.stay.guest)}"
     on.click={@request = Request {
       seen: game.saturday,
       quirk: answer.quirk,

@@ -3,6 +3,7 @@ import ../game
 import ../rules/quirks { Quirk }
 import ../rules/replies { last_word }
 import ../rules/week { room_rate, running_costs }
+import ../words/amounts
 import ../words/labels
 import ./marks { QuirkIcon }
 
@@ -17,7 +18,7 @@ table job(quirk: Quirk) -> Str {
 
 pub view Repairs() {
   <p class="terms">
-    "A room brings in {labels.pounds(room_rate)} a week, and the bills come to {labels.pounds(running_costs)}. "
+    "A room brings in {amounts.pounds(room_rate)} a week, and the bills come to {amounts.pounds(running_costs)}. "
     "A repair lasts for good, but readers know only what your replies tell them. "
     "If you're overdrawn in autumn, the bank takes the hotel."
   </p>
@@ -58,15 +59,15 @@ view Job(quirk: Quirk) {
         }
       } else if not game.season.is_over() {
         if @shortfall > 0 {
-          <small class="shortfall">"{labels.pounds(@shortfall)} short"</small>
+          <small class="shortfall">"{amounts.pounds(@shortfall)} short"</small>
         }
         <button
           class="primary"
-          aria-label="Pay {labels.pounds(quirk.repair_cost)}: {job(quirk)}"
+          aria-label="Pay {amounts.pounds(quirk.repair_cost)}: {job(quirk)}"
           disabled={@shortfall > 0}
           on.click={_ = game.make(:repair(quirk))}
         >
-          "Pay {labels.pounds(quirk.repair_cost)}"
+          "Pay {amounts.pounds(quirk.repair_cost)}"
         </button>
       }
     </div>

@@ -5,13 +5,15 @@ import ../game
 import ../rules/diary { Move }
 import ../rules/replies { Answer, Reply, Stance }
 import ../rules/reviews { Review }
+import ../words/calendar
+import ../words/guest_names
 import ../words/labels
 import ../words/letters
 import ./composer { Composer }
 import ./marks { StanceIcon }
 
 pub view Response(review: Review) {
-  live author = labels.full_name(review.stay.guest)
+  live author = guest_names.full_name(review.stay.guest)
 
   if game.season.reply_to(review.id()) is some(reply) {
     <Posted reply={reply} review={review}/>
@@ -46,15 +48,15 @@ view Posted(reply: Reply, review: Review) {
     <header>
       <b><StanceIcon stance={reply.answer.stance}/> "The management replies"</b>
       <small>
-        "{labels.date(reply.day)} · " if @is_visible { "on show" } else { "no longer on show" }
+        "{calendar.date(reply.day)} · " if @is_visible { "on show" } else { "no longer on show" }
         if @is_visible and reply.last_day(game.season.edition) is some(day) {
-          ", at most until {labels.date(day)}"
+          ", at most until {calendar.date(day)}"
         }
       </small>
       if game.todays_reply_to(review.id()) is some(move) {
         <button
           class="link"
-          aria-label="Take back the reply to {labels.full_name(review.stay.guest)}"
+          aria-label="Take back the reply to {guest_names.full_name(review.stay.guest)}"
           on.click={take_back(move)}
         >
           "Take back"
@@ -69,7 +71,7 @@ pub view LetterText(answer: Answer, review: Review) {
   live letter = letters.letter(answer)
 
   <p class="letter">
-    "Dear {labels.first_name(review.stay.guest)}, {@letter.before}"
+    "Dear {guest_names.first_name(review.stay.guest)}, {@letter.before}"
     <em>{@letter.phrase}</em>
     {@letter.after}
   </p>

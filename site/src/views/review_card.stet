@@ -1,4 +1,6 @@
 // One review.
+import ../words/calendar
+import ../words/guest_names
 import ../words/labels
 import ../words/opinions
 import ../words/posts { Post }
@@ -15,13 +17,13 @@ pub view ReviewCard(post: Post, on.show_first) {
     id="review-{post.review.id()}"
     tabindex="-1"
     class="review panel"
-    aria-label="Review by {labels.reviewer(@guest)}"
+    aria-label="Review by {guest_names.reviewer(@guest)}"
   >
     <div class="author">
       <Portrait guest={@guest} mood={post.review.stars}/>
-      <b>{labels.full_name(@guest)}</b>
+      <b>{guest_names.full_name(@guest)}</b>
       <small>{labels.person(@guest.tribe)}</small>
-      <small>"from {labels.home_town(@guest)}"</small>
+      <small>"from {guest_names.home_town(@guest)}"</small>
     </div>
     <div class="content">
       <header>
@@ -33,10 +35,10 @@ pub view ReviewCard(post: Post, on.show_first) {
           <span class="badge primary">"Second stay"</span>
           <button
             class="link"
-            aria-label="Read the first review by {labels.full_name(@guest)}"
+            aria-label="Read the first review by {guest_names.full_name(@guest)}"
             on.click={on.show_first()}
           >
-            "Read the first review, posted {labels.date(memory.day + 1)}"
+            "Read the first review, posted {calendar.date(memory.day + 1)}"
           </button>
         </p>
       }

@@ -6,6 +6,7 @@ import ../rules/rating { Tenths }
 import ../rules/season { rating_of, weeks_to_play }
 import ../rules/town { Rival }
 import ../rules/week { Week }
+import ../words/calendar
 import ../words/labels
 import ./stars { StarRow }
 
@@ -74,7 +75,7 @@ view Column(day: Int, week: read Week?) {
         rx="3"
       />
     }
-    <text class="axis" y="30">{labels.short_date(day)}</text>
+    <text class="axis" y="30">{calendar.short_date(day)}</text>
   </g>
 }
 

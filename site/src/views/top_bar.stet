@@ -2,7 +2,8 @@
 import icons { Icon }
 import ../game
 import ../rules/season { replies_a_day, weeks_to_play }
-import ../words/labels
+import ../words/amounts
+import ../words/calendar
 import ./week_report
 
 pub view TopBar() {
@@ -20,13 +21,13 @@ pub view TopBar() {
           <dt id="week">
             if game.season.is_over() { "Autumn" } else { "Week {@today} of {weeks_to_play}" }
           </dt>
-          <dd id="date" class="wide-only">{labels.date(@today)}</dd>
-          <dd class="narrow-only">{labels.short_date(@today)}</dd>
+          <dd id="date" class="wide-only">{calendar.date(@today)}</dd>
+          <dd class="narrow-only">{calendar.short_date(@today)}</dd>
         </div>
         <div>
           <dt>"In the till"</dt>
           <dd id="till" class.danger={game.season.till() < 0}>
-            {labels.pounds(game.season.till())}
+            {amounts.pounds(game.season.till())}
           </dd>
         </div>
         if not game.season.is_over() {

@@ -9,6 +9,9 @@ import ../rules/rating
 import ../rules/season { rating_of }
 import ../rules/stays { Stay }
 import ../rules/week { Week, room_rate, running_costs }
+import ../words/amounts
+import ../words/calendar
+import ../words/guest_names
 import ../words/labels
 import ../words/letters
 import ./desk
@@ -61,11 +64,11 @@ pub view WeekReport() {
   <dialog.Dialog
     id="report"
     class="report"
-    aria-label="The week of {labels.date(week.day)}"
+    aria-label="The week of {calendar.date(week.day)}"
     on.close={close()}
   >
     <hgroup>
-      <p>"The week of {labels.date(week.day)}"</p>
+      <p>"The week of {calendar.date(week.day)}"</p>
       <h2>"{week.queue().size} people read your page, and {how_many_booked(week)}"</h2>
     </hgroup>
     <ul class="drawn">
@@ -100,7 +103,7 @@ view Drawn(crowd: Crowd, position: Int) {
   <li data-stance={crowd.reason?.answer.stance.name}>
     <div class="faces">
       for place, guest in crowd.guests {
-        who = "{labels.full_name(guest)}, from {labels.home_town(guest)}"
+        who = "{guest_names.full_name(guest)}, from {guest_names.home_town(guest)}"
         <span
           role="img"
           tabindex="0"
@@ -128,9 +131,10 @@ view Returns(week: Week) {
     for guest in week.returning {
       stay: read Stay? = week.stays.first_where(it => it.guest == guest)
       <li>
-        <b>{labels.full_name(guest)}</b>
+        <b>{guest_names.full_name(guest)}</b>
         match stay {
-          some(it) if it.is_refunded() => " came back, and was refunded {labels.pounds(room_rate)}."
+          some(it)
+            if it.is_refunded() => " came back, and was refunded {amounts.pounds(room_rate)}."
           some(_) => " came back."
           none => " looked again, and stayed away."
         }
@@ -144,16 +148,16 @@ view Figures(week: Week) {
   after = rating_of(game.season.weeks[..week.day + 1]) else return
 
   <dl>
-    <div><dt>"Takings"</dt><dd>{labels.pounds(week.takings())}</dd></div>
+    <div><dt>"Takings"</dt><dd>{amounts.pounds(week.takings())}</dd></div>
     if week.refunds() > 0 {
-      <div><dt>"Refunds"</dt><dd>{labels.pounds(week.refunds())}</dd></div>
+      <div><dt>"Refunds"</dt><dd>{amounts.pounds(week.refunds())}</dd></div>
     }
-    <div><dt>"Bills"</dt><dd>{labels.pounds(running_costs)}</dd></div>
+    <div><dt>"Bills"</dt><dd>{amounts.pounds(running_costs)}</dd></div>
     <div>
       <dt>
         if week.profit() < 0 { "Loss" } else { "Profit" }
       </dt>
-      <dd class.danger={week.profit() < 0}>{labels.pounds(week.profit().abs())}</dd>
+      <dd class.danger={week.profit() < 0}>{amounts.pounds(week.profit().abs())}</dd>
     </div>
     <div>
       <dt>"Rating"</dt>

@@ -2,6 +2,7 @@
 // the hotel but what its guest remembers, so it can only mention what that remark does.
 import ../rules/guests { Guest, Memory }
 import ../rules/reviews { Remark, Review }
+import ./calendar
 import ./incidents
 import ./labels
 import ./letters
@@ -61,7 +62,7 @@ fn Pen.opening(edit self, review: Review, memory: Memory) -> Text {
 
   recollection = @pick(recollections)
     .replace("TOPIC", labels.topic(quirk))
-    .replace("DATE", labels.date(memory.day))
+    .replace("DATE", calendar.date(memory.day))
     .replace("STARS", memory.stars.with_noun("star", "stars"))
   "{recollection} {@pick(second_stays.comparisons(memory.stars, review.stars))}"
 }
