@@ -81,8 +81,8 @@ fn suggested_by(remark: Remark, review: Review, edition: Edition) -> Reputation?
     :lied_to => Reputation.notorious
     :patient | :strung_along => Reputation.imminent
     :impressed => Reputation.reformed
-    // The first edition also counts a guest who read a denial and merely missed the fault.
-    :reassured if remark.encounter.finding == :mended or edition == :first => Reputation.reformed
+    :reassured if remark.encounter.finding == :mended => Reputation.reformed
+    :reassured if edition.counts_missed_faults() => Reputation.reformed
     else => none
   }
 }
