@@ -97,7 +97,7 @@ The save holds your moves, and the page replays the summer from them.
   for every kind of stay, and searched for words that give away a reply, a repair or another fault.
   A guest who never read of a fault, and came after it was mended, mustn't notice that it's gone.
   A list of words can't catch every hint, so a test also fails whenever a line changes, until
-  someone has proofread it. That test is in words/posts.tests, and says how.
+  someone has proofread it. That test is in words/proofreading.tests, and says how.
 - Only tested: that each card has its own review's words, and that Verified stay is true to it.
 
 **Nobody stays twice unless you answered their review two Saturdays before, and nobody stays three

@@ -1,5 +1,7 @@
-// Reads a review as a stranger would, for what its words take for granted. It goes by the finished
-// text, and knows nothing of reactions or of which list a line came from.
+// The word search, which reads a review as a stranger would, for what it's about and what it takes
+// for granted. It goes by the finished text, and knows nothing of reactions or of which list a line
+// came from. first_hand.tests puts every line through it.
+import ../rules/quirks { Quirk }
 import ../rules/replies { Stance }
 
 // `silence` means that the management had said nothing, and `hearsay` is anything that a guest
@@ -75,6 +77,22 @@ const signs_of_trouble = [
 ].join("|")
 
 pub fn knows_of_trouble(text: Str) -> Bool { has_any(spaced_words(text), signs_of_trouble) }
+
+// The words that give away which quirk a sentence is about.
+fn telltales(quirk: Quirk) -> List<Text> {
+  match quirk {
+    :towels => ["towel", "lounger"]
+    :pipes => ["pipe", "radiator", "plumb"]
+    :gulls => ["gull", "hawk", "beak"]
+    :wifi => ["wi-fi", "signal", "email", "internet"]
+    :pool => ["pool", "frog", "newt", "deep end"]
+    :lift => ["lift"]
+  }
+}
+
+pub fn is_about(text: Str, quirk: Quirk) -> Bool {
+  telltales(quirk).any(word => text.lower_ascii().contains(word))
+}
 
 fn has_any(words: Str, starts: Str) -> Bool {
   starts.split('|').list().any(start => words.contains(" {start}"))

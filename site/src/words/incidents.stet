@@ -1,5 +1,6 @@
 // What a guest can have been through. Each line is about its own quirk alone, and says nothing of
 // what the guest had read, so it suits anyone that its list's comment describes.
+// To add or change a line, follow the steps in proofreading.tests.
 import ../rules/quirks { Quirk }
 
 // The guest ran into the thing, and minded.

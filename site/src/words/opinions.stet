@@ -1,4 +1,5 @@
 // What a guest can make of an incident, and what they can call their review.
+// To add or change a line, follow the steps in proofreading.tests.
 import ../rules/quirks { Quirk }
 import ../rules/reactions { Reaction }
 import ../rules/replies { Stance }

@@ -1,5 +1,6 @@
 // What only a returning guest can say. Each line may take for granted just what its list's comment
 // does, and none goes into how the first review put it, so it can't contradict that.
+// To add or change a line, follow the steps in proofreading.tests.
 import ../rules/quirks { Quirk }
 
 // On their first stay, the guest ran into the thing, and minded.
