@@ -116,6 +116,8 @@ test allusions {
   "Nobody warned us."                          => [:silence]
   "Nobody warned us. The reviews did."         => [:hearsay, :silence]
   "This is the first I've heard of a fix."     => [:news, :hearsay]
+  "What a surprise."                           => [:news]
+  "Worthy opponents at last"                   => [:news]
   "I went into the pool blond."                => []
 }
 

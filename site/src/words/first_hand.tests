@@ -51,33 +51,15 @@ test "the lines that any guest can be given allude to nothing" {
 
 test "no line is given to a guest who didn't read or meet what it alludes to" {
   quirk = each(Quirk.all)
-  var written = ""
-  for visit in every_kind_of_stay(quirk) {
-    // The same review is written often enough to get through the longest list.
-    for post in write_all(List.filled(10, Review(visit))) {
-      expect_all_first_hand(post)
-      written.add("{post.title} {post.paragraphs.join(" ")} ")
-    }
-  }
-
+  written = write_and_check(every_kind_of_stay(quirk))
   expect lines_about(quirk).filter(line => not written.contains(line)) == []
 }
 
 test "no line is given to a returning guest unless it's true of both their stays" {
   set_time_limit(120s)
   quirk = each(Quirk.all)
-  var written = ""
-  for finding in Finding.all {
-    for visit in every_kind_of_second_stay(quirk, finding) {
-      for post in write_all(List.filled(10, Review(visit))) {
-        expect_all_first_hand(post)
-        written.add("{post.title} {post.opening else ""} {post.paragraphs.join(" ")} ")
-      }
-    }
-  }
-
+  written = write_and_check(Finding.all.flat_map(was => every_kind_of_second_stay(quirk, was)))
   expect (second_lines_about(quirk) + comparisons).filter(line => not written.contains(line)) == []
-  expect not written.contains("surprise") and not written.contains("at last")
   for line in lines_about(quirk) {
     if second_stays.reworded(line) != line { expect not written.contains(line) }
   }
@@ -130,6 +112,20 @@ test "each paragraph tells of the kind of encounter that its guest had" (
       expect tells_of(text, incidents.comforts(quirk)) == (finding == :mended and not knows)
     }
   }
+}
+
+// Checks the review of each stay, and returns all of their words. Each is written often enough to
+// get through the longest list.
+fn write_and_check(visits: [Stay]) -> Text {
+  var written = ""
+  for visit in visits {
+    for post in write_all(List.filled(10, Review(visit))) {
+      expect_all_first_hand(post)
+      written.add("{post.title} {post.opening else ""} {post.paragraphs.join(" ")} ")
+    }
+  }
+
+  written
 }
 
 fn expect_all_first_hand(post: Post) {
