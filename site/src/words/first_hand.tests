@@ -9,6 +9,7 @@ import ./allusions { allusions, is_about, knows_of_trouble }
 import ./incidents
 import ./labels
 import ./letters
+import ./lines { Line }
 import ./opinions
 import ./posts { Post, write_all }
 import ./proofreading { comparisons, lines_about, lines_for_anyone, second_lines_about }
@@ -17,11 +18,12 @@ import ./second_stays
 
 test "each incident is about its own quirk and no other" {
   for quirk in Quirk.all {
-    lines = incidents.ordeals(quirk)
+    for_any_stay = incidents.ordeals(quirk)
       + incidents.joys(quirk)
       + incidents.escapes(quirk)
       + incidents.absences(quirk)
       + incidents.comforts(quirk)
+    lines = wordings(for_any_stay)
       + second_stays.old_ordeals(quirk)
       + second_stays.old_joys(quirk)
       + second_stays.fresh_ordeals(quirk)
@@ -35,7 +37,7 @@ test "each incident is about its own quirk and no other" {
 test "no verdict or title brings up another quirk" {
   for reaction in Reaction.all {
     for quirk in Quirk.all {
-      for line in opinions.verdicts(reaction) + opinions.titles(reaction, quirk) {
+      for line in wordings(opinions.verdicts(reaction) + opinions.titles(reaction, quirk)) {
         expect Quirk.all.all(other => other == quirk or not is_about(line, other))
       }
     }
@@ -43,7 +45,7 @@ test "no verdict or title brings up another quirk" {
 }
 
 test "the lines that any guest can be given allude to nothing" {
-  for line in lines_for_anyone {
+  for line in wordings(lines_for_anyone) {
     expect (line, allusions(line), Quirk.all.filter(quirk => is_about(line, quirk)))
       == (line, [], [])
   }
@@ -52,7 +54,7 @@ test "the lines that any guest can be given allude to nothing" {
 test "no line is given to a guest who didn't read or meet what it alludes to" {
   quirk = each(Quirk.all)
   written = write_and_check(every_kind_of_stay(quirk))
-  expect lines_about(quirk).filter(line => not written.contains(line)) == []
+  expect lines_about(quirk).filter(line => not written.contains(line.usual)) == []
 }
 
 test "no line is given to a returning guest unless it's true of both their stays" {
@@ -61,7 +63,7 @@ test "no line is given to a returning guest unless it's true of both their stays
   written = write_and_check(Finding.all.flat_map(was => every_kind_of_second_stay(quirk, was)))
   expect (second_lines_about(quirk) + comparisons).filter(line => not written.contains(line)) == []
   for line in lines_about(quirk) {
-    if second_stays.reworded(line) != line { expect not written.contains(line) }
+    if line.second_stay is not none { expect not written.contains(line.usual) }
   }
 }
 
@@ -102,14 +104,15 @@ test "each paragraph tells of the kind of encounter that its guest had" (
       text = post.paragraphs[position]
       is_old = had_met(post.review.stay.guest, quirk)
       (is_new, is_again) = (finding == :found and not is_old, finding == :found and is_old)
-      expect tells_of(text, incidents.joys(quirk)) == (is_new and is_fond)
-      expect tells_of(text, incidents.ordeals(quirk)) == (is_new and not is_fond)
+      expect tells_of(text, wordings(incidents.joys(quirk))) == (is_new and is_fond)
+      expect tells_of(text, wordings(incidents.ordeals(quirk))) == (is_new and not is_fond)
       expect tells_of(text, second_stays.fresh_joys(quirk)) == (is_again and is_fond)
       expect tells_of(text, second_stays.fresh_ordeals(quirk)) == (is_again and not is_fond)
-      expect tells_of(text, incidents.escapes(quirk)) == (finding == :spared)
+      expect tells_of(text, wordings(incidents.escapes(quirk))) == (finding == :spared)
       knows = is_old or post.review.stay.read.any(reply => reply.answer.quirk == quirk)
-      expect tells_of(text, incidents.absences(quirk)) == (finding == :mended and knows)
-      expect tells_of(text, incidents.comforts(quirk)) == (finding == :mended and not knows)
+      expect tells_of(text, wordings(incidents.absences(quirk))) == (finding == :mended and knows)
+      expect tells_of(text, wordings(incidents.comforts(quirk)))
+        == (finding == :mended and not knows)
     }
   }
 }
@@ -162,7 +165,7 @@ fn expect_first_hand(text: Str, quirk: Quirk, visit: Stay) {
   // To a guest who neither read of a fault nor ran into it, there never was one.
   has_met = had_met(visit.guest, quirk)
     or visit.encounters.any(it => it.quirk == quirk and it.finding == :found)
-  if newest is none and not has_met and not lines_for_anyone.has(text) {
+  if newest is none and not has_met and not wordings(lines_for_anyone).has(text) {
     expect not knows_of_trouble(text)
   }
 
@@ -197,8 +200,11 @@ fn expect_true_to_first_stay(post: Post) {
   if not is_about(opening, quirk) { expect opening.contains("{was} star") }
 }
 
-fn tells_of(text: Str, lines: [Text]) -> Bool {
-  lines.any(line => text.contains(line) or text.contains(second_stays.reworded(line)))
+fn tells_of(text: Str, lines: [Text]) -> Bool { lines.any(line => text.contains(line)) }
+
+// Each line's usual wording, and any that it has for a second stay.
+fn wordings(lines: [Line]) -> List<Text> {
+  lines.map(line => line.usual) + lines.filter_map(line => line.second_stay)
 }
 
 // Whether the guest ran into the fault on an earlier stay.

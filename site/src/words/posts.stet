@@ -6,6 +6,7 @@ import ./calendar
 import ./incidents
 import ./labels
 import ./letters
+import ./lines { Line }
 import ./opinions
 import ./second_stays
 
@@ -27,15 +28,18 @@ pub fn write_all(reviews: [Review]) -> List<Post> {
 // A pen goes through every line of a list before it repeats one. It knows a list by its first line.
 type Pen { start: Int, uses: Map<Text, Int> = Map() }
 
-fn Pen.pick(edit self, lines: [Text]) -> Text {
-  edit used = @uses.get_or_insert(lines[0], 0)
+fn Pen.next_place(edit self, first_line: Str, list_size: Size) -> Int {
+  edit used = @uses.get_or_insert(first_line, 0)
   used += 1
-  lines[(@start + used).floor_mod(lines.size)]
+  (@start + used).floor_mod(list_size)
 }
 
-fn Pen.pick_for(edit self, guest: Guest, lines: [Text]) -> Text {
-  line = @pick(lines)
-  if guest.is_returning() { second_stays.reworded(line) } else { line }
+fn Pen.pick(edit self, lines: [Text]) -> Text { lines[@next_place(lines[0], lines.size)] }
+
+// Either wording uses up the line, so one for a second stay changes no other review.
+fn Pen.pick_for(edit self, guest: Guest, lines: [Line]) -> Text {
+  line = lines[@next_place(lines[0].usual, lines.size)]
+  if guest.is_returning() { line.second_stay else line.usual } else { line.usual }
 }
 
 fn Pen.write(edit self, review: Review) -> Post {
@@ -77,7 +81,7 @@ fn Pen.paragraph(edit self, remark: Remark, guest: Guest, is_first: Bool = false
     sentences.push(citation.replace("PHRASE", letters.phrase(reply.answer)))
   }
 
-  sentences.push(@pick_for(guest, incidents_for(remark, guest)))
+  sentences.push(@incident(remark, guest))
   if is_first or remark.heard is not none {
     sentences.push(@pick_for(guest, opinions.verdicts(remark.reaction)))
   }
@@ -85,21 +89,24 @@ fn Pen.paragraph(edit self, remark: Remark, guest: Guest, is_first: Bool = false
   sentences.join(" ")
 }
 
-fn incidents_for(remark: Remark, guest: Guest) -> List<Text> {
+fn Pen.incident(edit self, remark: Remark, guest: Guest) -> Text {
   quirk = remark.encounter.quirk
   has_met_before = guest.memory?.finding(quirk) == :found
-  match remark.encounter.finding {
-    :found if has_met_before and remark.reaction.is_enjoyment() => second_stays.fresh_joys(quirk)
-    :found if has_met_before => second_stays.fresh_ordeals(quirk)
-    :found if remark.reaction.is_enjoyment() => incidents.joys(quirk)
+  is_glad = remark.reaction.is_enjoyment()
+  lines = match remark.encounter.finding {
+    :found if has_met_before and is_glad => return @pick(second_stays.fresh_joys(quirk))
+    :found if has_met_before => return @pick(second_stays.fresh_ordeals(quirk))
+    :found if is_glad => incidents.joys(quirk)
     :found => incidents.ordeals(quirk)
     :spared => incidents.escapes(quirk)
     :mended if remark.heard is none and not has_met_before => incidents.comforts(quirk)
     :mended => incidents.absences(quirk)
   }
+
+  @pick_for(guest, lines)
 }
 
-fn titles_for(review: Review) -> List<Text> {
+fn titles_for(review: Review) -> List<Line> {
   first = review.remarks.first() else return opinions.uneventful_titles
   is_outweighed = if first.points > 0 { review.stars <= 3 } else { review.stars >= 4 }
   if is_outweighed {

@@ -215,46 +215,3 @@ pub fn fresh_joys(quirk: Quirk) -> List<Text> {
     ]
   }
 }
-
-// Some of the usual lines would be untrue of a guest who has been here before, and may have read
-// any reply then, or would muddle the comparison. A second review has the line on the right in
-// place of each.
-const rewordings: List<(Text, Text)> = [
-  ("Nobody warned us.", "And to think that I came back."),
-  ("Not a word of warning.", "That is twice I have come here on purpose."),
-  ("Why don't they advertise this?", "This is why one comes back."),
-  ("A wonderful surprise.", "It does the heart good."),
-  ("They should put it in the brochure.", "I may have my post sent here."),
-  ("I have found my people.", "It is good to be back among my people."),
-  ("Even better than they say.", "All that they say it is."),
-  ("They've promised a fix, so I'll allow it, once.", "They've promised a fix, and I am weak."),
-  ("The management is quite right.", "On this week's evidence, the management is right."),
-  ("I don't know what the denial was even for.", "For one week at least, the denial held."),
-  ("One can't say they hid it.", "The apology, at least, is accurate."),
-  ("I suppose the promise was only just made.", "A fix is promised, so I am counting to ten."),
-  ("Apparently this is heritage.", "Heritage or not, I want it stopped."),
-  ("I'm told it's a tradition. So was the plague.", "They call it a tradition. So was the plague."),
-  ("They ought to be proud of it.", "That reply should have been a fanfare."),
-  ("They kept their word, which I did not see coming.", "They kept their word. I may frame it."),
-  ("This is not what I was led to expect.", "It is not as that reply describes."),
-  ("What have they DONE?", "I am in mourning."),
-  ("Came a week too soon", "Not there yet"),
-  ("Well, I never", "Three cheers"),
-  ("Worthy opponents at last", "The return fixture"),
-  ("Better than I feared", "All that dread for nothing"),
-  ("Could have been worse", "Let off lightly"),
-  (
-    "I never found the pool, and came to no harm.",
-    "I stayed clear of the pool, and came to no harm.",
-  ),
-  (
-    "I dampen my towel for extra distance. Here, at last, nobody asked me why.",
-    "I dampen my towel for extra distance. Nobody here asks me why.",
-  ),
-  (
-    "The lift has a chair and a bucket in it. I soon learned why.",
-    "The lift has a chair and a bucket in it. I had time for both.",
-  ),
-]
-
-pub fn reworded(line: Str) -> Text { rewordings.first_where(pair => pair.0 == line)?.1 else line }
