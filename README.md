@@ -112,8 +112,8 @@ You can mend a fault once a review has mentioned it, if the till has the money. 
 
 The sixteen latest reviews vote on what the hotel is known for, which the "Guestimate says" line
 shows all summer. Each votes by its strongest remark that fits a row of this table. The plaque with
-the most votes wins if it has at least five, and is yours in autumn. A tie goes to the
-one with the oldest vote.
+the most votes wins if it has at least five, and is yours in autumn. A tie goes to the one with the
+oldest vote.
 
 | Plaque | A remark votes for it if its guest |
 |-|-|
@@ -125,8 +125,8 @@ one with the oldest vote.
 
 - If nothing has five votes, it's "A hotel, with rooms, near the sea". A hotel that's overdrawn in
   autumn goes to the bank as "An exciting opportunity for flats", however well it's loved.
-- The plaque and the "Guestimate says" line are held back until you close the last report, or
-  reload.
+- While the last report is open, the plaque and the "Guestimate says" line are held back. A reload
+  closes the report.
 - Autumn's count of guests has each person once, while the register and the chart have every stay.
 - Starting a new summer always asks first, since the reviews are lost. You keep your plaques.
 

@@ -12,15 +12,16 @@ proof fn was_read_on_its_day(season: Season, reply: Reply) {
     it.answer.review != reply.answer.review or it.unnamed() == reply.unnamed()
   }
 
-  // Today's replies are all on show, so one that isn't is from a week that has gone by.
+  // Every reply is on show on its own day.
   at = season.replies.find(reply) else 0
   on_show_when_posted(reply.day, at, season.replies, season.edition)
   if season.visible().has(reply) { return }
+
+  // So one that isn't on show today is from a week that has gone by.
   prove reply.day < season.weeks.size
 
   // That week's copies are the replies that were on show then, apart from their names.
   shown = visible_on(reply.day, season.replies, season.edition)
-  prove shown.map(it => it.unnamed()).has(reply.unnamed())
   prove every place, it in season.weeks[reply.day].visible {
     it.unnamed() == shown[place].unnamed()
   }
