@@ -1,6 +1,8 @@
 // Puts reviews into words. A paragraph is written from one remark, and is told nothing else about
 // the hotel but what its guest remembers, so it can only mention what that remark does.
 import ../rules/guests { Guest, Memory }
+import ../rules/quirks { Quirk }
+import ../rules/reactions { Reaction }
 import ../rules/reviews { Remark, Review }
 import ./calendar
 import ./incidents
@@ -24,6 +26,14 @@ pub fn write_all(reviews: [Review]) -> List<Post> {
   for review in reviews { posts.push(pen.write(review)) }
   posts
 }
+
+// Most sentences come from these lists, so they're built once, and not for each pick.
+const ordeals = Quirk.all.map(quirk => incidents.ordeals(quirk))
+const joys = Quirk.all.map(quirk => incidents.joys(quirk))
+const escapes = Quirk.all.map(quirk => incidents.escapes(quirk))
+const absences = Quirk.all.map(quirk => incidents.absences(quirk))
+const comforts = Quirk.all.map(quirk => incidents.comforts(quirk))
+const verdicts = Reaction.all.map(reaction => opinions.verdicts(reaction))
 
 // A pen goes through every line of a list before it repeats one. It knows a list by its first line.
 type Pen { start: Int, uses: Map<Text, Int> = Map() }
@@ -83,7 +93,7 @@ fn Pen.paragraph(edit self, remark: Remark, guest: Guest, is_first: Bool = false
 
   sentences.push(@incident(remark, guest))
   if is_first or remark.heard is not none {
-    sentences.push(@pick_for(guest, opinions.verdicts(remark.reaction)))
+    sentences.push(@pick_for(guest, verdicts[Int(remark.reaction)]))
   }
 
   sentences.join(" ")
@@ -96,11 +106,11 @@ fn Pen.incident(edit self, remark: Remark, guest: Guest) -> Text {
   lines = match remark.encounter.finding {
     :found if has_met_before and is_glad => return @pick(second_stays.fresh_joys(quirk))
     :found if has_met_before => return @pick(second_stays.fresh_ordeals(quirk))
-    :found if is_glad => incidents.joys(quirk)
-    :found => incidents.ordeals(quirk)
-    :spared => incidents.escapes(quirk)
-    :mended if remark.heard is none and not has_met_before => incidents.comforts(quirk)
-    :mended => incidents.absences(quirk)
+    :found if is_glad => joys[Int(quirk)]
+    :found => ordeals[Int(quirk)]
+    :spared => escapes[Int(quirk)]
+    :mended if remark.heard is none and not has_met_before => comforts[Int(quirk)]
+    :mended => absences[Int(quirk)]
   }
 
   @pick_for(guest, lines)
